@@ -1,0 +1,30 @@
+// time-went --port PORT
+//
+// A profile server. README.md describes its protocol.
+
+import cli
+import net
+import tasks
+import server/listener
+import ./runs { Runs }
+import ./talk
+
+data Options is cli.Cli {
+  port: net.Port,  // where viewers connect, on this machine
+}
+
+// The exit code is 2 for a bad option, and 1 for any other failure.
+fn main() {
+  Options { port } = cli.read<Options>("time-went")
+  with Runs = runs.new() {
+    has_listened = listener.serve(
+      "127.0.0.1",
+      port,
+      talk.options,
+      number => Console.line("listening on 127.0.0.1:{number}"),
+      connection => talk.handle_connection(edit connection),
+      talk.send_goodbye,
+    )
+    if not has_listened { tasks.quit(1) }
+  }
+}

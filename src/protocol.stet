@@ -1,0 +1,48 @@
+// The lines that a viewer sends, and the envelope of those that it gets back. Each is a JSON
+// object.
+import format
+import json { Json }
+import ./batches { Sample }
+import ./refusal { Refusal }
+import ./runs { RunName }
+
+pub type Samples = List<Sample> where not it.is_empty(), "can't be empty"
+
+pub data Upload { run: RunName, samples: Samples }
+pub data Delete { run: RunName }
+
+pub type Command = upload(Upload) | runs | delete(Delete)
+pub Command is Json { tag = :member("op") }
+
+data Request is Json { id: Int, command: format.Flat<Command> }
+data Envelope is Json { id: Int }
+
+pub type Line =
+  | request(id: Int, command: Command)
+  | bad_request(id: Int, why: Refusal)
+  | not_a_request(why: Refusal)
+
+// An unknown field is an error, or a misspelled option would give a wrong answer in silence.
+pub fn parse(line: [u8]) -> Line {
+  request = json.decode_strict<Request>(line) catch e {
+    envelope = json.decode<Envelope>(line) catch _ {
+      return :not_a_request(Refusal(:bad_request, "expected a JSON object with an integer id"))
+    }
+
+    return :bad_request(envelope.id, Refusal(:bad_request, e.public_message()))
+  }
+
+  :request(request.id, request.command.value)
+}
+
+// The reply to a command that has nothing to report.
+pub data Done is Json {}
+
+pub fn ok_line<T: Json>(id: Int, value: T) -> Text {
+  json.object().put("id", id).put("ok", value).finish() + "\n"
+}
+
+// The id is null if the error is about the whole connection.
+pub fn error_line(id: Int?, why: Refusal) -> Text {
+  json.object().put("id", id).put("error", why).finish() + "\n"
+}

@@ -1,0 +1,8 @@
+// Why a request wasn't carried out.
+import json { Json }
+
+pub type Code = bad_request | unknown_run | over_limit
+
+pub data Refusal is Json { code: Code, message: Text }
+
+pub fn Refusal.new(code: Code, take message: Text) -> Refusal { Refusal { code, message } }
