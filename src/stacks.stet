@@ -1,0 +1,37 @@
+// Call stacks, and how many samples showed each.
+
+// A position in a profile's list of function names.
+pub type FunctionId = u32
+
+// A number of samples in a run, and in the baseline that it's compared with, if there is one.
+pub data Counts { run: Int = 0, baseline: Int = 0 }
+
+pub fn Counts.plus(self, other: Counts) -> Counts {
+  Counts { run: @run + other.run, baseline: @baseline + other.baseline }
+}
+
+pub data Stack { frames: List<FunctionId>, counts: Counts }
+
+pub fn total_of(stacks: [Stack]) -> Counts {
+  Counts {
+    run: stacks.sum(stack => stack.counts.run),
+    baseline: stacks.sum(stack => stack.counts.baseline),
+  }
+}
+
+// Collects stacks, and merges those that have the same frames.
+pub type Tally { counts: Map<List<FunctionId>, Counts> }
+
+pub fn Tally.new() -> Tally { Tally { counts: Map() } }
+
+pub fn Tally.add(edit self, frames: [FunctionId], counts: Counts) {
+  edit sum = @counts.get_or_insert(frames, Counts {})
+  sum = sum.plus(counts)
+}
+
+// Returns the stacks in dictionary order, which puts those that begin alike next to each other.
+pub fn Tally.sorted_stacks(self) -> List<Stack> {
+  var stacks = @counts.entry_list().map(entry => Stack { frames: entry.key, counts: entry.value })
+  stacks.sort_with((a, b) => a.frames < b.frames)
+  stacks
+}

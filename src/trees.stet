@@ -1,0 +1,67 @@
+// A call tree whose nodes are only worked out when they're asked for. The tree keeps its distinct
+// paths in dictionary order, so the paths through any node are one range of that list.
+import ./profiles { Profile }
+import ./stacks { Counts, FunctionId, Stack, total_of }
+
+pub type Tree { pub readonly profile: Frozen<Profile>, pub readonly paths: Frozen<List<Stack>> }
+
+// The paths from `start` up to `end` are those that have the same first `depth` frames.
+pub type Node {
+  pub readonly start: Size,
+  pub readonly end: Size,
+  pub readonly depth: Size,
+  pub readonly own: Counts,
+  pub readonly total: Counts,
+}
+
+pub fn Tree.new(take profile: Profile) -> Tree {
+  Tree { paths: profile.stacks, profile: Frozen.of(profile) }
+}
+
+pub fn Tree.root(self) -> Node { node_of(@paths.value, 0, @paths.size, 0) }
+
+// Finds a node again by its `start` and `depth`, which come from outside and may name none.
+pub fn Tree.find_node(self, start: Size, depth: Size) -> Node? {
+  frames = (try @paths.get(start)).frames
+  if depth > frames.size { return none }
+
+  prefix = frames[..depth]
+  if start > 0 and @paths[start - 1].frames.first_items(depth) == prefix { return none }
+
+  size = @paths[start..].partition_point(path => path.frames.first_items(depth) == prefix)
+  node_of(@paths.value, start, start + size, depth)
+}
+
+// Returns the children in order of name.
+pub fn Tree.children(self, parent: Node) -> List<Node> {
+  paths = @paths.value
+  var children = List<Node>(), start = parent.start
+  while start < parent.end {
+    var end = start + 1
+    if paths[start].frames.get(parent.depth) is some(function) {
+      while end < parent.end and paths[end].frames.get(parent.depth) == function { end += 1 }
+      children.push(node_of(paths, start, end, parent.depth + 1))
+    }
+
+    start = end
+  }
+
+  children
+}
+
+// The root has no function.
+pub fn Tree.function_name(self, node: Node) -> Str? {
+  if node.depth == 0 { return none }
+  @profile.names[@paths[node.start].frames[node.depth - 1]]
+}
+
+pub fn Node.has_children(self) -> Bool { @own != @total }
+
+fn node_of(paths: [Stack], start: Size, end: Size, depth: Size) -> Node {
+  var own = Counts {}
+  for path in paths[start..end] {
+    if path.frames.size <= depth { own = own.plus(path.counts) }
+  }
+
+  Node { start, end, depth, own, total: total_of(paths[start..end]) }
+}

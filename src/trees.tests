@@ -1,0 +1,37 @@
+import ./helpers { run_of }
+
+// Writes a node and all below it, each as its function, its own samples and its total.
+fn Tree.outline(self, node: Node) -> Text {
+  head = "{@function_name(node) else "root"} {node.own.run}/{node.total.run}"
+  if not node.has_children() { return head }
+  "{head} ({@children(node).map(child => @outline(child)).join(", ")})"
+}
+
+test "stacks that begin alike share their nodes, whichever upload they came in" {
+  run = run_of(["main step solve 5", "main 1", "idle 2"])
+    + run_of(["main save 3", "main step solve 1", "main step 4", "7"])
+  tree = Tree(Profile(run, []))
+  expect tree.outline(tree.root())
+    == "root 7/23 (idle 2/2, main 1/14 (save 3/3, step 4/10 (solve 6/6)))"
+}
+
+test "a comparison has the branches of both runs" {
+  tree = Tree(Profile(run_of(["main 1", "new 2"]), run_of(["main 3", "gone 4"])))
+  expect tree.children(tree.root()).map(child => child.total) == [
+    Counts { run: 0, baseline: 4 },
+    Counts { run: 1, baseline: 3 },
+    Counts { run: 2, baseline: 0 },
+  ]
+}
+
+test "a node is found by its start and depth, and by nothing else" {
+  tree = Tree(Profile(run_of(["a 1", "a b 1", "a c 1", "d 1"]), []))
+  [a, d] = tree.children(tree.root()) else panic("the root has two children")
+  for node in [tree.root(), a, d] + tree.children(a) {
+    expect tree.find_node(node.start, node.depth) == node
+  }
+
+  for (start, depth) in [(1, 0), (1, 1), (0, 2), (4, 0)] {
+    expect tree.find_node(start, depth) is none
+  }
+}
