@@ -3,9 +3,13 @@ import json { Json }
 import shared_state
 import server/config
 import ./batches { Batch }
-import ./protocol { Command, Done, ok_line, Upload }
+import ./handles { Handle, Trees }
+import ./profiles { Profile }
+import ./protocol { Command, Done, ok_line, Open, Upload }
 import ./refusal { Refusal }
+import ./reports { Page }
 import ./runs { Runs, Summary }
+import ./trees { Node, Tree }
 
 data RunList is Json { runs: List<Summary> }
 
@@ -18,6 +22,16 @@ pub fn run(id: Int, command: Command) -> Text {
       shared_state.change(Runs, (state, _) => state.delete(request.run))
       ok_line(id, Done {})
     }
+    :open(request) => ok_line(id, open(request))
+    :expand(request) => {
+      (tree_id, tree, node) = resolve(request.handle)
+      page = Page { offset: request.offset, limit: request.limit }
+      ok_line(id, reports.children(tree_id, tree.value, node, page))
+    }
+    :close(request) => {
+      Trees.close(request.tree)
+      ok_line(id, Done {})
+    }
   }
 }
 
@@ -25,6 +39,28 @@ fn upload(request: Upload) -> Summary {
   check_memory()
   batch = Frozen.of(Batch(request.samples))
   shared_state.change(Runs, (state, _) => state.add(request.run, batch))
+}
+
+fn open(request: Open) -> reports.Opened {
+  check_memory()
+  (run, baseline) = shared_state.read(
+    Runs,
+    state => (
+      state.snapshot(request.run),
+      if request.baseline is some(name) { state.snapshot(name) } else { [] },
+    ),
+  )
+
+  tree = Frozen.of(Tree(Profile(run, baseline)))
+  reports.opened(Trees.add(tree), tree.value)
+}
+
+fn resolve(text: Str) -> (Size, Frozen<Tree>, Node) {
+  unknown = Refusal(:unknown_handle, "no node has that handle")
+  handle = Handle.parse(text) else fail unknown
+  tree = Trees.get(handle.tree)
+  node = tree.find_node(handle.start, handle.depth) else fail unknown
+  (handle.tree, tree, node)
 }
 
 fn check_memory() {

@@ -35,6 +35,26 @@ fn upload_of(run: Str, stacks: [Str]) -> Text {
   "\"op\":\"upload\",\"run\":\"{run}\",\"samples\":[{samples.join(",")}]"
 }
 
+fn upload(run: Str, stacks: [Str]) {
+  expect ask("uploader", upload_of(run, stacks)).starts_with(`{"run":`)
+}
+
+// Opens a tree for viewer "a", and returns its root's handle.
+fn open(fields: Str) -> Text {
+  json.parse(ask("a", "\"op\":\"open\",{fields}")).at("root").at("handle").text()
+}
+
+fn expand(handle: Str, options: Str = "") -> Text {
+  ask("a", "\"op\":\"expand\",\"handle\":\"{handle}\"{options}")
+}
+
+// Writes each item of a reply's list as its function, its own samples and its total.
+fn brief(reply: Str, list: Str = "children") -> List<Text> {
+  json.parse(reply).at(list).items().map(item => {
+    "{item.at("function").text()} {item.at("own").int()}/{item.at("total").int()}"
+  })
+}
+
 test "uploads add up in a run, which every viewer sees until it's deleted" with scenarios {
   with_server(() => {
     expect ask("a", upload_of("new", ["main step 3", "main 1"]))
@@ -68,6 +88,78 @@ test "viewers that upload at once are each counted once" with scenarios {
     }))
 
     expect totals.sorted() == [2, 4, 6]
+  })
+}
+
+test "a tree is opened and expanded a page at a time, with the busiest first" with scenarios {
+  with_server(() => {
+    upload("new", ["main step solve 5", "main 1", "main save 2", "main load 2"])
+    expect ask("a", `"op":"open","run":"new"`)
+      == `{"tree":1,"root":{"handle":"1.0.0","total":10,"own":0,"has_children":true}}`
+    expect expand("1.0.0")
+      == `{"count":1,"children":[{"handle":"1.0.1","function":"main","total":10,"own":1,"has_children":true}]}`
+    expect brief(expand("1.0.1")) == ["step 0/5", "load 2/2", "save 2/2"]
+    expect brief(expand("1.0.1", `,"offset":1,"limit":1`)) == ["load 2/2"]
+    expect expand("1.0.1", `,"offset":9`) == `{"count":3,"children":[]}`
+    expect ask("a", `"op":"open","run":"old"`) == "unknown_run"
+  })
+}
+
+test "a comparison goes by shares, with what grew most first" with scenarios {
+  with_server(() => {
+    upload("old", ["step 30", "save 10"])
+    upload("new", ["step 5", "log 3"])
+    expect json.parse(expand(open(`"run":"new","baseline":"old"`)))
+        .at("children")
+        .items()
+        .map(child => child.json())
+      == [
+        `{"handle":"1.0.1","function":"log","total":3,"own":3,"baseline":{"total":0,"own":0},"growth":0.375,"has_children":false}`,
+        `{"handle":"1.2.1","function":"step","total":5,"own":5,"baseline":{"total":30,"own":30},"growth":-0.125,"has_children":false}`,
+        `{"handle":"1.1.1","function":"save","total":0,"own":0,"baseline":{"total":10,"own":10},"growth":-0.25,"has_children":false}`,
+      ]
+    expect ask("a", `"op":"open","run":"new","baseline":"older"`) == "unknown_run"
+  })
+}
+
+test "a handle keeps its meaning through uploads and a deletion, until it's closed" with scenarios {
+  with_server(() => {
+    upload("new", ["main 2"])
+    root = open(`"run":"new"`)
+    before = expand(root)
+
+    upload("new", ["idle 5", "main 1"])
+    expect expand(root) == before
+    expect brief(expand(open(`"run":"new"`))) == ["idle 5/5", "main 3/3"]
+
+    expect ask("b", `"op":"delete","run":"new"`) == `{}`
+    upload("new", ["other 1"])
+    expect expand(root) == before
+
+    expect ask("b", `"op":"close","tree":1`) == "unknown_tree"
+    expect ask("a", `"op":"close","tree":1`) == `{}`
+    expect open(`"run":"new"`) == "3.0.0"
+    expect expand(root) == "unknown_tree"
+  })
+}
+
+test "a made-up handle is refused" with scenarios {
+  with_server(() => {
+    upload("new", ["main a 1", "main b 1"])
+    _ = open(`"run":"new"`)
+    for handle in ["", "1.0", "1.0.3", "1.1.1", "1.2.0", "1.-1.0", "1.0.99999999999999999999"] {
+      expect expand(handle) == "unknown_handle"
+    }
+  })
+}
+
+test "a connection that has 64 trees has to close one" with scenarios {
+  with_server(() => {
+    upload("new", ["main 1"])
+    for _ in 0..64 { _ = open(`"run":"new"`) }
+    expect ask("a", `"op":"open","run":"new"`) == "over_limit"
+    expect ask("a", `"op":"close","tree":9`) == `{}`
+    expect open(`"run":"new"`) == "65.0.0"
   })
 }
 

@@ -7,11 +7,22 @@ import ./refusal { Refusal }
 import ./runs { RunName }
 
 pub type Samples = List<Sample> where not it.is_empty(), "can't be empty"
+pub type PageSize = Int where 1 <= it <= 1000
 
 pub data Upload { run: RunName, samples: Samples }
 pub data Delete { run: RunName }
+pub data Open { run: RunName, baseline: RunName? = none }
+pub data Expand { handle: Text, offset: Size = 0, limit: PageSize = 100 }
+pub data Close { tree: Size }
 
-pub type Command = upload(Upload) | runs | delete(Delete)
+pub type Command =
+  | upload(Upload)
+  | runs
+  | delete(Delete)
+  | open(Open)
+  | expand(Expand)
+  | close(Close)
+
 pub Command is Json { tag = :member("op") }
 
 data Request is Json { id: Int, command: format.Flat<Command> }

@@ -1,7 +1,7 @@
 // Why a request wasn't carried out.
 import json { Json }
 
-pub type Code = bad_request | unknown_run | over_limit
+pub type Code = bad_request | unknown_run | unknown_tree | unknown_handle | over_limit
 
 pub data Refusal is Json { code: Code, message: Text }
 

@@ -59,6 +59,14 @@ pub fn State.delete(edit self, name: Str) {
   @runs.remove(name)
 }
 
+// Returns the run's batches so far. Later uploads and deletions don't affect them.
+pub fn State.snapshot(self, name: Str) -> List<Frozen<Batch>> {
+  run = @runs.get(name) else fail unknown_run(name)
+  var batches = List<Frozen<Batch>>()
+  run.batches.each(batch => batches.push(batch))
+  batches
+}
+
 pub fn State.summaries(self) -> List<Summary> {
   @runs.keys().sorted().map(name => @runs.at(name).summary)
 }

@@ -10,6 +10,16 @@ pub fn Counts.plus(self, other: Counts) -> Counts {
   Counts { run: @run + other.run, baseline: @baseline + other.baseline }
 }
 
+// The share of the run minus the share of the baseline, from -1 to 1. `whole` is all their samples.
+pub fn Counts.growth(self, whole: Counts) -> F64 {
+  F64(@scaled_growth(whole)) / (F64(whole.run) * F64(whole.baseline))
+}
+
+// The growth times the sizes of both runs. It's a whole number, so comparisons of it are exact.
+pub fn Counts.scaled_growth(self, whole: Counts) -> i128 {
+  i128(@run) * whole.baseline - i128(@baseline) * whole.run
+}
+
 pub data Stack { frames: List<FunctionId>, counts: Counts }
 
 pub fn total_of(stacks: [Stack]) -> Counts {

@@ -2,6 +2,7 @@
 import net
 import server/listener
 import ./commands
+import ./handles { OpenTrees, Trees }
 import ./protocol { error_line }
 import ./refusal { Refusal }
 
@@ -15,6 +16,10 @@ pub const options: listener.Options = listener.Options {
 }
 
 pub fn handle_connection(edit connection: listener.Connection) {
+  with Trees = OpenTrees() { answer_requests(edit connection) }
+}
+
+fn answer_requests(edit connection: listener.Connection) {
   loop {
     connection.mark_idle()  // A shutdown doesn't wait for a connection that is between requests.
     reply = match protocol.parse(connection.read_line(max_line_size)) {

@@ -1,0 +1,47 @@
+// A connection's open trees, and the handles that name their nodes. A handle says where its node
+// is in a tree that never changes, so the server keeps nothing for it, and it can't go stale.
+must not panic
+
+import ./refusal { Refusal }
+import ./trees { Tree }
+
+const max_open_trees = 64
+
+// Its text is "tree.start.depth".
+pub data Handle { tree: Size, start: Size, depth: Size }
+
+pub fn Handle.to_text(self) -> Text { "{@tree}.{@start}.{@depth}" }
+
+pub fn Handle.parse(text: Str) -> Handle? {
+  [tree, start, depth] = text.split('.').list() else return none
+  Handle { tree: try parse_size(tree), start: try parse_size(start), depth: try parse_size(depth) }
+}
+
+fn parse_size(text: Str) -> Size? { Size.of(try text.parse_digits(10)) }
+
+pub type OpenTrees { trees: Map<Int, Frozen<Tree>>, last_id: Size }
+
+pub shared port Trees = OpenTrees { add, get, close }
+
+pub fn OpenTrees.new() -> OpenTrees { OpenTrees { trees: Map(), last_id: 0 } }
+
+// Returns the tree's id, which no other tree of this connection has ever had.
+pub fn OpenTrees.add(edit self, tree: Frozen<Tree>) -> Size fails Refusal {
+  if @trees.size >= max_open_trees {
+    fail Refusal(:over_limit, "a connection holds {max_open_trees} open trees")
+  }
+
+  @last_id = Size.of(@last_id + 1) else fail Refusal(:over_limit, "the tree ids are used up")
+  @trees[@last_id] = tree
+  @last_id
+}
+
+pub fn OpenTrees.get(self, id: Int) -> Frozen<Tree> fails Refusal {
+  @trees.get(id) else fail unknown_tree(id)
+}
+
+pub fn OpenTrees.close(edit self, id: Int) fails Refusal {
+  if @trees.swap_remove(id) is none { fail unknown_tree(id) }
+}
+
+fn unknown_tree(id: Int) -> Refusal { Refusal(:unknown_tree, "tree {id} isn't open") }

@@ -1,0 +1,59 @@
+// What a viewer is told about a tree.
+import format
+import json { Json }
+import ./handles { Handle }
+import ./stacks { Counts }
+import ./trees { Node, Tree }
+
+data BaselineFigures { total: Int, own: Int }
+
+// `baseline` and `growth` are only for a comparison.
+data Figures { total: Int, own: Int, baseline: BaselineFigures? = none, growth: F64? = none }
+
+fn figures(total: Counts, own: Counts, tree: Tree) -> format.Flat<Figures> {
+  var figures = Figures { total: total.run, own: own.run }
+  if tree.profile.has_baseline() {
+    figures.baseline = BaselineFigures { total: total.baseline, own: own.baseline }
+    figures.growth = total.growth(tree.profile.total)
+  }
+
+  format.Flat(figures)
+}
+
+// Orders a list with the busiest first, or in a comparison, with what grew most first.
+fn rank(total: Counts, tree: Tree) -> i128 {
+  if tree.profile.has_baseline() { -total.scaled_growth(tree.profile.total) } else { -total.run }
+}
+
+// The part of a long list that a viewer asks for.
+pub data Page { offset: Size, limit: Size }
+
+fn Page.select<T>(self, items: [T]) -> [T] { items[min(@offset, items.size)..].first_items(@limit) }
+
+data NodeReport { handle: Text, function: Text?, figures: format.Flat<Figures>, has_children: Bool }
+
+fn node_report(tree_id: Size, tree: Tree, node: Node) -> NodeReport {
+  NodeReport {
+    handle: Handle { tree: tree_id, start: node.start, depth: node.depth }.to_text(),
+    function: tree.function_name(node),
+    figures: figures(node.total, node.own, tree),
+    has_children: node.has_children(),
+  }
+}
+
+pub data Opened is Json { tree: Size, root: NodeReport }
+
+pub fn opened(tree_id: Size, tree: Tree) -> Opened {
+  Opened { tree: tree_id, root: node_report(tree_id, tree, tree.root()) }
+}
+
+// `count` includes the children that are on other pages.
+pub data Children is Json { count: Size, children: List<NodeReport> }
+
+pub fn children(tree_id: Size, tree: Tree, parent: Node, page: Page) -> Children {
+  nodes = tree.children(parent).sorted_by(node => rank(node.total, tree))
+  Children {
+    count: nodes.size,
+    children: page.select(nodes).map(node => node_report(tree_id, tree, node)),
+  }
+}
