@@ -4,7 +4,7 @@ import shared_state
 import server/config
 import ./batches { Batch }
 import ./handles { Handle, Trees }
-import ./profiles { Profile }
+import ./profiles { Hidden, Profile }
 import ./protocol { Command, Done, ok_line, Open, Upload }
 import ./refusal { Refusal }
 import ./reports { Page }
@@ -51,7 +51,8 @@ fn open(request: Open) -> reports.Opened {
     ),
   )
 
-  tree = Frozen.of(Tree(Profile(run, baseline)))
+  hidden = Hidden { names: request.hide, prefixes: request.hide_prefixes }
+  tree = Frozen.of(Tree(Profile(run, baseline, hidden), request.fold))
   reports.opened(Trees.add(tree), tree.value)
 }
 

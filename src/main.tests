@@ -105,6 +105,17 @@ test "a tree is opened and expanded a page at a time, with the busiest first" wi
   })
 }
 
+test "a tree can hide functions and fold recursion" with scenarios {
+  with_server(() => {
+    upload("new", ["start walk std::each walk 3", "start walk std::each 1"])
+    root = open(`"run":"new","hide":["start"],"hide_prefixes":["std::"]`)
+    expect brief(expand(root)) == ["walk 1/4"]
+
+    folded = open(`"run":"new","hide":["start"],"hide_prefixes":["std::"],"fold":true`)
+    expect brief(expand(folded)) == ["walk 4/4"]
+  })
+}
+
 test "a comparison goes by shares, with what grew most first" with scenarios {
   with_server(() => {
     upload("old", ["step 30", "save 10"])

@@ -2,6 +2,9 @@
 import ./batches { Batch }
 import ./stacks { Counts, FunctionId, Stack, Tally, total_of }
 
+// The functions to leave out. Their own samples go to the nearest caller that's left in.
+pub data Hidden { names: List<Text> = [], prefixes: List<Text> = [] }
+
 pub type Profile {
   // These are sorted, so that no answer depends on the order of the uploads.
   pub readonly names: List<Text>,
@@ -10,8 +13,12 @@ pub type Profile {
 }
 
 // `baseline` is empty if the run isn't compared with another.
-pub fn Profile.new(run: [Frozen<Batch>], baseline: [Frozen<Batch>]) -> Profile {
-  names = sorted_names(run + baseline)
+pub fn Profile.new(
+  run: [Frozen<Batch>],
+  baseline: [Frozen<Batch>],
+  hidden: Hidden = Hidden {},
+) -> Profile {
+  names = visible_names(run + baseline, hidden)
   var tally = Tally()
   for batch in run { add_batch(edit tally, batch.value, names, :run) }
   for batch in baseline { add_batch(edit tally, batch.value, names, :baseline) }
@@ -22,9 +29,11 @@ pub fn Profile.new(run: [Frozen<Batch>], baseline: [Frozen<Batch>]) -> Profile {
 
 pub fn Profile.has_baseline(self) -> Bool { @total.baseline > 0 }
 
-fn sorted_names(batches: [Frozen<Batch>]) -> List<Text> {
+fn visible_names(batches: [Frozen<Batch>], hidden: Hidden) -> List<Text> {
   var names = Set<Text>()
   for batch in batches { names.extend(batch.names) }
+  for name in hidden.names { names.swap_remove(name) }
+  names.retain(name => not hidden.prefixes.any(prefix => name.starts_with(prefix)))
 
   names.keys().sorted()
 }
@@ -36,14 +45,15 @@ fn find_name(names: [Text], wanted: Str) -> FunctionId? {
 
 type Side = run | baseline
 
+// Leaves out the frames whose functions aren't in `names`. A stack that has none left still counts.
 fn add_batch(edit tally: Tally, batch: Batch, names: [Text], side: Side) {
-  ids = batch.names.map(name => find_name(names, name) else panic("every name is listed"))
+  ids = batch.names.map(name => find_name(names, name))
   for sample in batch.samples {
     counts = match side {
       :run => Counts { run: sample.count }
       :baseline => Counts { baseline: sample.count }
     }
 
-    tally.add(sample.frames.map(frame => ids[frame]), counts)
+    tally.add(sample.frames.filter_map(frame => ids[frame]), counts)
   }
 }

@@ -7,11 +7,20 @@ import ./refusal { Refusal }
 import ./runs { RunName }
 
 pub type Samples = List<Sample> where not it.is_empty(), "can't be empty"
+pub type Prefixes = List<Text> where it.size <= 256, "can have at most 256 items"
 pub type PageSize = Int where 1 <= it <= 1000
 
 pub data Upload { run: RunName, samples: Samples }
 pub data Delete { run: RunName }
-pub data Open { run: RunName, baseline: RunName? = none }
+
+pub data Open {
+  run: RunName,
+  baseline: RunName? = none,
+  hide: List<Text> = [],
+  hide_prefixes: Prefixes = [],
+  fold: Bool = false,
+}
+
 pub data Expand { handle: Text, offset: Size = 0, limit: PageSize = 100 }
 pub data Close { tree: Size }
 

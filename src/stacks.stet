@@ -29,6 +29,20 @@ pub fn total_of(stacks: [Stack]) -> Counts {
   }
 }
 
+// Cuts out each stretch that leads from a function back to itself, so `a b a c` becomes `a c`.
+pub fn fold_recursion(frames: [FunctionId]) -> List<FunctionId> {
+  var innermost = Map<FunctionId, Size>()
+  for at, function in frames { innermost[function] = at }
+
+  var folded = List<FunctionId>(), next = 0
+  while next < frames.size {
+    folded.push(frames[next])
+    next = innermost[frames[next]] + 1
+  }
+
+  folded
+}
+
 // Collects stacks, and merges those that have the same frames.
 pub type Tally { counts: Map<List<FunctionId>, Counts> }
 

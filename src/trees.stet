@@ -1,7 +1,7 @@
 // A call tree whose nodes are only worked out when they're asked for. The tree keeps its distinct
 // paths in dictionary order, so the paths through any node are one range of that list.
 import ./profiles { Profile }
-import ./stacks { Counts, FunctionId, Stack, total_of }
+import ./stacks { Counts, fold_recursion, FunctionId, Stack, Tally, total_of }
 
 pub type Tree { pub readonly profile: Frozen<Profile>, pub readonly paths: Frozen<List<Stack>> }
 
@@ -14,8 +14,16 @@ pub type Node {
   pub readonly total: Counts,
 }
 
-pub fn Tree.new(take profile: Profile) -> Tree {
-  Tree { paths: profile.stacks, profile: Frozen.of(profile) }
+pub fn Tree.new(take profile: Profile, folds: Bool = false) -> Tree {
+  paths = if folds { Frozen.of(folded_paths(profile.stacks.value)) } else { profile.stacks }
+  Tree { paths, profile: Frozen.of(profile) }
+}
+
+fn folded_paths(stacks: [Stack]) -> List<Stack> {
+  var tally = Tally()
+  for stack in stacks { tally.add(fold_recursion(stack.frames), stack.counts) }
+
+  tally.sorted_stacks()
 }
 
 pub fn Tree.root(self) -> Node { node_of(@paths.value, 0, @paths.size, 0) }

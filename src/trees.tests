@@ -1,4 +1,5 @@
 import ./helpers { run_of }
+import ./profiles { Hidden }
 
 // Writes a node and all below it, each as its function, its own samples and its total.
 fn Tree.outline(self, node: Node) -> Text {
@@ -34,4 +35,19 @@ test "a node is found by its start and depth, and by nothing else" {
   for (start, depth) in [(1, 0), (1, 1), (0, 2), (4, 0)] {
     expect tree.find_node(start, depth) is none
   }
+}
+
+test "a hidden function's samples go to its caller, or else to the root" {
+  run = run_of(["main std::sort less 4", "main less 1", "main std::sort 2", "start std::init 3"])
+  tree = Tree(Profile(run, [], Hidden { names: ["start", "mai"], prefixes: ["std::"] }))
+  expect tree.outline(tree.root()) == "root 3/10 (main 2/7 (less 5/5))"
+
+  bare = Tree(Profile(run, [], Hidden { prefixes: [""] }))
+  expect bare.outline(bare.root()) == "root 10/10"
+}
+
+test "folding merges direct and mutual recursion, and keeps the function that was running" {
+  run = run_of(["a a a 1", "a b a c 2", "a b a b 4", "a c 8", "a b c b a 16"])
+  tree = Tree(Profile(run, []), folds: true)
+  expect tree.outline(tree.root()) == "root 0/31 (a 17/31 (b 4/4, c 10/10))"
 }
