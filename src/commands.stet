@@ -5,7 +5,7 @@ import server/config
 import ./batches { Batch }
 import ./handles { Handle, Trees }
 import ./profiles { Hidden, Profile }
-import ./protocol { Command, Done, ok_line, Open, Upload }
+import ./protocol { Callers, Command, Done, ok_line, Open, Upload }
 import ./refusal { Refusal }
 import ./reports { Page }
 import ./runs { Runs, Summary }
@@ -28,6 +28,11 @@ pub fn run(id: Int, command: Command) -> Text {
       page = Page { offset: request.offset, limit: request.limit }
       ok_line(id, reports.children(tree_id, tree.value, node, page))
     }
+    :functions(request) => {
+      page = Page { offset: request.offset, limit: request.limit }
+      ok_line(id, reports.functions(Trees.get(request.tree).value, page))
+    }
+    :callers(request) => ok_line(id, open_callers(request))
     :close(request) => {
       Trees.close(request.tree)
       ok_line(id, Done {})
@@ -53,6 +58,16 @@ fn open(request: Open) -> reports.Opened {
 
   hidden = Hidden { names: request.hide, prefixes: request.hide_prefixes }
   tree = Frozen.of(Tree(Profile(run, baseline, hidden), request.fold))
+  reports.opened(Trees.add(tree), tree.value)
+}
+
+fn open_callers(request: Callers) -> reports.Opened {
+  check_memory()
+  source = Trees.get(request.tree)
+  function = source.profile.find_function(request.function)
+    else fail Refusal(:unknown_function, "that function is hidden, or has no samples")
+
+  tree = Frozen.of(source.callers_of(function))
   reports.opened(Trees.add(tree), tree.value)
 }
 

@@ -116,6 +116,31 @@ test "a tree can hide functions and fold recursion" with scenarios {
   })
 }
 
+test "a function's total counts each sample once, with or without folding" with scenarios {
+  with_server(() => {
+    upload("new", ["main even odd even 3", "main even even 2", "main 1"])
+    _ = open(each(`"run":"new"`, `"run":"new","fold":true`))
+    expect brief(ask("a", `"op":"functions","tree":1`), "functions")
+      == ["main 1/6", "even 5/5", "odd 0/3"]
+    expect ask("a", `"op":"functions","tree":1,"offset":2`)
+      == `{"count":3,"functions":[{"function":"odd","total":3,"own":0}]}`
+  })
+}
+
+test "a function's callers are a tree of the same samples, which outlives its source"
+    with scenarios {
+  with_server(() => {
+    upload("new", ["main load alloc 1", "main step alloc zero 3", "main 9"])
+    _ = open(`"run":"new","hide":["zero"]`)
+    upload("new", ["late alloc 5"])
+    expect ask("a", `"op":"callers","tree":1,"function":"zero"`) == "unknown_function"
+    expect ask("a", `"op":"callers","tree":1,"function":"alloc"`)
+      == `{"tree":2,"root":{"handle":"2.0.0","function":"alloc","total":4,"own":0,"has_children":true}}`
+    expect ask("a", `"op":"close","tree":1`) == `{}`
+    expect brief(expand("2.0.0")) == ["step 0/3", "load 0/1"]
+  })
+}
+
 test "a comparison goes by shares, with what grew most first" with scenarios {
   with_server(() => {
     upload("old", ["step 30", "save 10"])

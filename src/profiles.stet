@@ -29,6 +29,8 @@ pub fn Profile.new(
 
 pub fn Profile.has_baseline(self) -> Bool { @total.baseline > 0 }
 
+pub fn Profile.find_function(self, name: Str) -> FunctionId? { find_name(@names, name) }
+
 fn visible_names(batches: [Frozen<Batch>], hidden: Hidden) -> List<Text> {
   var names = Set<Text>()
   for batch in batches { names.extend(batch.names) }

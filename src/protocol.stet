@@ -22,6 +22,8 @@ pub data Open {
 }
 
 pub data Expand { handle: Text, offset: Size = 0, limit: PageSize = 100 }
+pub data Functions { tree: Size, offset: Size = 0, limit: PageSize = 100 }
+pub data Callers { tree: Size, function: Text }
 pub data Close { tree: Size }
 
 pub type Command =
@@ -30,6 +32,8 @@ pub type Command =
   | delete(Delete)
   | open(Open)
   | expand(Expand)
+  | functions(Functions)
+  | callers(Callers)
   | close(Close)
 
 pub Command is Json { tag = :member("op") }

@@ -1,7 +1,13 @@
 // Why a request wasn't carried out.
 import json { Json }
 
-pub type Code = bad_request | unknown_run | unknown_tree | unknown_handle | over_limit
+pub type Code =
+  | bad_request
+  | unknown_run
+  | unknown_tree
+  | unknown_handle
+  | unknown_function
+  | over_limit
 
 pub data Refusal is Json { code: Code, message: Text }
 

@@ -1,6 +1,7 @@
 // What a viewer is told about a tree.
 import format
 import json { Json }
+import ./functions { count_functions }
 import ./handles { Handle }
 import ./stacks { Counts }
 import ./trees { Node, Tree }
@@ -55,5 +56,20 @@ pub fn children(tree_id: Size, tree: Tree, parent: Node, page: Page) -> Children
   Children {
     count: nodes.size,
     children: page.select(nodes).map(node => node_report(tree_id, tree, node)),
+  }
+}
+
+data FunctionReport { function: Text, figures: format.Flat<Figures> }
+
+pub data Functions is Json { count: Size, functions: List<FunctionReport> }
+
+pub fn functions(tree: Tree, page: Page) -> Functions {
+  all = count_functions(tree.profile.value).sorted_by(counts => rank(counts.total, tree))
+  Functions {
+    count: all.size,
+    functions: page.select(all).map(counts => FunctionReport {
+      function: tree.profile.names[counts.function],
+      figures: figures(counts.total, counts.own, tree),
+    }),
   }
 }

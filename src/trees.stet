@@ -3,7 +3,12 @@
 import ./profiles { Profile }
 import ./stacks { Counts, fold_recursion, FunctionId, Stack, Tally, total_of }
 
-pub type Tree { pub readonly profile: Frozen<Profile>, pub readonly paths: Frozen<List<Stack>> }
+pub type Tree {
+  pub readonly profile: Frozen<Profile>,
+  pub readonly paths: Frozen<List<Stack>>,
+  folds: Bool,
+  callee: FunctionId? = none,  // In a tree of callers, this is the function at the root.
+}
 
 // The paths from `start` up to `end` are those that have the same first `depth` frames.
 pub type Node {
@@ -16,7 +21,7 @@ pub type Node {
 
 pub fn Tree.new(take profile: Profile, folds: Bool = false) -> Tree {
   paths = if folds { Frozen.of(folded_paths(profile.stacks.value)) } else { profile.stacks }
-  Tree { paths, profile: Frozen.of(profile) }
+  Tree { paths, profile: Frozen.of(profile), folds }
 }
 
 fn folded_paths(stacks: [Stack]) -> List<Stack> {
@@ -24,6 +29,22 @@ fn folded_paths(stacks: [Stack]) -> List<Stack> {
   for stack in stacks { tally.add(fold_recursion(stack.frames), stack.counts) }
 
   tally.sorted_stacks()
+}
+
+// Returns a tree of the same profile that leads outward from a function, to its callers and then
+// theirs. Each sample that has the function is followed once, from its innermost call.
+pub fn Tree.callers_of(self, callee: FunctionId) -> Tree {
+  var tally = Tally()
+  for stack in @profile.stacks.value {
+    innermost = stack.frames.find_last_where(function => function == callee) else continue
+    calls = stack.frames[..innermost + 1]
+    var callers = if @folds { fold_recursion(calls) } else { copy calls }
+    _ = callers.pop()
+    callers.reverse()
+    tally.add(callers, stack.counts)
+  }
+
+  Tree { profile: @profile, paths: Frozen.of(tally.sorted_stacks()), folds: @folds, callee }
 }
 
 pub fn Tree.root(self) -> Node { node_of(@paths.value, 0, @paths.size, 0) }
@@ -57,10 +78,10 @@ pub fn Tree.children(self, parent: Node) -> List<Node> {
   children
 }
 
-// The root has no function.
+// The root has no function, except in a tree of callers.
 pub fn Tree.function_name(self, node: Node) -> Str? {
-  if node.depth == 0 { return none }
-  @profile.names[@paths[node.start].frames[node.depth - 1]]
+  function = if node.depth == 0 { try @callee } else { @paths[node.start].frames[node.depth - 1] }
+  @profile.names[function]
 }
 
 pub fn Node.has_children(self) -> Bool { @own != @total }

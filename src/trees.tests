@@ -51,3 +51,14 @@ test "folding merges direct and mutual recursion, and keeps the function that wa
   tree = Tree(Profile(run, []), folds: true)
   expect tree.outline(tree.root()) == "root 0/31 (a 17/31 (b 4/4, c 10/10))"
 }
+
+test "a tree of callers follows each sample once, from its innermost call" {
+  profile = Profile(run_of(["main walk walk walk 1", "main walk leaf 2", "walk 4", "main 8"]), [])
+  walk = profile.find_function("walk") else panic("it's in the run")
+
+  callers = Tree(profile).callers_of(walk)
+  expect callers.outline(callers.root()) == "walk 4/7 (main 2/2, walk 0/1 (walk 0/1 (main 1/1)))"
+
+  folded = Tree(profile, folds: true).callers_of(walk)
+  expect folded.outline(folded.root()) == "walk 4/7 (main 3/3)"
+}
