@@ -1,53 +1,61 @@
-// Carries out each command.
+// The first step of each command, which a connection takes in the order that it read them. So a
+// tree has every upload that was sent before it was opened, and none that was sent after.
 import json { Json }
 import shared_state
-import server/config
 import ./batches { Batch }
 import ./handles { Handle, Trees }
-import ./profiles { Hidden, Profile }
+import ./jobs { Work }
+import ./outbox { Replies }
+import ./profiles { Hidden }
 import ./protocol { Callers, Command, Done, ok_line, Open, Upload }
 import ./refusal { Refusal }
-import ./reports { Page }
+import ./reports { Page, Place }
 import ./runs { Runs, Summary }
-import ./trees { Node, Tree }
+
+pub type Outcome = reply(Text) | later(Work)
 
 data RunList is Json { runs: List<Summary> }
 
-// Returns the reply.
-pub fn run(id: Int, command: Command) -> Text {
+pub fn start(id: Int, command: Command) -> Outcome {
   match command {
-    :upload(request) => ok_line(id, upload(request))
-    :runs => ok_line(id, RunList { runs: shared_state.read(Runs, state => state.summaries()) })
+    :upload(request) => :reply(ok_line(id, upload(request)))
+    :runs => {
+      :reply(ok_line(id, RunList { runs: shared_state.read(Runs, state => state.summaries()) }))
+    }
     :delete(request) => {
       shared_state.change(Runs, (state, _) => state.delete(request.run))
-      ok_line(id, Done {})
+      :reply(ok_line(id, Done {}))
     }
-    :open(request) => ok_line(id, open(request))
+    :open(request) => :later(open(request))
     :expand(request) => {
-      (tree_id, tree, node) = resolve(request.handle)
-      page = Page { offset: request.offset, limit: request.limit }
-      ok_line(id, reports.children(tree_id, tree.value, node, page))
+      :later(:expand(resolve(request.handle), Page {
+        offset: request.offset,
+        limit: request.limit,
+      }))
     }
     :functions(request) => {
       page = Page { offset: request.offset, limit: request.limit }
-      ok_line(id, reports.functions(Trees.get(request.tree).value, page))
+      :later(:functions(Trees.get(request.tree), page))
     }
-    :callers(request) => ok_line(id, open_callers(request))
+    :callers(request) => :later(callers(request))
     :close(request) => {
       Trees.close(request.tree)
-      ok_line(id, Done {})
+      :reply(ok_line(id, Done {}))
+    }
+    :cancel(target) => {
+      Replies.cancel(target.request)
+      :reply(ok_line(id, Done {}))
     }
   }
 }
 
 fn upload(request: Upload) -> Summary {
-  check_memory()
   batch = Frozen.of(Batch(request.samples))
+  jobs.check_memory()
   shared_state.change(Runs, (state, _) => state.add(request.run, batch))
 }
 
-fn open(request: Open) -> reports.Opened {
-  check_memory()
+fn open(request: Open) -> Work {
   (run, baseline) = shared_state.read(
     Runs,
     state => (
@@ -56,31 +64,25 @@ fn open(request: Open) -> reports.Opened {
     ),
   )
 
-  hidden = Hidden { names: request.hide, prefixes: request.hide_prefixes }
-  tree = Frozen.of(Tree(Profile(run, baseline, hidden), request.fold))
-  reports.opened(Trees.add(tree), tree.value)
+  :open(
+    run,
+    baseline,
+    Hidden { names: request.hide, prefixes: request.hide_prefixes },
+    request.fold,
+  )
 }
 
-fn open_callers(request: Callers) -> reports.Opened {
-  check_memory()
+fn callers(request: Callers) -> Work {
   source = Trees.get(request.tree)
-  function = source.profile.find_function(request.function)
+  callee = source.profile.find_function(request.function)
     else fail Refusal(:unknown_function, "that function is hidden, or has no samples")
-
-  tree = Frozen.of(source.callers_of(function))
-  reports.opened(Trees.add(tree), tree.value)
+  :callers(source, callee)
 }
 
-fn resolve(text: Str) -> (Size, Frozen<Tree>, Node) {
+fn resolve(text: Str) -> Place {
   unknown = Refusal(:unknown_handle, "no node has that handle")
   handle = Handle.parse(text) else fail unknown
   tree = Trees.get(handle.tree)
   node = tree.find_node(handle.start, handle.depth) else fail unknown
-  (handle.tree, tree, node)
-}
-
-fn check_memory() {
-  if not config.has_memory_for_growth() {
-    fail Refusal(:over_limit, "the server is short of memory")
-  }
+  Place { tree_id: handle.tree, tree, node }
 }

@@ -21,7 +21,7 @@ fn parse_size(text: Str) -> Size? { Size.of(try text.parse_digits(10)) }
 
 pub type OpenTrees { trees: Map<Int, Frozen<Tree>>, last_id: Size }
 
-pub shared port Trees = OpenTrees { add, get, close }
+pub shared port Trees = OpenTrees { add, get, close, is_empty }
 
 pub fn OpenTrees.new() -> OpenTrees { OpenTrees { trees: Map(), last_id: 0 } }
 
@@ -43,5 +43,7 @@ pub fn OpenTrees.get(self, id: Int) -> Frozen<Tree> fails Refusal {
 pub fn OpenTrees.close(edit self, id: Int) fails Refusal {
   if @trees.swap_remove(id) is none { fail unknown_tree(id) }
 }
+
+pub fn OpenTrees.is_empty(self) -> Bool { @trees.is_empty() }
 
 fn unknown_tree(id: Int) -> Refusal { Refusal(:unknown_tree, "tree {id} isn't open") }

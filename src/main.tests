@@ -2,7 +2,7 @@
 // race can be repeated.
 import json
 import tasks
-import server/scenarios { checkpoint, send_sigterm, write_bytes }
+import server/scenarios { checkpoint, send_sigterm, wait, write_bytes }
 
 fn with_server(scenario: fn()) { scenarios.run(main, settings: ["--port", "8090"], scenario) }
 
@@ -196,6 +196,62 @@ test "a connection that has 64 trees has to close one" with scenarios {
     expect ask("a", `"op":"open","run":"new"`) == "over_limit"
     expect ask("a", `"op":"close","tree":9`) == `{}`
     expect open(`"run":"new"`) == "65.0.0"
+  })
+}
+
+// Sends requests together, with ids from 0 up, and returns every line that comes back.
+fn ask_at_once(connection: Str, requests: [Text]) -> List<Text> {
+  send(connection, List.filled_by(requests.size, id => "\{\"id\":{id},{requests[id]}}"))
+}
+
+fn id_of(line: Str) -> Int { json.parse(line).at("id").int() }
+
+test "a tree has the uploads that were sent before it, and no others" with scenarios {
+  with_server(() => {
+    add = upload_of("new", ["main 1"])
+    look: Text = `"op":"open","run":"new"`
+    replies = simulate(only: [], () => {
+      ask_at_once("a", [add, look, add, look, `"op":"delete","run":"new"`])
+        .sorted_by(line => id_of(line))
+    })
+
+    expect replies.map(line => id_of(line)) == [0, 1, 2, 3, 4]
+    expect json.parse(replies[1]).at("ok").at("root").at("total").int() == 1
+    expect json.parse(replies[3]).at("ok").at("root").at("total").int() == 2
+  })
+}
+
+test "more requests than can run at once each get one reply" with scenarios {
+  with_server(() => {
+    upload("new", ["main 1"])
+    _ = open(`"run":"new"`)
+    replies = ask_at_once("a", List.filled(100, `"op":"expand","handle":"1.0.1"`))
+    expect replies.sorted_by(line => id_of(line))
+      == List.filled_by(100, id => "\{\"id\":{id},\"ok\":\{\"count\":0,\"children\":[]}}")
+  })
+}
+
+test "an open that races a cancel makes a tree only if it says so" with scenarios {
+  with_server(() => {
+    upload("new", ["main 1"])
+    replies = simulate(only: [], () => {
+      ask_at_once("a", [`"op":"open","run":"new"`, `"op":"cancel","request":0`]).sorted()
+    })
+
+    expect replies.size == 2 and replies[1] == `{"id":1,"ok":{}}`
+    was_canceled = replies[0].contains(`"code":"canceled"`)
+    expect was_canceled != replies[0].contains(`"tree":1`)
+    expect ask("a", `"op":"close","tree":1`) == if was_canceled { "unknown_tree" } else { `{}` }
+  })
+}
+
+test "a silent viewer is dropped only if it has no open tree" with scenarios {
+  with_server(() => {
+    upload("new", ["main 1"])
+    root = open(`"run":"new"`)
+    wait(2h)
+    expect write_bytes("uploader", "", 1s).is_closed()
+    expect brief(expand(root)) == ["main 1/1"]
   })
 }
 

@@ -25,6 +25,7 @@ pub data Expand { handle: Text, offset: Size = 0, limit: PageSize = 100 }
 pub data Functions { tree: Size, offset: Size = 0, limit: PageSize = 100 }
 pub data Callers { tree: Size, function: Text }
 pub data Close { tree: Size }
+pub data Cancel { request: Int }
 
 pub type Command =
   | upload(Upload)
@@ -35,6 +36,7 @@ pub type Command =
   | functions(Functions)
   | callers(Callers)
   | close(Close)
+  | cancel(Cancel)
 
 pub Command is Json { tag = :member("op") }
 

@@ -8,6 +8,9 @@ pub type Code =
   | unknown_handle
   | unknown_function
   | over_limit
+  | duplicate_id
+  | canceled
+  | failed
 
 pub data Refusal is Json { code: Code, message: Text }
 

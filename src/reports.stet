@@ -31,6 +31,9 @@ pub data Page { offset: Size, limit: Size }
 
 fn Page.select<T>(self, items: [T]) -> [T] { items[min(@offset, items.size)..].first_items(@limit) }
 
+// What a handle stands for.
+pub data Place { tree_id: Size, tree: Frozen<Tree>, node: Node }
+
 data NodeReport { handle: Text, function: Text?, figures: format.Flat<Figures>, has_children: Bool }
 
 fn node_report(tree_id: Size, tree: Tree, node: Node) -> NodeReport {
@@ -51,11 +54,12 @@ pub fn opened(tree_id: Size, tree: Tree) -> Opened {
 // `count` includes the children that are on other pages.
 pub data Children is Json { count: Size, children: List<NodeReport> }
 
-pub fn children(tree_id: Size, tree: Tree, parent: Node, page: Page) -> Children {
-  nodes = tree.children(parent).sorted_by(node => rank(node.total, tree))
+pub fn children(parent: Place, page: Page) -> Children {
+  tree = parent.tree.value
+  nodes = tree.children(parent.node).sorted_by(node => rank(node.total, tree))
   Children {
     count: nodes.size,
-    children: page.select(nodes).map(node => node_report(tree_id, tree, node)),
+    children: page.select(nodes).map(node => node_report(parent.tree_id, tree, node)),
   }
 }
 

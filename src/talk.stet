@@ -1,36 +1,118 @@
-// Handles one connection: it reads each line, parses it, and sends the reply.
+// Handles one connection. One task reads its requests and writes its replies, and each request
+// that may be slow gets a task of its own, so replies can come in any order.
 import net
+import queue
+import tasks
 import server/listener
 import ./commands
 import ./handles { OpenTrees, Trees }
-import ./protocol { error_line }
+import ./jobs { Job }
+import ./outbox { Outbox, Replies }
+import ./protocol { Command, error_line }
 import ./refusal { Refusal }
 
 const max_line_size = 4 << 20
+const max_pending = 32  // With this many unanswered requests, a connection's next one has to wait.
 
 pub const options: listener.Options = listener.Options {
   shutdown_timeout: 4s,
+  read_timeout: 60s,
   request_read_timeout: 60s,
   files_per_connection: 0,
   memory_per_connection: max_line_size,
 }
 
 pub fn handle_connection(edit connection: listener.Connection) {
-  with Trees = OpenTrees() { answer_requests(edit connection) }
+  with Trees = OpenTrees(), Replies = Outbox() {
+    queue.Queue<Job>.new(max_pending).feed_workers(
+      max_tasks: tasks.unlimited,
+      start_job => {
+        read_requests(edit connection, start_job)
+        send_until_fewer_pending(edit connection, 1)
+      },
+      job => jobs.run(job),
+    ) catch queue.Unfinished(_) {
+      fail listener.EndReason.aborted
+    }
+  }
 }
 
-fn answer_requests(edit connection: listener.Connection) {
+// Returns when there are no more to read, though some may still be unanswered.
+fn read_requests(edit connection: listener.Connection, start_job: fn(take Job) -> Bool) {
   loop {
-    connection.mark_idle()  // A shutdown doesn't wait for a connection that is between requests.
-    reply = match protocol.parse(connection.read_line(max_line_size)) {
-      :request(id, command) => commands.run(id, command) catch why { error_line(id, why) }
-      :bad_request(id, why) => error_line(id, why)
+    send_until_fewer_pending(edit connection, max_pending)
 
-      // The client may be speaking some other protocol, so its later lines mustn't run.
-      :not_a_request(why) => return connection.send(error_line(none, why))
+    // A shutdown doesn't wait for a connection that is owed nothing.
+    is_idle = Replies.pending_count() == 0 and not Replies.has_text()
+    if is_idle { connection.mark_idle() }
+
+    // Someone can stare at a profile for a long time, and shouldn't lose her handles.
+    connection.idle_timeout = if is_idle and Trees.is_empty() {
+      options.idle_timeout
+    } else {
+      forever
     }
 
-    connection.send(reply)
+    line = connection.read_line_or(
+      max_line_size,
+      Replies.signals().line_added,
+      () => Replies.has_text(),
+    ) catch :closed {
+      if connection.buffered_size() > 0 {
+        Replies.send(error_line(none, Refusal(:bad_request, "the last line has no newline")))
+      }
+
+      return
+    }
+
+    match protocol.parse(line else continue) {
+      :request(id, command) => if start_request(id, command) is some(job) and not start_job(job) {
+        fail listener.EndReason.aborted
+      }
+      :bad_request(id, why) => Replies.send(error_line(id, why))
+
+      // The client may be speaking some other protocol, so its later lines mustn't run.
+      :not_a_request(why) => return Replies.send(error_line(none, why))
+    }
+  }
+}
+
+// Either answers the request, or returns the job that will.
+fn start_request(id: Int, command: Command) -> Job? {
+  if not Replies.begin(id) {
+    Replies.send(error_line(id, Refusal(:duplicate_id, "an unanswered request has this id")))
+    return none
+  }
+
+  outcome = commands.start(id, command) catch why { :reply(error_line(id, why)) }
+  match take outcome {
+    :later(work) => Job { id, work }
+    :reply(line) => {
+      Replies.finish(id, line)
+      none
+    }
+  }
+}
+
+// Sends what's in the outbox, and goes on doing so until fewer than `count` requests are
+// unanswered.
+fn send_until_fewer_pending(edit connection: listener.Connection, count: Int) {
+  loop {
+    // Count first, so that a request that ends during the write isn't taken as already answered.
+    is_last_round = Replies.pending_count() < count
+
+    // The viewer may be in the middle of an upload, and not read until it has written all of it.
+    if Replies.has_text() {
+      connection.send_while_reading(Replies.take_text(), max_line_size)
+    }
+
+    if is_last_round { return }
+
+    _ = connection.wait_for(
+      Replies.signals().line_added,
+      forever,
+      () => Replies.has_text() or Replies.pending_count() < count,
+    )
   }
 }
 

@@ -1,0 +1,75 @@
+// The work that runs in the background while a connection goes on reading. A job holds all that it
+// reads, so nothing that's uploaded, deleted or closed in the meantime changes its answer.
+import cores
+import tasks
+import server/config
+import ./batches { Batch }
+import ./handles { Trees }
+import ./outbox { Replies }
+import ./profiles { Hidden, Profile }
+import ./protocol { error_line, ok_line }
+import ./refusal { Refusal }
+import ./reports { Page, Place }
+import ./stacks { FunctionId }
+import ./trees { Tree }
+
+pub type Work =
+  | open(run: List<Frozen<Batch>>, baseline: List<Frozen<Batch>>, hidden: Hidden, folds: Bool)
+  | callers(source: Frozen<Tree>, callee: FunctionId)
+  | expand(parent: Place, page: Page)
+  | functions(tree: Frozen<Tree>, page: Page)
+
+pub data Job { id: Int, work: Work }
+
+// Sends exactly one final reply, even if the work is canceled or runs out of memory.
+pub fn run(job: Job) {
+  canceled_signal = Replies.signals().request_canceled
+  reply = tasks.cancel_when(
+    () => reply_to(job),
+    () => {
+      _ = canceled_signal.wait_until(forever, () => Replies.is_canceled(job.id))
+    },
+  )
+  Replies.finish(job.id, reply)
+}
+
+fn reply_to(job: Job) -> Text {
+  tasks.isolated(() => perform(job.id, job.work)) catch e {
+    match e {
+      Refusal(why) => error_line(job.id, why)
+      tasks.StopReport(report) => {
+        Log.line("a request was stopped: {report}")
+        error_line(job.id, Refusal(:failed, "the server couldn't finish this, and has logged why"))
+      }
+    }
+  }
+}
+
+fn perform(id: Int, work: Work) -> Text {
+  match work {
+    :open(run, baseline, hidden, folds) => {
+      open_tree(id, () => Tree(Profile(run, baseline, hidden), folds))
+    }
+    :callers(source, callee) => open_tree(id, () => source.callers_of(callee))
+    :expand(parent, page) => compute(() => ok_line(id, reports.children(parent, page)))
+    :functions(tree, page) => compute(() => ok_line(id, reports.functions(tree.value, page)))
+  }
+}
+
+fn open_tree(id: Int, build: pure fn() -> Tree) -> Text {
+  tree = compute(() => Frozen.of(build()))
+  check_memory()
+  ok_line(id, reports.opened(Trees.add(tree), tree.value))
+}
+
+// Runs `f` on a helper thread, so that it holds up no other request.
+fn compute<R: Copy + Owned>(f: pure fn() -> R) -> R { cores.compute(f) else fail canceled() }
+
+fn canceled() -> Refusal { Refusal(:canceled, "the request was canceled") }
+
+// Call this before keeping anything that outlasts its request.
+pub fn check_memory() {
+  if not config.has_memory_for_growth() {
+    fail Refusal(:over_limit, "the server is short of memory")
+  }
+}

@@ -1,0 +1,64 @@
+// A connection's unanswered requests, and the lines that it has yet to send. Any of its tasks can
+// add a line, and only the one that reads requests writes to the socket.
+must not panic
+
+import tasks
+
+pub type Outbox {
+  pending: Set<Int>,   // the ids of the requests that are still owed a final reply
+  canceled: Set<Int>,  // those of them that the viewer no longer wants
+  text: Text,
+  signals: Signals,
+}
+
+pub data Signals { line_added: tasks.Notify, request_canceled: tasks.Notify }
+
+pub shared port Replies = Outbox {
+  signals,
+  begin,
+  finish,
+  send,
+  cancel,
+  is_canceled,
+  pending_count,
+  has_text,
+  take_text,
+}
+
+pub fn Outbox.new() -> Outbox {
+  signals = Signals { line_added: tasks.Notify.new(), request_canceled: tasks.Notify.new() }
+  Outbox { pending: Set(), canceled: Set(), text: "", signals }
+}
+
+pub fn Outbox.signals(self) -> Signals { @signals }
+
+// Returns false if a request with this id is still unanswered.
+pub fn Outbox.begin(edit self, id: Int) -> Bool { @pending.add(id) }
+
+// Sends a request's final reply, which frees its id.
+pub fn Outbox.finish(edit self, id: Int, line: Str) {
+  @pending.swap_remove(id)
+  @canceled.swap_remove(id)
+  @send(line)
+}
+
+pub fn Outbox.send(edit self, line: Str) {
+  @text.add(line)
+  @signals.line_added.wake_all()
+}
+
+// Does nothing if the request has been answered, since its reply and the cancel may have crossed.
+pub fn Outbox.cancel(edit self, id: Int) {
+  if @pending.has(id) {
+    @canceled.add(id)
+    @signals.request_canceled.wake_all()
+  }
+}
+
+pub fn Outbox.is_canceled(self, id: Int) -> Bool { @canceled.has(id) }
+
+pub fn Outbox.pending_count(self) -> Size { @pending.size }
+
+pub fn Outbox.has_text(self) -> Bool { not @text.is_empty() }
+
+pub fn Outbox.take_text(edit self) -> Text { replace(edit @text, "") }
