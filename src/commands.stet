@@ -38,6 +38,15 @@ pub fn start(id: Int, command: Command) -> Outcome {
       :later(:functions(Trees.get(request.tree), page))
     }
     :callers(request) => :later(callers(request))
+    :paths(request) => :later(:rank(resolve(request.handle), :samples, request.limit))
+    :search(request) => {
+      below = resolve(request.handle)
+      if not below.tree.profile.has_baseline() {
+        fail Refusal(:no_baseline, "a search needs a tree that was opened with a baseline")
+      }
+
+      :later(:rank(below, :growth, request.limit))
+    }
     :close(request) => {
       Trees.close(request.tree)
       :reply(ok_line(id, Done {}))

@@ -7,17 +7,21 @@ import ./batches { Batch }
 import ./handles { Trees }
 import ./outbox { Replies }
 import ./profiles { Hidden, Profile }
-import ./protocol { error_line, ok_line }
+import ./protocol { error_line, item_line, ok_line }
+import ./rankings { Measure, top_paths }
 import ./refusal { Refusal }
 import ./reports { Page, Place }
 import ./stacks { FunctionId }
 import ./trees { Tree }
+
+const chunk_size = 16 << 10  // About how much a stream sends in one turn.
 
 pub type Work =
   | open(run: List<Frozen<Batch>>, baseline: List<Frozen<Batch>>, hidden: Hidden, folds: Bool)
   | callers(source: Frozen<Tree>, callee: FunctionId)
   | expand(parent: Place, page: Page)
   | functions(tree: Frozen<Tree>, page: Page)
+  | rank(below: Place, measure: Measure, limit: Size)
 
 pub data Job { id: Int, work: Work }
 
@@ -53,6 +57,7 @@ fn perform(id: Int, work: Work) -> Text {
     :callers(source, callee) => open_tree(id, () => source.callers_of(callee))
     :expand(parent, page) => compute(() => ok_line(id, reports.children(parent, page)))
     :functions(tree, page) => compute(() => ok_line(id, reports.functions(tree.value, page)))
+    :rank(below, measure, limit) => stream_paths(id, below, measure, limit)
   }
 }
 
@@ -60,6 +65,31 @@ fn open_tree(id: Int, build: pure fn() -> Tree) -> Text {
   tree = compute(() => Frozen.of(build()))
   check_memory()
   ok_line(id, reports.opened(Trees.add(tree), tree.value))
+}
+
+fn stream_paths(id: Int, below: Place, measure: Measure, limit: Size) -> Text {
+  ranked = compute(() => {
+    top_paths(below.tree.paths_through(below.node), measure, below.tree.profile.total, limit)
+  })
+
+  var chunk = ""
+  for index, path in ranked {
+    chunk.add(item_line(id, reports.path(below, path.at)))
+    if chunk.size >= chunk_size or index == ranked.size - 1 {
+      send_chunk(id, chunk)
+      chunk.clear()
+    }
+  }
+
+  ok_line(id, reports.Streamed { count: ranked.size })
+}
+
+// A stream has one chunk in the outbox at a time. So it goes no faster than its viewer reads, and
+// takes turns with the connection's other replies.
+fn send_chunk(id: Int, chunk: Str) {
+  has_turn =
+    Replies.signals().text_taken.wait_until(forever, () => not Replies.has_unsent_items(id))
+  if not (has_turn and Replies.send_items(id, chunk)) { fail canceled() }
 }
 
 // Runs `f` on a helper thread, so that it holds up no other request.

@@ -2,7 +2,7 @@
 // race can be repeated.
 import json
 import tasks
-import server/scenarios { checkpoint, send_sigterm, wait, write_bytes }
+import server/scenarios { checkpoint, send_sigterm, wait, write_bytes, write_bytes_until }
 
 fn with_server(scenario: fn()) { scenarios.run(main, settings: ["--port", "8090"], scenario) }
 
@@ -242,6 +242,83 @@ test "an open that races a cancel makes a tree only if it says so" with scenario
     was_canceled = replies[0].contains(`"code":"canceled"`)
     expect was_canceled != replies[0].contains(`"tree":1`)
     expect ask("a", `"op":"close","tree":1`) == if was_canceled { "unknown_tree" } else { `{}` }
+  })
+}
+
+test "the busiest paths are streamed, each with a handle to its node" with scenarios {
+  with_server(() => {
+    upload("new", ["main step 5", "main step solve 2", "main 1", "idle 3"])
+    _ = open(`"run":"new"`)
+    expect ask_at_once("a", [`"op":"paths","handle":"1.0.0","limit":2`]) == [
+      `{"id":0,"item":{"handle":"1.2.2","path":["main","step"],"samples":5}}`,
+      `{"id":0,"item":{"handle":"1.0.1","path":["idle"],"samples":3}}`,
+      `{"id":0,"ok":{"count":2}}`,
+    ]
+    expect brief(expand("1.2.2")) == ["solve 2/2"]
+    expect ask_at_once("a", [`"op":"paths","handle":"1.3.3"`]) == [
+      `{"id":0,"item":{"handle":"1.3.3","path":["main","step","solve"],"samples":2}}`,
+      `{"id":0,"ok":{"count":1}}`,
+    ]
+    expect ask("a", `"op":"search","handle":"1.0.0"`) == "no_baseline"
+  })
+}
+
+test "a search streams the paths whose share grew, greatest first" with scenarios {
+  with_server(() => {
+    upload("old", ["main step 12", "main save 4"])
+    upload("new", ["main step 1", "main save 4", "main log 3"])
+    _ = open(`"run":"new","baseline":"old"`)
+    expect ask_at_once("a", [`"op":"search","handle":"1.0.0"`]) == [
+      `{"id":0,"item":{"handle":"1.0.2","path":["main","log"],"samples":3,"baseline":0,"growth":0.375}}`,
+      `{"id":0,"item":{"handle":"1.1.2","path":["main","save"],"samples":4,"baseline":4,"growth":0.25}}`,
+      `{"id":0,"ok":{"count":2}}`,
+    ]
+  })
+}
+
+// Starts a search of 100 long paths for viewer "a", which is far more than its socket holds, and
+// reads only the beginning. Then sends more requests, and returns all the lines.
+fn during_long_search(requests: [Text]) -> List<Text> {
+  upload("old", ["main 1"])
+  upload(
+    "new",
+    List.filled_by(100, i => "main {"f".repeat(4000)}{i} {i + 1}").map(stack => stack[..]),
+  )
+  _ = open(`"run":"new","baseline":"old"`)
+
+  search = `{"id":9,"op":"search","handle":"1.0.0"}` + "\n"
+  beginning = write_bytes_until("a", search, 0s, _ => true).bytes()
+  wait(1s)
+  rest = write_bytes("a", requests.map(line => "{line}\n").join(""), 1s).bytes()
+  (beginning + rest).utf8_lossy().lines().map(line => copy line)
+}
+
+test "a viewer browses during a search, which outlives its tree" with scenarios {
+  with_server(() => {
+    lines = during_long_search([
+      `{"id":1,"op":"expand","handle":"1.0.0"}`,
+      `{"id":2,"op":"paths","handle":"1.0.0","limit":10}`,
+      `{"id":3,"op":"close","tree":1}`,
+    ])
+    expect lines.last() == `{"id":9,"ok":{"count":100}}`
+    expect [1, 2, 3].map(id => lines.count(line => id_of(line) == id)) == [1, 11, 1]
+
+    found = lines.filter(line => line.starts_with(`{"id":9,"item"`))
+    expect found.map(line => json.parse(line).at("item").at("samples").int())
+      == List.filled_by(100, i => 100 - i)
+  })
+}
+
+test "a canceled search sends no more items, and its id is taken until it ends" with scenarios {
+  with_server(() => {
+    lines = during_long_search([`{"id":9,"op":"runs"}`, `{"id":1,"op":"cancel","request":9}`])
+    expect lines.count(line => line.contains(`"code":"duplicate_id"`)) == 1
+    expect lines.last_items(2) == [
+      `{"id":1,"ok":{}}`,
+      `{"id":9,"error":{"code":"canceled","message":"the request was canceled"}}`,
+    ]
+    expect send("a", [`{"id":9,"op":"paths","handle":"1.0.0","limit":1}`]).last()
+      == `{"id":9,"ok":{"count":1}}`
   })
 }
 

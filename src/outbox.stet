@@ -7,17 +7,24 @@ import tasks
 pub type Outbox {
   pending: Set<Int>,   // the ids of the requests that are still owed a final reply
   canceled: Set<Int>,  // those of them that the viewer no longer wants
+  unsent: Set<Int>,    // the streams that have items in `text`
   text: Text,
   signals: Signals,
 }
 
-pub data Signals { line_added: tasks.Notify, request_canceled: tasks.Notify }
+pub data Signals {
+  line_added: tasks.Notify,
+  text_taken: tasks.Notify,
+  request_canceled: tasks.Notify,
+}
 
 pub shared port Replies = Outbox {
   signals,
   begin,
   finish,
   send,
+  send_items,
+  has_unsent_items,
   cancel,
   is_canceled,
   pending_count,
@@ -26,8 +33,13 @@ pub shared port Replies = Outbox {
 }
 
 pub fn Outbox.new() -> Outbox {
-  signals = Signals { line_added: tasks.Notify.new(), request_canceled: tasks.Notify.new() }
-  Outbox { pending: Set(), canceled: Set(), text: "", signals }
+  signals = Signals {
+    line_added: tasks.Notify.new(),
+    text_taken: tasks.Notify.new(),
+    request_canceled: tasks.Notify.new(),
+  }
+
+  Outbox { pending: Set(), canceled: Set(), unsent: Set(), text: "", signals }
 }
 
 pub fn Outbox.signals(self) -> Signals { @signals }
@@ -47,6 +59,16 @@ pub fn Outbox.send(edit self, line: Str) {
   @signals.line_added.wake_all()
 }
 
+// Returns false, and sends nothing, if the stream has been canceled.
+pub fn Outbox.send_items(edit self, id: Int, lines: Str) -> Bool {
+  if @canceled.has(id) { return false }
+  @unsent.add(id)
+  @send(lines)
+  true
+}
+
+pub fn Outbox.has_unsent_items(self, id: Int) -> Bool { @unsent.has(id) }
+
 // Does nothing if the request has been answered, since its reply and the cancel may have crossed.
 pub fn Outbox.cancel(edit self, id: Int) {
   if @pending.has(id) {
@@ -61,4 +83,8 @@ pub fn Outbox.pending_count(self) -> Size { @pending.size }
 
 pub fn Outbox.has_text(self) -> Bool { not @text.is_empty() }
 
-pub fn Outbox.take_text(edit self) -> Text { replace(edit @text, "") }
+pub fn Outbox.take_text(edit self) -> Text {
+  @unsent.clear()
+  @signals.text_taken.wake_all()
+  replace(edit @text, "")
+}

@@ -24,6 +24,7 @@ pub data Open {
 pub data Expand { handle: Text, offset: Size = 0, limit: PageSize = 100 }
 pub data Functions { tree: Size, offset: Size = 0, limit: PageSize = 100 }
 pub data Callers { tree: Size, function: Text }
+pub data Paths { handle: Text, limit: Size = 100 }
 pub data Close { tree: Size }
 pub data Cancel { request: Int }
 
@@ -35,6 +36,8 @@ pub type Command =
   | expand(Expand)
   | functions(Functions)
   | callers(Callers)
+  | paths(Paths)
+  | search(Paths)
   | close(Close)
   | cancel(Cancel)
 
@@ -66,6 +69,11 @@ pub data Done is Json {}
 
 pub fn ok_line<T: Json>(id: Int, value: T) -> Text {
   json.object().put("id", id).put("ok", value).finish() + "\n"
+}
+
+// One of the results that a stream sends before its final reply.
+pub fn item_line<T: Json>(id: Int, value: T) -> Text {
+  json.object().put("id", id).put("item", value).finish() + "\n"
 }
 
 // The id is null if the error is about the whole connection.

@@ -7,6 +7,7 @@ pub type Code =
   | unknown_tree
   | unknown_handle
   | unknown_function
+  | no_baseline
   | over_limit
   | duplicate_id
   | canceled

@@ -77,3 +77,36 @@ pub fn functions(tree: Tree, page: Page) -> Functions {
     }),
   }
 }
+
+// `samples` and `baseline` count those that ended at the path's last function.
+pub data PathReport is Json {
+  handle: Text,
+  path: List<Text>,
+  samples: Int,
+  baseline: Int? = none,
+  growth: F64? = none,
+}
+
+// Reports one of the paths through a node, by its position among them.
+pub fn path(below: Place, at: Size) -> PathReport {
+  profile = below.tree.profile.value
+  stack = below.tree.paths_through(below.node)[at]
+
+  // A path comes before the longer ones that begin with it, so its node starts where it is.
+  handle = Handle { tree: below.tree_id, start: below.node.start + at, depth: stack.frames.size }
+  var report = PathReport {
+    handle: handle.to_text(),
+    path: stack.frames.map(function => profile.names[function]),
+    samples: stack.counts.run,
+  }
+
+  if profile.has_baseline() {
+    report.baseline = stack.counts.baseline
+    report.growth = stack.counts.growth(profile.total)
+  }
+
+  report
+}
+
+// The final reply of a stream.
+pub data Streamed is Json { count: Size }

@@ -78,6 +78,8 @@ pub fn Tree.children(self, parent: Node) -> List<Node> {
   children
 }
 
+pub fn Tree.paths_through(self, node: Node) -> [Stack] { @paths[node.start..node.end] }
+
 // The root has no function, except in a tree of callers.
 pub fn Tree.function_name(self, node: Node) -> Str? {
   function = if node.depth == 0 { try @callee } else { @paths[node.start].frames[node.depth - 1] }
