@@ -3,6 +3,7 @@
 import json { Json }
 import shared_state
 import ./batches { Batch }
+import ./effort { check_memory, compute, contained }
 import ./handles { Handle, Trees }
 import ./jobs { Work }
 import ./outbox { Replies }
@@ -59,8 +60,8 @@ pub fn start(id: Int, command: Command) -> Outcome {
 }
 
 fn upload(request: Upload) -> Summary {
-  batch = Frozen.of(Batch(request.samples))
-  jobs.check_memory()
+  batch = contained(() => compute(() => Frozen.of(Batch(request.samples))))
+  check_memory()
   shared_state.change(Runs, (state, _) => state.add(request.run, batch))
 }
 

@@ -1,15 +1,14 @@
 // The work that runs in the background while a connection goes on reading. A job holds all that it
 // reads, so nothing that's uploaded, deleted or closed in the meantime changes its answer.
-import cores
 import tasks
-import server/config
 import ./batches { Batch }
+import ./effort { check_memory, compute, contained }
 import ./handles { Trees }
 import ./outbox { Replies }
 import ./profiles { Hidden, Profile }
 import ./protocol { error_line, item_line, ok_line }
 import ./rankings { Measure, top_paths }
-import ./refusal { Refusal }
+import ./refusal { canceled }
 import ./reports { Page, Place }
 import ./stacks { FunctionId }
 import ./trees { Tree }
@@ -29,24 +28,12 @@ pub data Job { id: Int, work: Work }
 pub fn run(job: Job) {
   canceled_signal = Replies.signals().request_canceled
   reply = tasks.cancel_when(
-    () => reply_to(job),
+    () => contained(() => perform(job.id, job.work)) catch why { error_line(job.id, why) },
     () => {
       _ = canceled_signal.wait_until(forever, () => Replies.is_canceled(job.id))
     },
   )
   Replies.finish(job.id, reply)
-}
-
-fn reply_to(job: Job) -> Text {
-  tasks.isolated(() => perform(job.id, job.work)) catch e {
-    match e {
-      Refusal(why) => error_line(job.id, why)
-      tasks.StopReport(report) => {
-        Log.line("a request was stopped: {report}")
-        error_line(job.id, Refusal(:failed, "the server couldn't finish this, and has logged why"))
-      }
-    }
-  }
 }
 
 fn perform(id: Int, work: Work) -> Text {
@@ -90,16 +77,4 @@ fn send_chunk(id: Int, chunk: Str) {
   has_turn =
     Replies.signals().text_taken.wait_until(forever, () => not Replies.has_unsent_items(id))
   if not (has_turn and Replies.send_items(id, chunk)) { fail canceled() }
-}
-
-// Runs `f` on a helper thread, so that it holds up no other request.
-fn compute<R: Copy + Owned>(f: pure fn() -> R) -> R { cores.compute(f) else fail canceled() }
-
-fn canceled() -> Refusal { Refusal(:canceled, "the request was canceled") }
-
-// Call this before keeping anything that outlasts its request.
-pub fn check_memory() {
-  if not config.has_memory_for_growth() {
-    fail Refusal(:over_limit, "the server is short of memory")
-  }
 }

@@ -48,20 +48,25 @@ data Envelope is Json { id: Int }
 
 pub type Line =
   | request(id: Int, command: Command)
-  | bad_request(id: Int, why: Refusal)
+  | refused(id: Int, why: Refusal)
   | not_a_request(why: Refusal)
 
 // An unknown field is an error, or a misspelled option would give a wrong answer in silence.
 pub fn parse(line: [u8]) -> Line {
   request = json.decode_strict<Request>(line) catch e {
-    envelope = json.decode<Envelope>(line) catch _ {
-      return :not_a_request(Refusal(:bad_request, "expected a JSON object with an integer id"))
-    }
-
-    return :bad_request(envelope.id, Refusal(:bad_request, e.public_message()))
+    return refuse(line, Refusal(:bad_request, e.public_message()))
   }
 
   :request(request.id, request.command.value)
+}
+
+// Reads only the line's id, so that the refusal can be sent as its reply.
+pub fn refuse(line: [u8], why: Refusal) -> Line {
+  envelope = json.decode<Envelope>(line) catch _ {
+    return :not_a_request(Refusal(:bad_request, "expected a JSON object with an integer id"))
+  }
+
+  :refused(envelope.id, why)
 }
 
 // The reply to a command that has nothing to report.

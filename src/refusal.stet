@@ -16,3 +16,5 @@ pub type Code =
 pub data Refusal is Json { code: Code, message: Text }
 
 pub fn Refusal.new(code: Code, take message: Text) -> Refusal { Refusal { code, message } }
+
+pub fn canceled() -> Refusal { Refusal(:canceled, "the request was canceled") }

@@ -5,6 +5,7 @@ import queue
 import tasks
 import server/listener
 import ./commands
+import ./effort { compute, contained }
 import ./handles { OpenTrees, Trees }
 import ./jobs { Job }
 import ./outbox { Outbox, Replies }
@@ -12,6 +13,7 @@ import ./protocol { Command, error_line }
 import ./refusal { Refusal }
 
 const max_line_size = 4 << 20
+const max_quick_line_size = 64 << 10  // A longer line is parsed on a helper thread.
 const max_pending = 32  // With this many unanswered requests, a connection's next one has to wait.
 
 pub const options: listener.Options = listener.Options {
@@ -65,16 +67,21 @@ fn read_requests(edit connection: listener.Connection, start_job: fn(take Job) -
       return
     }
 
-    match protocol.parse(line else continue) {
+    match parse(line else continue) {
       :request(id, command) => if start_request(id, command) is some(job) and not start_job(job) {
         fail listener.EndReason.aborted
       }
-      :bad_request(id, why) => Replies.send(error_line(id, why))
+      :refused(id, why) => Replies.send(error_line(id, why))
 
       // The client may be speaking some other protocol, so its later lines mustn't run.
       :not_a_request(why) => return Replies.send(error_line(none, why))
     }
   }
+}
+
+fn parse(line: [u8]) -> protocol.Line {
+  if line.size <= max_quick_line_size { return protocol.parse(line) }
+  contained(() => compute(() => protocol.parse(line))) catch why { protocol.refuse(line, why) }
 }
 
 // Either answers the request, or returns the job that will.
