@@ -19,9 +19,12 @@ pub fn Profile.new(
   hidden: Hidden = Hidden {},
 ) -> Profile {
   names = visible_names(run + baseline, hidden)
+  var ids = Map<Text, FunctionId>()
+  for at, name in names { ids[name] = FunctionId(at) }
+
   var tally = Tally()
-  for batch in run { add_batch(edit tally, batch.value, names, :run) }
-  for batch in baseline { add_batch(edit tally, batch.value, names, :baseline) }
+  for batch in run { add_batch(edit tally, batch.value, ids, :run) }
+  for batch in baseline { add_batch(edit tally, batch.value, ids, :baseline) }
 
   stacks = tally.sorted_stacks()
   Profile { names, total: total_of(stacks), stacks: Frozen.of(stacks) }
@@ -29,7 +32,10 @@ pub fn Profile.new(
 
 pub fn Profile.has_baseline(self) -> Bool { @total.baseline > 0 }
 
-pub fn Profile.find_function(self, name: Str) -> FunctionId? { find_name(@names, name) }
+pub fn Profile.find_function(self, wanted: Str) -> FunctionId? {
+  at = @names.partition_point(name => name < wanted)
+  if @names.get(at) == wanted { FunctionId(at) } else { none }
+}
 
 fn visible_names(batches: [Frozen<Batch>], hidden: Hidden) -> List<Text> {
   var names = Set<Text>()
@@ -40,22 +46,17 @@ fn visible_names(batches: [Frozen<Batch>], hidden: Hidden) -> List<Text> {
   names.keys().sorted()
 }
 
-fn find_name(names: [Text], wanted: Str) -> FunctionId? {
-  at = names.partition_point(name => name < wanted)
-  if names.get(at) == wanted { FunctionId(at) } else { none }
-}
-
 type Side = run | baseline
 
-// Leaves out the frames whose functions aren't in `names`. A stack that has none left still counts.
-fn add_batch(edit tally: Tally, batch: Batch, names: [Text], side: Side) {
-  ids = batch.names.map(name => find_name(names, name))
+// Leaves out the frames whose functions aren't in `ids`. A stack that has none left still counts.
+fn add_batch(edit tally: Tally, batch: Batch, ids: Map<Text, FunctionId>, side: Side) {
+  batch_ids: List<FunctionId?> = batch.names.map(name => ids.get(name))
   for sample in batch.samples {
     counts = match side {
       :run => Counts { run: sample.count }
       :baseline => Counts { baseline: sample.count }
     }
 
-    tally.add(sample.frames.filter_map(frame => ids[frame]), counts)
+    tally.add(sample.frames.filter_map(frame => batch_ids[frame]), counts)
   }
 }
