@@ -19,10 +19,17 @@ pub type Batch {
   pub readonly samples: List<PackedSample>,
   pub readonly total: Int,
 }
+  claim @total == @samples.sum(sample => sample.count)
 
 pub fn Batch.new(samples: [Sample]) -> Batch {
+  // Samples are refused only if there are too many, and otherwise they're all kept.
+  claim succeeds == (samples.sum(sample => sample.count) <= max_samples)
+  claim if succeeds { result.total == samples.sum(sample => sample.count) }
+
   var positions = Map<Text, u32>(), packed = List<PackedSample>(), total = 0
-  for sample in samples {
+  for at, sample in samples {
+    invariant total == samples[..at].sum(done => done.count) and total <= max_samples
+
     total += sample.count
     if total > max_samples {
       fail Refusal(:over_limit, "a run holds {max_samples} samples")

@@ -92,7 +92,5 @@ fn callers(request: Callers) -> Work {
 fn resolve(text: Str) -> Place {
   unknown = Refusal(:unknown_handle, "no node has that handle")
   handle = Handle.parse(text) else fail unknown
-  tree = Trees.get(handle.tree)
-  node = tree.find_node(handle.start, handle.depth) else fail unknown
-  Place { tree_id: handle.tree, tree, node }
+  Place.find(Trees.get(handle.tree), handle) else fail unknown
 }

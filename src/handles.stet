@@ -1,6 +1,6 @@
 // A connection's open trees, and the handles that name their nodes. A handle says where its node
 // is in a tree that never changes, so the server keeps nothing for it, and it can't go stale.
-must not panic
+must only panic explicitly
 
 import ./refusal { Refusal }
 import ./trees { Tree }

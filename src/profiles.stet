@@ -11,6 +11,7 @@ pub type Profile {
   pub readonly stacks: Frozen<List<Stack>>,
   pub readonly total: Counts,
 }
+  claim @total.is_total_of(@stacks.value)
 
 // `baseline` is empty if the run isn't compared with another.
 pub fn Profile.new(
@@ -18,6 +19,10 @@ pub fn Profile.new(
   baseline: [Frozen<Batch>],
   hidden: Hidden = Hidden {},
 ) -> Profile {
+  // **Hiding.** Whatever is hidden, the profile has every sample of both runs.
+  claim result.total.run == run.sum(batch => batch.total)
+  claim result.total.baseline == baseline.sum(batch => batch.total)
+
   names = visible_names(run + baseline, hidden)
   var ids = Map<Text, FunctionId>()
   for at, name in names { ids[name] = FunctionId(at) }
@@ -50,8 +55,20 @@ type Side = run | baseline
 
 // Leaves out the frames whose functions aren't in `ids`. A stack that has none left still counts.
 fn add_batch(edit tally: Tally, batch: Batch, ids: Map<Text, FunctionId>, side: Side) {
+  claim tally.run_samples()
+    == (old tally).run_samples() + if side is :run { batch.total } else { 0 }
+  claim tally.baseline_samples()
+    == (old tally).baseline_samples() + if side is :baseline { batch.total } else { 0 }
+
   batch_ids: List<FunctionId?> = batch.names.map(name => ids.get(name))
-  for sample in batch.samples {
+  for at, sample in batch.samples {
+    invariant tally.run_samples()
+      == (old tally).run_samples()
+        + if side is :run { batch.samples[..at].sum(done => done.count) } else { 0 }
+    invariant tally.baseline_samples()
+      == (old tally).baseline_samples()
+        + if side is :baseline { batch.samples[..at].sum(done => done.count) } else { 0 }
+
     counts = match side {
       :run => Counts { run: sample.count }
       :baseline => Counts { baseline: sample.count }

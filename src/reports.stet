@@ -32,7 +32,16 @@ pub data Page { offset: Size, limit: Size }
 fn Page.select<T>(self, items: [T]) -> [T] { items[min(@offset, items.size)..].first_items(@limit) }
 
 // What a handle stands for.
-pub data Place { tree_id: Size, tree: Frozen<Tree>, node: Node }
+pub type Place {
+  pub readonly tree_id: Size,
+  pub readonly tree: Frozen<Tree>,
+  pub readonly node: Node,
+}
+  claim @tree.has_node(@node)
+
+pub fn Place.find(tree: Frozen<Tree>, handle: Handle) -> Place? {
+  Place { tree_id: handle.tree, tree, node: try tree.find_node(handle.start, handle.depth) }
+}
 
 data NodeReport { handle: Text, function: Text?, figures: format.Flat<Figures>, has_children: Bool }
 

@@ -47,8 +47,7 @@ fn counts_at(report: json.Node, field: Str) -> (Int, Int) {
 
 fn Subject.place_of(self, report: json.Node) -> Place {
   handle = Handle.parse(report.at("handle").text()) else panic("a handle doesn't parse")
-  node = @tree.find_node(handle.start, handle.depth) else panic("a handle names no node")
-  Place { tree_id: 1, tree: @tree, node }
+  Place.find(@tree, handle) else panic("a handle names no node")
 }
 
 const everything = Page { offset: 0, limit: 1000 }

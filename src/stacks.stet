@@ -22,7 +22,16 @@ pub fn Counts.scaled_growth(self, whole: Counts) -> i128 {
 
 pub data Stack { frames: List<FunctionId>, counts: Counts }
 
+pub spec fn run_samples(stacks: [Stack]) -> Int { stacks.sum(stack => stack.counts.run) }
+pub spec fn baseline_samples(stacks: [Stack]) -> Int { stacks.sum(stack => stack.counts.baseline) }
+
+pub spec fn Counts.is_total_of(self, stacks: [Stack]) -> Bool {
+  @run == run_samples(stacks) and @baseline == baseline_samples(stacks)
+}
+
 pub fn total_of(stacks: [Stack]) -> Counts {
+  claim result.is_total_of(stacks)
+
   Counts {
     run: stacks.sum(stack => stack.counts.run),
     baseline: stacks.sum(stack => stack.counts.baseline),
@@ -46,15 +55,27 @@ pub fn fold_recursion(frames: [FunctionId]) -> List<FunctionId> {
 // Collects stacks, and merges those that have the same frames.
 pub type Tally { counts: Map<List<FunctionId>, Counts> }
 
-pub fn Tally.new() -> Tally { Tally { counts: Map() } }
+pub spec fn Tally.run_samples(self) -> Int { @counts.values().sum(counts => counts.run) }
+pub spec fn Tally.baseline_samples(self) -> Int { @counts.values().sum(counts => counts.baseline) }
+
+pub fn Tally.new() -> Tally {
+  claim result.run_samples() == 0 and result.baseline_samples() == 0
+
+  Tally { counts: Map() }
+}
 
 pub fn Tally.add(edit self, frames: [FunctionId], counts: Counts) {
+  claim @run_samples() == (old self).run_samples() + counts.run
+  claim @baseline_samples() == (old self).baseline_samples() + counts.baseline
+
   edit sum = @counts.get_or_insert(frames, Counts {})
   sum = sum.plus(counts)
 }
 
 // Returns the stacks in dictionary order, which puts those that begin alike next to each other.
 pub fn Tally.sorted_stacks(self) -> List<Stack> {
+  claim run_samples(result) == @run_samples() and baseline_samples(result) == @baseline_samples()
+
   var stacks = @counts.entry_list().map(entry => Stack { frames: entry.key, counts: entry.value })
   stacks.sort_with((a, b) => a.frames < b.frames)
   stacks
