@@ -20,6 +20,14 @@ pub fn Handle.parse(text: Str) -> Handle? {
 fn parse_size(text: Str) -> Size? { Size.of(try text.parse_digits(10)) }
 
 pub type OpenTrees { trees: Map<Int, Frozen<Tree>>, last_id: Size }
+  claim every id, _ in @trees { id <= @last_id }
+
+  // **Handles.** An id that's been given out keeps its tree until it's closed, and gets no other.
+  claim every method {
+    @last_id >= old @last_id and every id, tree in @trees {
+      id > old @last_id or ((old @trees).has(id) and identical(tree, (old @trees)[id]))
+    }
+  }
 
 pub shared port Trees = OpenTrees { add, get, close, is_empty }
 
@@ -27,6 +35,9 @@ pub fn OpenTrees.new() -> OpenTrees { OpenTrees { trees: Map(), last_id: 0 } }
 
 // Returns the tree's id, which no other tree of this connection has ever had.
 pub fn OpenTrees.add(edit self, tree: Frozen<Tree>) -> Size fails Refusal {
+  claim every id, _ in old @trees { @trees.has(id) }
+  claim if succeeds { result > old @last_id and identical(@trees[result], tree) }
+
   if @trees.size >= max_open_trees {
     fail Refusal(:over_limit, "a connection holds {max_open_trees} open trees")
   }
@@ -37,10 +48,17 @@ pub fn OpenTrees.add(edit self, tree: Frozen<Tree>) -> Size fails Refusal {
 }
 
 pub fn OpenTrees.get(self, id: Int) -> Frozen<Tree> fails Refusal {
+  claim succeeds == @trees.has(id)
+  claim if succeeds { identical(result, @trees[id]) }
+
   @trees.get(id) else fail unknown_tree(id)
 }
 
 pub fn OpenTrees.close(edit self, id: Int) fails Refusal {
+  claim every other: Int {
+    @trees.has(other) == (other != id and (old @trees).has(other))
+  }
+
   if @trees.swap_remove(id) is none { fail unknown_tree(id) }
 }
 

@@ -4,8 +4,19 @@ import ./stacks { Counts, Stack }
 
 pub type Measure = samples | growth
 
+// For growth, this is run / whole.run - baseline / whole.baseline, without its denominator.
+pub spec fn Measure.exact(self, counts: Counts, whole: Counts) -> Int {
+  if self is :samples {
+    counts.run
+  } else {
+    counts.run * whole.baseline - counts.baseline * whole.run
+  }
+}
+
 // `whole` is all the samples of the run and of its baseline.
 fn Measure.score(self, counts: Counts, whole: Counts) -> i128 {
+  claim result == @exact(counts, whole)
+
   match self {
     :samples => counts.run
     :growth => counts.scaled_growth(whole)
@@ -17,6 +28,30 @@ pub data Ranked { at: Size, score: i128 }
 
 // Returns the best `limit` of the paths that score above zero, best first. Ties keep their order.
 pub fn top_paths(paths: [Stack], measure: Measure, whole: Counts, limit: Size) -> List<Ranked> {
+  // **Ranking.** Each result has its true score, above zero, and they're in order.
+  claim result.size <= limit
+  claim every found in result {
+    found.at < paths.size
+      and found.score == measure.exact(paths[found.at].counts, whole)
+      and found.score > 0
+  }
+
+  claim every i in 0..result.size {
+    every j in 0..i { result[j].score >= result[i].score }
+  }
+
+  claim every i in 0..result.size {
+    every j in 0..i { result[j].at != result[i].at }
+  }
+
+  // A path that scores is left out only if the list is full of others that are at least as good.
+  claim every at, path in paths {
+    measure.exact(path.counts, whole) <= 0
+      or result.any(found => found.at == at)
+      or (result.size == limit
+        and result.all(found => found.score >= measure.exact(path.counts, whole)))
+  }
+
   var ranked = List<Ranked>()
   for at, path in paths {
     score = measure.score(path.counts, whole)

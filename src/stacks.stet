@@ -29,6 +29,20 @@ pub spec fn Counts.is_total_of(self, stacks: [Stack]) -> Bool {
   @run == run_samples(stacks) and @baseline == baseline_samples(stacks)
 }
 
+// These count a stack's samples once if it has the function, however many times it has it.
+pub spec fn run_samples_with(stacks: [Stack], function: FunctionId) -> Int {
+  stacks.sum(stack => if stack.frames.has(function) { stack.counts.run } else { 0 })
+}
+
+pub spec fn baseline_samples_with(stacks: [Stack], function: FunctionId) -> Int {
+  stacks.sum(stack => if stack.frames.has(function) { stack.counts.baseline } else { 0 })
+}
+
+pub spec fn Counts.is_total_with(self, stacks: [Stack], function: FunctionId) -> Bool {
+  @run == run_samples_with(stacks, function)
+    and @baseline == baseline_samples_with(stacks, function)
+}
+
 pub fn total_of(stacks: [Stack]) -> Counts {
   claim result.is_total_of(stacks)
 
@@ -40,11 +54,30 @@ pub fn total_of(stacks: [Stack]) -> Counts {
 
 // Cuts out each stretch that leads from a function back to itself, so `a b a c` becomes `a c`.
 pub fn fold_recursion(frames: [FunctionId]) -> List<FunctionId> {
+  // No function is left twice, and the sample stays with the function that was running.
+  claim every i in 0..result.size {
+    every j in 0..i { result[i] != result[j] }
+  }
+
+  claim result.last() == frames.last()
+
   var innermost = Map<FunctionId, Size>()
-  for at, function in frames { innermost[function] = at }
+  for at, function in frames {
+    invariant every i in 0..at {
+      innermost.get(frames[i]) is some(last) and i <= last < at and frames[last] == frames[i]
+    }
+
+    innermost[function] = at
+  }
 
   var folded = List<FunctionId>(), next = 0
   while next < frames.size {
+    invariant 0 <= next <= frames.size and folded.last() == frames[..next].last()
+    invariant every i in 0..folded.size { innermost.get(folded[i]) is some(last) and last < next }
+    invariant every i in 0..folded.size {
+      every j in 0..i { folded[i] != folded[j] }
+    }
+
     folded.push(frames[next])
     next = innermost[frames[next]] + 1
   }

@@ -42,8 +42,17 @@ fn folded_paths(stacks: [Stack]) -> List<Stack> {
 // Returns a tree of the same profile that leads outward from a function, to its callers and then
 // theirs. Each sample that has the function is followed once, from its innermost call.
 pub fn Tree.callers_of(self, callee: FunctionId) -> Tree {
+  // The root's total is the function's total, so recursion counts nothing twice here either.
+  claim run_samples(result.paths.value) == stacks.run_samples_with(@profile.stacks.value, callee)
+  claim baseline_samples(result.paths.value)
+    == stacks.baseline_samples_with(@profile.stacks.value, callee)
+
   var tally = Tally()
-  for stack in @profile.stacks.value {
+  for done, stack in @profile.stacks.value {
+    invariant tally.run_samples() == stacks.run_samples_with(@profile.stacks[..done], callee)
+    invariant tally.baseline_samples()
+      == stacks.baseline_samples_with(@profile.stacks[..done], callee)
+
     innermost = stack.frames.find_last_where(function => function == callee) else continue
     calls = stack.frames[..innermost + 1]
     var callers = if @folds { fold_recursion(calls) } else { copy calls }
