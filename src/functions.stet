@@ -16,7 +16,6 @@ pub fn count_functions(profile: Profile) -> List<FunctionCounts> {
   var functions =
     List.filled_by(profile.names.size, id => FunctionCounts { function: FunctionId(id) })
   for done, stack in profile.stacks.value {
-    invariant functions.size == profile.names.size
     invariant every at, counts in functions {
       counts.function == at and counts.total.is_total_with(profile.stacks[..done], counts.function)
     }

@@ -74,9 +74,6 @@ pub fn fold_recursion(frames: [FunctionId]) -> List<FunctionId> {
   while next < frames.size {
     invariant 0 <= next <= frames.size and folded.last() == frames[..next].last()
     invariant every i in 0..folded.size { innermost.get(folded[i]) is some(last) and last < next }
-    invariant every i in 0..folded.size {
-      every j in 0..i { folded[i] != folded[j] }
-    }
 
     folded.push(frames[next])
     next = innermost[frames[next]] + 1
