@@ -277,8 +277,8 @@ test "a search streams the paths whose share grew, greatest first" with scenario
 }
 
 // Starts a search of 100 long paths for viewer "a", which is far more than its socket holds, and
-// reads only the beginning. Then sends more requests, and returns all the lines.
-fn during_long_search(requests: [Text]) -> List<Text> {
+// returns the little that the viewer read before it stopped.
+fn stall_long_search() -> List<u8> {
   upload("old", ["main 1"])
   upload(
     "new",
@@ -289,6 +289,12 @@ fn during_long_search(requests: [Text]) -> List<Text> {
   search = `{"id":9,"op":"search","handle":"1.0.0"}` + "\n"
   beginning = write_bytes_until("a", search, 0s, _ => true).bytes()
   wait(1s)
+  beginning
+}
+
+// Sends more requests while that search is under way, and returns all the lines.
+fn during_long_search(requests: [Text]) -> List<Text> {
+  beginning = stall_long_search()
   rest = write_bytes("a", requests.map(line => "{line}\n").join(""), 1s).bytes()
   (beginning + rest).utf8_lossy().lines().map(line => copy line)
 }
@@ -319,6 +325,33 @@ test "a canceled search sends no more items, and its id is taken until it ends" 
     ]
     expect send("a", [`{"id":9,"op":"paths","handle":"1.0.0","limit":1}`]).last()
       == `{"id":9,"ok":{"count":1}}`
+  })
+}
+
+test "a viewer that stops reading holds up neither others nor a shutdown" with scenarios {
+  with_server(() => {
+    _ = stall_long_search()
+    expect ask("b", `"op":"open","run":"old"`).contains(`"total":1,`)
+
+    since = checkpoint()
+    send_sigterm()
+    expect since.exit_codes() == [0]
+    expect checkpoint().at - since.at <= 4000
+  })
+}
+
+test "a tree that's opened during uploads has each of them whole or not at all" with scenarios {
+  with_server(() => {
+    upload("new", ["left 1", "right 1"])
+    (root, _) = simulate(
+      only: [],
+      () => tasks.all(
+        () => open(`"run":"new"`),
+        () => tasks.map_index(2, i => ask("viewer-{i}", upload_of("new", ["left 1", "right 1"]))),
+      ),
+    )
+    totals = json.parse(expand(root)).at("children").items().map(child => child.at("total").int())
+    expect totals is [1, 1] | [2, 2] | [3, 3]
   })
 }
 
