@@ -9,6 +9,7 @@ import json
 import os
 import socket
 import subprocess
+import threading
 import time
 
 PORT = int(os.environ["PORT"])
@@ -104,6 +105,21 @@ def deepest_stack():
         assert viewer.timed("callers", tree=opened["tree"], function=stack[-1])["root"]["total"] == 1
 
 
+def flood_of_requests():
+    """A viewer sends requests as fast as it can, and each gets one reply."""
+    viewer = Viewer()
+    viewer.ask("upload", run="small", samples=[{"stack": ["main"]}])
+    root = viewer.ask("open", run="small")["root"]["handle"]
+    requests = []
+    sender = threading.Thread(
+        target=lambda: requests.extend(viewer.send("expand", handle=root) for _ in range(20_000))
+    )
+    sender.start()
+    replies = [viewer.receive() for _ in range(20_000)]
+    sender.join()
+    assert sorted(reply["id"] for reply in replies if reply["ok"]["count"] == 1) == requests
+
+
 def ends_of_connections():
     viewer = Viewer()
     viewer.socket.sendall(b" " * (MAX_LINE + 2) + b"\n")
@@ -133,6 +149,14 @@ def short_of_memory():
         viewer.ask("close", tree=tree)
     assert viewer.ask("open", run="wide")["root"]["total"] == 100_000
 
+    # Viewers that leave partway through a stream take their trees with them.
+    for _ in range(2 * len(trees)):
+        leaver = Viewer()
+        leaver.send("paths", handle=leaver.ask("open", run="wide")["root"]["handle"], limit=100_000)
+        assert "item" in leaver.receive()
+        leaver.lines.close()
+        leaver.socket.close()
+
     uploads = 0
     while isinstance(summary := viewer.ask("upload", run=str(uploads), samples=samples), dict):
         uploads += 1
@@ -142,6 +166,7 @@ def short_of_memory():
 with server():
     largest_runs()
     deepest_stack()
+    flood_of_requests()
     ends_of_connections()
 
 with server(STET_MEMORY="256M"):
