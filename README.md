@@ -1,6 +1,96 @@
 # Where the Time Went
 
-A profile server. A viewer uploads stack samples over TCP, as lines of JSON.
+A profile server. A viewer uploads stack samples over TCP, and browses them as call trees whose
+branches are worked out only when they're opened. It can hide functions, fold recursion, follow a
+function's callers, compare two runs, and search for the paths whose share of the time grew most.
 
     stet build
     tmp/main --port 7070
+
+It listens on 127.0.0.1, has no sign-in, and keeps its runs in memory until it stops.
+
+## A first session
+
+Connect with a tool such as `nc 127.0.0.1 7070`, and send the lines after `>`, one at a time.
+
+    > {"id":1,"op":"upload","run":"monday","samples":[{"stack":["main","step"],"count":6},{"stack":["main","save"],"count":2}]}
+    {"id":1,"ok":{"run":"monday","samples":8,"stacks":2,"frames":4}}
+    > {"id":2,"op":"upload","run":"friday","samples":[{"stack":["main","step"],"count":6},{"stack":["main","save"],"count":2},{"stack":["main","step","split","split","std::sort"],"count":8}]}
+    {"id":2,"ok":{"run":"friday","samples":16,"stacks":3,"frames":9}}
+    > {"id":3,"op":"open","run":"friday","baseline":"monday","hide":["main"],"hide_prefixes":["std::"],"fold":true}
+    {"id":3,"ok":{"tree":1,"root":{"handle":"1.0.0","total":16,"own":0,"baseline":{"total":8,"own":0},"growth":0,"has_children":true}}}
+    > {"id":4,"op":"expand","handle":"1.0.0","limit":1}
+    {"id":4,"ok":{"count":2,"children":[{"handle":"1.1.1","function":"step","total":14,"own":6,"baseline":{"total":6,"own":6},"growth":0.125,"has_children":true}]}}
+    > {"id":5,"op":"search","handle":"1.0.0"}
+    {"id":5,"item":{"handle":"1.2.2","path":["step","split"],"samples":8,"baseline":0,"growth":0.5}}
+    {"id":5,"ok":{"count":1}}
+
+## The protocol
+
+Each line is a JSON object. A request has an integer `id` and an `op`. It gets one final reply with
+that id, which has either `ok` or `error`, and a stream sends its `item` lines before that. Requests
+start in the order they're sent, but run at the same time, so replies can come in any order.
+
+| `op` | Fields (`?` is optional) | `ok` |
+|-|-|-|
+| `upload` | `run`, `samples`: a list of `{stack, count?}`, outermost function first | the run's `samples`, `stacks` and `frames` so far |
+| `runs` | | `runs`: the same for every run |
+| `delete` | `run` | |
+| `open` | `run`, `baseline?`, `hide?` (names), `hide_prefixes?`, `fold?` | a new `tree`, and its `root` node |
+| `expand` | `handle`, `offset?`, `limit?` | a page of `children`, and the `count` of all of them |
+| `functions` | `tree`, `offset?`, `limit?` | a page of `functions`, and the `count` of all of them |
+| `callers` | `tree`, `function` | a new `tree`, whose `root` is the function and whose children are its callers |
+| `paths` | `handle`, `limit?` | streams the busiest paths through that node, then their `count` |
+| `search` | `handle`, `limit?` | streams the paths through it whose share grew most, then their `count` |
+| `cancel` | `request`: an id | |
+| `close` | `tree` | |
+
+- **A tree is a snapshot.** Later uploads and deletions don't change it, so open another to see
+  them. Trees and handles belong to their connection. Treat a handle as an opaque string.
+- **A node** has the samples that passed through it (`total`) and those that ended there (`own`).
+  **A function** has the same, over the whole run. **A path** has the `samples` that ended there.
+- **With a baseline,** each of those also has the `baseline`'s counts, and `growth`: its share of
+  the run minus its share of the baseline. Pages then list what grew most first, and otherwise the
+  busiest. Ties go by name.
+- **A hidden function's** own samples go to its nearest visible caller, or else to the root.
+- **Folding** cuts out each loop, so `a a b` becomes `a b`, and `a b a c` becomes `a c`.
+- **An error** has a `message` and a `code`: `bad_request`, `unknown_run`, `unknown_tree`,
+  `unknown_handle`, `unknown_function`, `no_baseline`, `over_limit`, `duplicate_id`, `canceled`, or
+  `failed` for a bug. If its `id` is null, the server reads no more from the connection.
+
+`count` is 1 by default and `limit` is 100. NOTES.md has the quotas and the finer rules.
+
+## What's proved
+
+These hold in both runs of a comparison, for the functions that work out the answers.
+- A node's samples equal its own plus its children's.
+- A function's total counts each sample that has the function exactly once, and so does the root of
+  its tree of callers.
+- A tree's root has all the samples of the uploads that it was built from, whatever is hidden or
+  folded. A folded stack has no function twice, and ends in the function that it ended in before.
+- The busiest paths and the search are in exact order, with no path twice. The search has only paths
+  whose share grew, and leaves one out only when its limit is filled with others that grew as much.
+- A tree's id stands for the same unchanging tree until it's closed, and is never given to another
+  on that connection.
+
+## What's only tested
+
+- That a stack keeps just its visible functions, that each sample is under the right node, that a
+  handle leads back to its node, and the replies' order and figures. These are compared with a slow
+  model on generated runs.
+- Paging, snapshots, the quotas, concurrent requests and viewers, streaming, canceling and shutdown,
+  mostly on a simulated network.
+- The largest runs and lines, and running short of memory, which test/limits.py tries on the built
+  server. Comparing two runs of a million distinct stacks takes about 2 s to open.
+
+Overflow and indexes are checked at run time. A failed check ends its request or its connection.
+
+## The code
+
+| In src/ | |
+|-|-|
+| batches, runs | uploads, and the runs that connections share |
+| stacks, profiles, trees | a snapshot without its hidden functions, and its call tree |
+| functions, rankings, reports | the answers |
+| protocol, refusal, commands | the requests, and the first step of each |
+| talk, jobs, effort, outbox, handles | a connection, its background work and its state |
