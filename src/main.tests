@@ -81,6 +81,34 @@ test "an upload that's refused adds nothing" with scenarios {
   })
 }
 
+test "a name's size is counted in bytes, up to its limit and no further" with scenarios {
+  with_server(() => {
+    longest_run = "é".repeat(128)
+    longest_function = "é".repeat(2048)
+    for run in ["", "{longest_run}x"] {
+      expect ask("a", upload_of(run, ["main 1"])) == "bad_request"
+    }
+
+    expect ask("a", upload_of("new", ["main 1", "{longest_function}x 1"])) == "bad_request"
+    expect ask("a", `"op":"upload","run":"new","samples":[{"stack":[""]}]`) == "bad_request"
+    expect ask("a", `"op":"runs"`) == `{"runs":[]}`
+
+    upload("r", ["f 1"])
+    expect brief(expand(open(`"run":"r"`))) == ["f 1/1"]
+    upload(longest_run, ["{longest_function} 1"])
+    expect brief(expand(open("\"run\":\"{longest_run}\""))) == ["{longest_function} 1/1"]
+  })
+}
+
+test "names are compared byte for byte" with scenarios {
+  with_server(() => {
+    upload("new", ["step 1", "Step 1", "\u{e9} 1", "e\u{301} 1", "STEP 1"])
+    expect ask("a", `"op":"open","run":"New"`) == "unknown_run"
+    expect brief(expand(open(`"run":"new","hide":["STEP"],"hide_prefixes":["st "]`)))
+      == ["Step 1/1", "e\u{301} 1/1", "step 1/1", "\u{e9} 1/1"]
+  })
+}
+
 test "viewers that upload at once are each counted once" with scenarios {
   with_server(() => {
     totals = simulate(only: [], () => tasks.map_index(3, i => {
@@ -102,6 +130,39 @@ test "a tree is opened and expanded a page at a time, with the busiest first" wi
     expect brief(expand("1.0.1", `,"offset":1,"limit":1`)) == ["load 2/2"]
     expect expand("1.0.1", `,"offset":9`) == `{"count":3,"children":[]}`
     expect ask("a", `"op":"open","run":"old"`) == "unknown_run"
+  })
+}
+
+test "a page has 100 items unless it asks for 1 to 1,000" with scenarios {
+  with_server(() => {
+    names = List.filled_by(1001, i => "f{i.zero_pad(4)}")
+    upload("new", names.map(name => "{name} 1").map(stack => stack[..]))
+    _ = open(`"run":"new"`)
+
+    all = names.map(name => "{name} 1/1")
+    (request, list) = each(
+      (`"op":"expand","handle":"1.0.0"`, "children"),
+      (`"op":"functions","tree":1`, "functions"),
+    )
+    expect brief(ask("a", request), list) == all[..100]
+    expect brief(ask("a", "{request},\"limit\":1000"), list) == all[..1000]
+    expect brief(ask("a", "{request},\"limit\":1000,\"offset\":1000"), list) == all[1000..]
+    for page in [`"limit":0`, `"limit":1001`, `"offset":-1`] {
+      expect ask("a", "{request},{page}") == "bad_request"
+    }
+  })
+}
+
+test "a tree hides up to 256 prefixes" with scenarios {
+  with_server(() => {
+    upload("new", ["lib0::a main lib255::b lib256::c 1"])
+    prefixes = List.filled_by(257, i => "lib{i}::")
+    expect ask("a", "\"op\":\"open\",\"run\":\"new\",\"hide_prefixes\":{json.encode(prefixes)}")
+      == "bad_request"
+
+    _ = open("\"run\":\"new\",\"hide_prefixes\":{json.encode(copy prefixes[..256])}")
+    expect brief(ask("a", `"op":"functions","tree":1`), "functions")
+      == ["lib256::c 1/1", "main 0/1"]
   })
 }
 
@@ -362,6 +423,62 @@ test "a silent viewer is dropped only if it has no open tree" with scenarios {
     wait(2h)
     expect write_bytes("uploader", "", 1s).is_closed()
     expect brief(expand(root)) == ["main 1/1"]
+  })
+}
+
+test "a viewer that has nothing open may be silent for just under 60 s" with scenarios {
+  with_server(() => {
+    expect ask("a", `"op":"runs"`) == `{"runs":[]}`
+    wait(58s)
+    expect not write_bytes("a", "", 1s).is_closed()
+    expect write_bytes("a", "", 2s).is_closed()
+  })
+}
+
+// Sends the start of a request, and then a space every second for this long. Returns whether the
+// request is answered once it's complete.
+fn is_slow_line_answered(seconds: Size) -> Bool {
+  _ = write_bytes("a", `{"id":1,"op":"runs"`, 0s)
+  end = checkpoint().at + seconds * 1000
+  while checkpoint().at < end {
+    if write_bytes("a", " ", 1s).is_closed() { return false }
+  }
+
+  write_bytes("a", "}\n", 1s).bytes().starts_with(`{"id":1,"ok":`)
+}
+
+test "a line has 60 s to arrive, even if its bytes keep coming" with scenarios {
+  with_server(() => {
+    upload("new", ["main 1"])
+    if each(false, true) { _ = open(`"run":"new"`) }
+    expect is_slow_line_answered(58)
+    expect is_slow_line_answered(58)
+    expect not is_slow_line_answered(61)
+  })
+}
+
+test "a line that stops partway ends the connection after 60 s, though it has a tree"
+    with scenarios {
+  with_server(() => {
+    upload("new", ["main 1"])
+    _ = open(`"run":"new"`)
+    wait(1h)
+    expect not write_bytes("a", `{"id":1,"op":`, 59s).is_closed()
+    expect write_bytes("a", "", 2s).is_closed()
+  })
+}
+
+test "a viewer is dropped once it has read nothing for 60 s" with scenarios {
+  with_server(() => {
+    beginning = stall_long_search()
+    (pause, is_dropped) = each((57s, false), (61s, true))
+    wait(pause)
+
+    rest = write_bytes("a", "", 1s)
+    expect rest.is_closed() == is_dropped
+    expect (beginning + rest.bytes()).ends_with(`{"id":9,"ok":{"count":100}}` + "\n")
+      == not is_dropped
+    expect ask("b", `"op":"open","run":"old"`).contains(`"total":1,`)
   })
 }
 

@@ -121,6 +121,13 @@ def flood_of_requests():
 
 
 def ends_of_connections():
+    # A line holds exactly 4 MiB, apart from its newline.
+    viewer = Viewer()
+    viewer.socket.sendall(b'{"id":1,"op":"runs"}'.ljust(MAX_LINE) + b"\n")
+    assert "ok" in viewer.receive()
+    viewer.socket.sendall(b'{"id":2,"op":"runs"}'.ljust(MAX_LINE + 1) + b"\n")
+    assert viewer.receive()["error"]["code"] == "over_limit" and viewer.lines.read() == b""
+
     viewer = Viewer()
     viewer.socket.sendall(b" " * (MAX_LINE + 2) + b"\n")
     assert viewer.receive()["error"]["code"] == "over_limit" and viewer.lines.read() == b""
