@@ -389,6 +389,16 @@ test "a canceled search sends no more items, and its id is taken until it ends" 
   })
 }
 
+test "a bad request that reuses a search's id isn't taken for that search's reply" with scenarios {
+  with_server(() => {
+    lines = during_long_search([`{"id":9,"op":"dance"}`])
+    expect lines.filter(line => not line.starts_with(`{"id":9,"item"`)) == [
+      `{"id":9,"error":{"code":"duplicate_id","message":"an unanswered request has this id"}}`,
+      `{"id":9,"ok":{"count":100}}`,
+    ]
+  })
+}
+
 test "a viewer that stops reading holds up neither others nor a shutdown" with scenarios {
   with_server(() => {
     _ = stall_long_search()

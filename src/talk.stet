@@ -68,10 +68,10 @@ fn read_requests(edit connection: listener.Connection, start_job: fn(take Job) -
     }
 
     match parse(line else continue) {
-      :request(id, command) => if start_request(id, command) is some(job) and not start_job(job) {
-        fail listener.EndReason.aborted
+      :request(id, command) => if admit(id) and start_request(id, command) is some(job) {
+        if not start_job(job) { fail listener.EndReason.aborted }
       }
-      :refused(id, why) => Replies.send(error_line(id, why))
+      :refused(id, why) => if admit(id) { Replies.finish(id, error_line(id, why)) }
 
       // The client may be speaking some other protocol, so its later lines mustn't run.
       :not_a_request(why) => return Replies.send(error_line(none, why))
@@ -84,13 +84,16 @@ fn parse(line: [u8]) -> protocol.Line {
   contained(() => compute(() => protocol.parse(line))) catch why { protocol.refuse(line, why) }
 }
 
+// Refuses a request whose id is in use, whatever else is wrong with it. The viewer would take any
+// other error for the final reply of the request that has the id.
+fn admit(id: Int) -> Bool {
+  if Replies.begin(id) { return true }
+  Replies.send(error_line(id, Refusal(:duplicate_id, "an unanswered request has this id")))
+  false
+}
+
 // Either answers the request, or returns the job that will.
 fn start_request(id: Int, command: Command) -> Job? {
-  if not Replies.begin(id) {
-    Replies.send(error_line(id, Refusal(:duplicate_id, "an unanswered request has this id")))
-    return none
-  }
-
   outcome = commands.start(id, command) catch why { :reply(error_line(id, why)) }
   match take outcome {
     :later(work) => Job { id, work }
