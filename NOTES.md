@@ -10,6 +10,9 @@
   `a c`. The tree then doesn't show `b` for those samples, but `b`'s total still counts them.
 - **Who may see a run?** The spec has one user, so there's no sign-in, and the server listens only
   on the loopback address.
+- **Should a line's 60 s keep running while its viewer is being sent replies?** Here they start again
+  at each write, as the listener counts them, so a viewer isn't dropped in the middle of a stream
+  that it's reading. It can make no new request until the line ends, so it can't keep that up.
 
 ## Rules that must always hold
 1. A node's samples are exactly its own plus its children's.
@@ -29,7 +32,8 @@
 - A connection holds 64 open trees, a page 1,000 items, and `hide_prefixes` 256 prefixes.
 - When memory runs short, a request that needs more is refused with `over_limit`.
 - With 32 requests unanswered, a connection's next one waits, even if it's a `cancel`.
-- A request that reuses an unanswered request's id gets `duplicate_id`, and the first one goes on.
+- A request that reuses an unanswered request's id gets `duplicate_id`, whatever else is wrong with
+  it, and the first one goes on.
 - A `cancel` always succeeds. Its target sends no more items, and ends with `canceled` unless it had
   already done its work.
 - Closing a tree doesn't stop the requests that are using it, or close a tree of callers made from it.
@@ -40,6 +44,7 @@
 - Shares are always of the whole run, even below a node or in a tree of callers.
 - An unknown field is a `bad_request`. After a line that has no integer id, even a blank one, or
   after the viewer closes its sending side, the earlier requests are answered and the connection ends.
-- A connection is dropped, with whatever it's owed, if a line is too long or takes 60 s to arrive,
-  or if the viewer reads none of its replies for 60 s. A shutdown gives it up to 4 s.
+- A connection is dropped, with whatever it's owed, if a line is too long or takes 60 s to arrive
+  (see the open questions), or if the viewer reads none of its replies for 60 s. A shutdown gives it
+  up to 4 s.
 - A connection that has no open tree and no unanswered request is dropped after 60 s of silence.

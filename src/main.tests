@@ -467,6 +467,19 @@ test "a line has 60 s to arrive, even if its bytes keep coming" with scenarios {
   })
 }
 
+test "a line's 60 s start again when its viewer is sent a reply" with scenarios {
+  with_server(() => {
+    _ = stall_long_search()
+    _ = write_bytes_until("a", `{"id":1,"op":"runs"`, 0s, _ => true)
+    wait(40s)
+    expect write_bytes("a", " ", 1s).bytes().ends_with(`{"id":9,"ok":{"count":100}}` + "\n")
+
+    wait(30s)
+    expect not write_bytes("a", " ", 28s).is_closed()
+    expect write_bytes("a", " ", 3s).is_closed()
+  })
+}
+
 test "a line that stops partway ends the connection after 60 s, though it has a tree"
     with scenarios {
   with_server(() => {

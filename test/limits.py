@@ -120,6 +120,23 @@ def flood_of_requests():
     assert sorted(reply["id"] for reply in replies if reply["ok"]["count"] == 1) == requests
 
 
+def most_unanswered_requests():
+    """A request is answered at once behind 31 long streams, but behind 32 it waits for one to end."""
+    viewer = Viewer()
+    viewer.ask("upload", run="flat", samples=[{"stack": [str(i)]} for i in range(20_000)])
+    root = viewer.ask("open", run="flat")["root"]["handle"]
+    for streams in (31, 32):
+        requests = [{"id": i, "op": "paths", "handle": root, "limit": 20_000} for i in range(streams)]
+        requests.append({"id": -1, "op": "cancel", "request": -2})
+
+        # A stream takes about 80 turns, and the server reads at least one of these lines in each.
+        viewer.socket.sendall("".join(json.dumps(request) + "\n" for request in requests).encode())
+        finals = (json.loads(line) for line in viewer.lines if b'"item"' not in line)
+        answered = [reply["id"] for reply in itertools.islice(finals, len(requests)) if "ok" in reply]
+        assert sorted(answered) == list(range(-1, streams))
+        assert (answered[0] == -1) == (streams == 31), answered
+
+
 def ends_of_connections():
     # A line holds exactly 4 MiB, apart from its newline.
     viewer = Viewer()
@@ -174,6 +191,7 @@ with server():
     largest_runs()
     deepest_stack()
     flood_of_requests()
+    most_unanswered_requests()
     ends_of_connections()
 
 with server(STET_MEMORY="256M"):
