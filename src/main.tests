@@ -3,6 +3,8 @@
 import json
 import tasks
 import server/scenarios { checkpoint, send_sigterm, wait, write_bytes, write_bytes_until }
+import ./model
+import ./sessions { Session, Step, Upload }
 
 fn with_server(scenario: fn()) { scenarios.run(main, settings: ["--port", "8090"], scenario) }
 
@@ -52,6 +54,27 @@ fn expand(handle: Str, options: Str = "") -> Text {
 fn brief(reply: Str, list: Str = "children") -> List<Text> {
   json.parse(reply).at(list).items().map(item => {
     "{item.at("function").text()} {item.at("own").int()}/{item.at("total").int()}"
+  })
+}
+
+type Steps = List<Step> where it.size <= 30
+
+test "two viewers' sessions agree with the model" (
+  friday: Upload,
+  monday: Upload,
+  options: model.Options,
+  steps: Steps,
+) with scenarios {
+  with_server(() => {
+    // Each viewer starts with a tree, so that every step has something to work on.
+    var session = Session()
+    session.play(:upload(:ann, :friday, friday))
+    session.play(:upload(:bo, :monday, monday))
+    session.play(:open(:bo, :monday, none, options))
+    session.play(:open(:ann, :friday, :monday, options))
+
+    for step in steps { session.play(step) }
+    session.check_everything()
   })
 }
 

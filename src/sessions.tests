@@ -1,0 +1,228 @@
+// Plays drawn requests from two viewers against the running server, and compares each reply with
+// the slow model. A viewer keeps every handle that it's given, and may use any of them later.
+import json
+import server/scenarios { write_bytes }
+import ./model { Drawn, Function, Model, Names, Options, Uploaded }
+
+const max_samples = 1_000_000_000_000_000
+
+pub type Viewer = ann | bo
+pub type RunName = friday | monday
+pub type Upload = List<Drawn> where 1 <= it.size <= 5
+pub type Few = Int where 0 <= it <= 3
+pub data Page { offset: Few, limit: Few } where limit > 0
+
+// A `pick` chooses one of the handles that have been given out, counting back from the latest.
+pub type Step =
+  | upload(Viewer, RunName, Upload)
+  | fill(Viewer, RunName, overflows: Bool)
+  | delete(Viewer, RunName)
+  | open(Viewer, RunName, baseline: RunName?, options: Options)
+  | expand(pick: u8, page: Page)
+  | functions(pick: u8, page: Page)
+  | callers(pick: u8, function: Function)
+  | rank(pick: u8, by_growth: Bool, limit: Few)
+  | close(pick: u8)
+
+data Held { viewer: Viewer, tree: Int, handle: Text, path: Names, model: Frozen<Model> }
+
+pub type Session {
+  runs: Map<RunName, List<Uploaded>> = Map(),
+  held: List<Held> = [],
+  closed: Set<(Viewer, Int)> = Set(),
+}
+
+pub fn Session.new() -> Session { Session {} }
+
+pub fn Session.play(edit self, step: Step) {
+  match step {
+    :upload(viewer, run, drawn) => @upload(viewer, run, drawn.map(sample => sample.uploaded()))
+    :fill(viewer, run, overflows) => {
+      count = max_samples - @samples_of(run).sum(sample => sample.count) + Int(overflows)
+      if 0 < count <= max_samples { @upload(viewer, run, [Uploaded { stack: ["step"], count }]) }
+    }
+    :delete(viewer, run) => {
+      reply = ask(viewer, "delete", "\"run\":\"{run.name}\"")
+      expect reply.code == if @runs.swap_remove(run) is none { "unknown_run" } else { "ok" }
+    }
+    :open(viewer, run, baseline, options) => @open(viewer, run, baseline, options)
+    :expand(pick, page) => @expand(@pick(pick), page)
+    :functions(pick, page) => @functions(@pick(pick), page)
+    :callers(pick, function) => @callers(@pick(pick), function)
+    :rank(pick, by_growth, limit) => @rank(@pick(pick), by_growth, limit)
+    :close(pick) => {
+      held = @pick(pick)
+      reply = ask(held.viewer, "close", "\"tree\":{held.tree}")
+      if @is_open(held, reply) { _ = @closed.add((held.viewer, held.tree)) }
+    }
+  }
+}
+
+// Lists the runs, and uses each handle once more.
+pub fn Session.check_everything(edit self) {
+  summaries = RunName.all.filter(run => @runs.has(run)).map(run => @summary_of(run))
+  expect ask(:ann, "runs", "").ok == "\{\"runs\":[{summaries.join(",")}]}"
+  for held in copy @held { @expand(held, Page { offset: 0, limit: 3 }) }
+}
+
+// ## Runs
+
+fn Session.samples_of(self, run: RunName?) -> List<Uploaded> {
+  if run is some(name) and @runs.get(name) is some(samples) { samples } else { [] }
+}
+
+fn Session.summary_of(self, run: RunName) -> Text {
+  json.object()
+    .put("run", run.name)
+    .put("samples", @runs[run].sum(sample => sample.count))
+    .put("stacks", @runs[run].size)
+    .put("frames", @runs[run].sum(sample => sample.stack.size))
+    .finish()
+}
+
+fn Session.upload(edit self, viewer: Viewer, run: RunName, samples: List<Uploaded>) {
+  items = samples.map(sample => "\{\"stack\":{json.encode(sample.stack)},\"count\":{sample.count}}")
+  reply = ask(viewer, "upload", "\"run\":\"{run.name}\",\"samples\":[{items.join(",")}]")
+
+  all = @samples_of(run) + samples
+  if all.sum(sample => sample.count) > max_samples {
+    expect reply.code == "over_limit"
+  } else {
+    @runs[run] = all
+    expect reply.ok == @summary_of(run)
+  }
+}
+
+// ## Trees
+
+fn Session.open(edit self, viewer: Viewer, run: RunName, baseline: RunName?, options: Options) {
+  var fields = "\"run\":\"{run.name}\",\"fold\":{options.folds}"
+  if baseline is some(other) { fields.add(",\"baseline\":\"{other.name}\"") }
+  if options.hide is some(function) { fields.add(",\"hide\":[\"{function.name}\"]") }
+  if options.hides_library { fields.add(`,"hide_prefixes":["lib_"]`) }
+
+  reply = ask(viewer, "open", fields)
+  if @runs.has(run) and @runs.has(baseline else run) {
+    @hold_root(viewer, reply, Model(@samples_of(run), @samples_of(baseline), options), none)
+  } else {
+    expect reply.code == "unknown_run"
+  }
+}
+
+fn Session.callers(edit self, source: Held, function: Function) {
+  reply = ask(source.viewer, "callers", "\"tree\":{source.tree},\"function\":\"{function.name}\"")
+  if not @is_open(source, reply) { return }
+
+  if source.model.callers_of(function.name) is some(model) {
+    @hold_root(source.viewer, reply, model, function)
+  } else {
+    expect reply.code == "unknown_function"
+  }
+}
+
+fn Session.hold_root(edit self, viewer: Viewer, reply: Reply, model: Model, callee: Function?) {
+  expect reply.code == "ok"
+  opened = json.parse(reply.ok)
+  tree = opened.at("tree").int()
+  expect not @held.any(held => held.viewer == viewer and held.tree == tree)
+
+  root = opened.at("root")
+  expect root.at("function").opt_text() == callee?.name
+  model.check_node(root, [])
+  handle = root.at("handle").text()
+  @held.push(Held { viewer, tree, handle, path: [], model: Frozen.of(model) })
+}
+
+fn Session.pick(self, pick: u8) -> Held { @held[@held.size - 1 - Int(pick) % @held.size] }
+
+// Returns whether a request's tree is open, and checks that it was refused if not.
+fn Session.is_open(self, held: Held, reply: Reply) -> Bool {
+  is_closed = @closed.has((held.viewer, held.tree))
+  expect (reply.code == "unknown_tree") == is_closed
+  not is_closed
+}
+
+// ## Questions about a tree
+
+fn Page.fields(self) -> Text { "\"offset\":{@offset},\"limit\":{@limit}" }
+
+fn Page.check(self, reply: json.Node, list: Str, all: Names) {
+  expect reply.at("count").int() == all.size
+  expect reply.at(list).items().map(item => item.at("function").text())
+    == List.filled_by(@limit, at => @offset + at).filter_map(at => all.get(at))
+}
+
+fn Session.expand(edit self, parent: Held, page: Page) {
+  reply = ask(parent.viewer, "expand", "\"handle\":\"{parent.handle}\",{page.fields()}")
+  if not @is_open(parent, reply) { return }
+
+  answer = json.parse(reply.ok)
+  page.check(answer.root(), "children", parent.model.children(parent.path))
+  for child in answer.at("children").items() {
+    path = parent.path + [child.at("function").text()]
+    parent.model.check_node(child, path)
+    @hold(Held { ..parent, handle: child.at("handle").text(), path })
+  }
+}
+
+fn Session.functions(self, held: Held, page: Page) {
+  reply = ask(held.viewer, "functions", "\"tree\":{held.tree},{page.fields()}")
+  if not @is_open(held, reply) { return }
+
+  answer = json.parse(reply.ok)
+  page.check(answer.root(), "functions", held.model.functions())
+  for function in answer.at("functions").items() { held.model.check_function(function) }
+}
+
+fn Session.rank(edit self, below: Held, by_growth: Bool, limit: Few) {
+  op = if by_growth { "search" } else { "paths" }
+  reply = ask(below.viewer, op, "\"handle\":\"{below.handle}\",\"limit\":{limit}")
+  if not @is_open(below, reply) { return }
+  if by_growth and not below.model.has_baseline() {
+    expect reply.code == "no_baseline"
+    return
+  }
+
+  paths = copy below.model.ranking(below.path, by_growth).first_items(limit)
+  expect reply.ok == "\{\"count\":{paths.size}}" and reply.items.size == paths.size
+  for at, path in paths {
+    item = json.parse(reply.items[at])
+    below.model.check_path(item.root(), path)
+    @hold(Held { ..below, handle: item.at("handle").text(), path })
+  }
+}
+
+// A node has one handle, however it's reached, and no other node has that one.
+fn Session.hold(edit self, new: Held) {
+  for held in @held {
+    if held.viewer != new.viewer { continue }
+    expect (held.handle == new.handle) == (held.tree == new.tree and held.path == new.path)
+    if held.handle == new.handle { return }
+  }
+
+  @held.push(new)
+}
+
+// ## The protocol
+
+// `code` is "ok" or an error's code. `ok` and `items` are JSON.
+data Reply { code: Text, ok: Text, items: List<Text> }
+
+// Checks that the request gets exactly one final reply, which comes last.
+fn ask(viewer: Viewer, op: Str, fields: Str) -> Reply {
+  request = "\{\"id\":7,\"op\":\"{op}\"{if fields.is_empty() { "" } else { "," }}{fields}}\n"
+  var lines =
+    write_bytes(viewer.name, request, 1s).bytes().utf8_lossy().lines().map(line => copy line)
+  expect lines.all(line => line.starts_with(`{"id":7,`))
+
+  final = json.parse(lines.pop() else panic("the request wasn't answered"))
+  expect final.at("ok").has_value() != final.at("error").has_value()
+  expect lines.all(line => line.starts_with(`{"id":7,"item":`))
+  items = lines.map(line => json.parse(line).at("item").json())
+  if final.at("ok").has_value() {
+    return Reply { code: "ok", ok: final.at("ok").json(), items }
+  }
+
+  expect items.is_empty()
+  Reply { code: final.at("error").at("code").text(), ok: "", items }
+}
