@@ -1,6 +1,6 @@
 // A profile is a snapshot of a run, and perhaps of a baseline, as one list of distinct stacks.
 import ./batches { Batch }
-import ./stacks { Counts, FunctionId, Stack, Tally, total_of }
+import ./stacks { Counts, FunctionId, is_ordered, Stack, Tally, total_of }
 
 // The functions to leave out. Their own samples go to the nearest caller that's left in.
 pub data Hidden { names: List<Text> = [], prefixes: List<Text> = [] }
@@ -12,6 +12,7 @@ pub type Profile {
   pub readonly total: Counts,
 }
   claim @total.is_total_of(@stacks.value)
+  claim is_ordered(@stacks.value)
 
 // `baseline` is empty if the run isn't compared with another.
 pub fn Profile.new(

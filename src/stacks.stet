@@ -22,6 +22,17 @@ pub fn Counts.scaled_growth(self, whole: Counts) -> i128 {
 
 pub data Stack { frames: List<FunctionId>, counts: Counts }
 
+// Whether the stacks are in dictionary order, with no two alike.
+pub spec fn is_ordered(stacks: [Stack]) -> Bool {
+  every j in 0..stacks.size {
+    every i in 0..j { stacks[i].frames < stacks[j].frames }
+  }
+}
+
+pub spec fn Stack.begins_with(self, path: [FunctionId]) -> Bool {
+  path.size <= @frames.size and @frames[..path.size] == path
+}
+
 pub spec fn run_samples(stacks: [Stack]) -> Int { stacks.sum(stack => stack.counts.run) }
 pub spec fn baseline_samples(stacks: [Stack]) -> Int { stacks.sum(stack => stack.counts.baseline) }
 
@@ -105,8 +116,13 @@ pub fn Tally.add(edit self, frames: [FunctionId], counts: Counts) {
 // Returns the stacks in dictionary order, which puts those that begin alike next to each other.
 pub fn Tally.sorted_stacks(self) -> List<Stack> {
   claim run_samples(result) == @run_samples() and baseline_samples(result) == @baseline_samples()
+  claim is_ordered(result)
 
   var stacks = @counts.entry_list().map(entry => Stack { frames: entry.key, counts: entry.value })
+  spec unsorted = stacks
+  prove unsorted.all_distinct(stack => stack.frames)
   stacks.sort_with((a, b) => a.frames < b.frames)
+  proof permutation_distinct(stacks, unsorted, stack => stack.frames)
+  prove is_strict_weak_order(unsorted, (a, b) => a.frames < b.frames)
   stacks
 }

@@ -1,8 +1,11 @@
 // A call tree whose nodes are only worked out when they're asked for. The tree keeps its distinct
 // paths in dictionary order, so the paths through any node are one range of that list.
+part proofs/trees
+
 import ./profiles { Profile }
 import ./stacks {
-  baseline_samples, run_samples, Counts, fold_recursion, FunctionId, Stack, Tally, total_of,
+  baseline_samples, run_samples, Counts, fold_recursion, FunctionId, is_ordered, Stack, Tally,
+  total_of,
 }
 
 pub type Tree {
@@ -11,6 +14,7 @@ pub type Tree {
   folds: Bool,
   callee: FunctionId? = none,  // In a tree of callers, this is the function at the root.
 }
+  claim is_ordered(@paths.value)
 
 // The paths from `start` up to `end` are those that have the same first `depth` frames.
 pub type Node {
@@ -32,6 +36,7 @@ pub fn Tree.new(take profile: Profile, folds: Bool = false) -> Tree {
 fn folded_paths(stacks: [Stack]) -> List<Stack> {
   claim run_samples(result) == run_samples(stacks)
   claim baseline_samples(result) == baseline_samples(stacks)
+  claim is_ordered(result)
 
   var tally = Tally()
   for stack in stacks { tally.add(fold_recursion(stack.frames), stack.counts) }
@@ -64,12 +69,30 @@ pub fn Tree.callers_of(self, callee: FunctionId) -> Tree {
   Tree { profile: @profile, paths: Frozen.of(tally.sorted_stacks()), folds: @folds, callee }
 }
 
-// Whether a node's counts are those of its range of this tree's paths.
-pub spec fn Tree.has_node(self, node: Node) -> Bool {
+// The functions that lead from the root to a node.
+pub spec fn Tree.path_to(self, node: Node) -> [FunctionId] {
+  if @paths.get(node.start) is some(first) { first.frames.first_items(node.depth) } else { [] }
+}
+
+// Whether a node's range has all of this tree's paths that lead through it, and no others.
+pub spec fn Tree.has_range_of(self, node: Node) -> Bool {
   node.start <= node.end <= @paths.size
+    and @path_to(node).size == node.depth
+    and (every at, path in @paths.value {
+      path.begins_with(@path_to(node)) == (node.start <= at < node.end)
+    })
+}
+
+// Whether a node has the right range, and the counts of the paths in it.
+pub spec fn Tree.has_node(self, node: Node) -> Bool {
+  @has_range_of(node)
     and node.total.is_total_of(@paths[node.start..node.end])
     and node.own.run == own_run(@paths[node.start..node.end], node.depth)
     and node.own.baseline == own_baseline(@paths[node.start..node.end], node.depth)
+}
+
+pub spec fn Tree.is_child(self, child: Node, parent: Node) -> Bool {
+  child.depth == parent.depth + 1 and @path_to(parent).is_prefix_of(@path_to(child))
 }
 
 spec fn own_run(paths: [Stack], depth: Int) -> Int {
@@ -81,14 +104,23 @@ spec fn own_baseline(paths: [Stack], depth: Int) -> Int {
 }
 
 pub fn Tree.root(self) -> Node {
-  claim @has_node(result) and result.total.is_total_of(@paths.value)
+  claim @has_node(result) and result.depth == 0 and result.total.is_total_of(@paths.value)
 
   node_of(@paths.value, 0, @paths.size, 0)
 }
 
 // Finds a node again by its `start` and `depth`, which come from outside and may name none.
 pub fn Tree.find_node(self, start: Size, depth: Size) -> Node? {
-  claim if result is some(node) { @has_node(node) }
+  claim if result is some(node) {
+    @has_node(node) and node.start == start and node.depth == depth
+  }
+
+  // **Handles.** Every node of the tree is found again, and never another in its place.
+  claim every node: Node {
+    if @has_node(node) and node.start == start and node.depth == depth { result == node }
+  }
+
+  if start == 0 and depth == 0 { return @root() }
 
   frames = (try @paths.get(start)).frames
   if depth > frames.size { return none }
@@ -109,11 +141,41 @@ pub fn Tree.children(self, parent: Node) -> List<Node> {
   claim parent.total.baseline == parent.own.baseline + result.sum(child => child.total.baseline)
   claim every child in result { @has_node(child) }
 
+  // Each child is one call below its parent, and no two are for the same function.
+  claim every child in result { @is_child(child, parent) }
+  claim every j in 0..result.size {
+    every i in 0..j {
+      @path_to(result[i])[parent.depth] < @path_to(result[j])[parent.depth]
+    }
+  }
+
+  // Each path that goes on past the parent is in a child.
+  claim every at in parent.start..parent.end {
+    @paths[at].frames.size == parent.depth or result.any(child => child.start <= at < child.end)
+  }
+
+  proof branches_are_ordered(self, parent)
   paths = @paths.value
   var children = List<Node>(), start = parent.start
   while start < parent.end {
     invariant parent.start <= start <= parent.end
     invariant every child in children { @has_node(child) }
+    invariant every child in children { @is_child(child, parent) }
+    invariant every child in children { parent.start <= child.start < child.end <= start }
+    invariant every j in 0..children.size {
+      every i in 0..j {
+        branch(paths[children[i].start], parent.depth)
+          < branch(paths[children[j].start], parent.depth)
+      }
+    }
+
+    invariant start == parent.start
+      or start == parent.end
+      or branch(paths[start - 1], parent.depth) < branch(paths[start], parent.depth)
+    invariant every at in parent.start..start {
+      paths[at].frames.size == parent.depth or children.any(child => child.start <= at < child.end)
+    }
+
     invariant run_samples(paths[parent.start..start])
       == own_run(paths[parent.start..start], parent.depth) + children.sum(child => child.total.run)
     invariant baseline_samples(paths[parent.start..start])
@@ -122,8 +184,17 @@ pub fn Tree.children(self, parent: Node) -> List<Node> {
 
     var end = start + 1
     if paths[start].frames.get(parent.depth) is some(function) {
-      while end < parent.end and paths[end].frames.get(parent.depth) == function { end += 1 }
-      children.push(node_of(paths, start, end, parent.depth + 1))
+      while end < parent.end and paths[end].frames.get(parent.depth) == function {
+        invariant start < end <= parent.end
+        invariant every at in start..end { branch(paths[at], parent.depth) == function }
+
+        end += 1
+      }
+
+      child = node_of(paths, start, end, parent.depth + 1)
+      proof group_is_child(self, parent, child)
+      proof sums_after_group(paths, parent.start, start, end, parent.depth)
+      children.push(child)
     }
 
     start = end

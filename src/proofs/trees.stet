@@ -1,0 +1,62 @@
+// Why the paths through a node are one range of a list that's in dictionary order.
+part of trees
+
+// The function that a path has at this depth, or -1 if it has ended.
+spec fn branch(path: Stack, depth: Int) -> Int {
+  if 0 <= depth < path.frames.size { path.frames[depth] } else { -1 }
+}
+
+proof fn earlier_path_branches_first(a: Stack, b: Stack, prefix: [FunctionId]) {
+  require a.frames < b.frames, a.begins_with(prefix), b.begins_with(prefix)
+  claim branch(a, prefix.size) <= branch(b, prefix.size) and branch(b, prefix.size) >= 0
+}
+
+// The paths through a node are grouped by the function that it calls next.
+proof fn branches_are_ordered(tree: Tree, node: Node) {
+  require tree.has_node(node)
+  claim every j in node.start..node.end {
+    every i in node.start..j {
+      branch(tree.paths[i], node.depth) <= branch(tree.paths[j], node.depth)
+        and branch(tree.paths[j], node.depth) >= 0
+    }
+  } by {
+    earlier_path_branches_first(tree.paths[i], tree.paths[j], tree.path_to(node))
+  }
+}
+
+proof fn begins_with_one_more(path: Stack, longer: [FunctionId], depth: Size) {
+  require longer.size == depth + 1
+  claim path.begins_with(longer)
+    == (path.begins_with(longer[..depth]) and branch(path, depth) == longer[depth])
+}
+
+// A whole group is the range of a child.
+proof fn group_is_child(tree: Tree, parent: Node, child: Node) {
+  require tree.has_node(parent), parent.start <= child.start < child.end <= parent.end
+  require child.depth == parent.depth + 1, branch(tree.paths[child.start], parent.depth) >= 0
+  require every at in parent.start..parent.end {
+    (branch(tree.paths[at], parent.depth) == branch(tree.paths[child.start], parent.depth))
+      == (child.start <= at < child.end)
+  }
+
+  claim tree.is_child(child, parent) and tree.has_range_of(child)
+
+  prove tree.path_to(child)[..parent.depth] == tree.path_to(parent)
+  prove every at, path in tree.paths.value {
+    path.begins_with(tree.path_to(child)) == (child.start <= at < child.end)
+  } by {
+    begins_with_one_more(path, tree.path_to(child), parent.depth)
+  }
+}
+
+// None of a child's samples are its parent's own.
+proof fn sums_after_group(paths: [Stack], first: Size, start: Size, end: Size, depth: Size) {
+  require first <= start <= end <= paths.size
+  require every at in start..end { paths[at].frames.size > depth }
+  claim run_samples(paths[first..end])
+    == run_samples(paths[first..start]) + run_samples(paths[start..end])
+  claim baseline_samples(paths[first..end])
+    == baseline_samples(paths[first..start]) + baseline_samples(paths[start..end])
+  claim own_run(paths[first..end], depth) == own_run(paths[first..start], depth)
+  claim own_baseline(paths[first..end], depth) == own_baseline(paths[first..start], depth)
+}
