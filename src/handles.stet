@@ -10,9 +10,15 @@ const max_open_trees = 64
 // Its text is "tree.start.depth".
 pub data Handle { tree: Size, start: Size, depth: Size }
 
-pub fn Handle.to_text(self) -> Text { "{@tree}.{@start}.{@depth}" }
+pub fn Handle.to_text(self) -> Text {
+  claim Handle.parse(result) == self
+
+  "{@tree}.{@start}.{@depth}"
+}
 
 pub fn Handle.parse(text: Str) -> Handle? {
+  claim never panics
+
   [tree, start, depth] = text.split('.').list() else return none
   Handle { tree: try parse_size(tree), start: try parse_size(start), depth: try parse_size(depth) }
 }

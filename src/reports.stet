@@ -40,12 +40,23 @@ pub type Place {
   claim @tree.has_node(@node)
 
 pub fn Place.find(tree: Frozen<Tree>, handle: Handle) -> Place? {
+  claim result?.node == tree.find_node(handle.start, handle.depth)
+  claim if result is some(place) { place.tree_id == handle.tree and identical(place.tree, tree) }
+
   Place { tree_id: handle.tree, tree, node: try tree.find_node(handle.start, handle.depth) }
 }
 
 data NodeReport { handle: Text, function: Text?, figures: format.Flat<Figures>, has_children: Bool }
 
 fn node_report(tree_id: Size, tree: Tree, node: Node) -> NodeReport {
+  proved require tree.has_node(node)
+
+  // **Handles.** The handle that a viewer is given leads back to the node that she was told about.
+  claim Handle.parse(result.handle) is some(handle)
+    and handle.tree == tree_id
+    and tree.find_node(handle.start, handle.depth) == node
+  claim result.figures.value.total == node.total.run and result.figures.value.own == node.own.run
+
   NodeReport {
     handle: Handle { tree: tree_id, start: node.start, depth: node.depth }.to_text(),
     function: tree.function_name(node),
@@ -98,6 +109,13 @@ pub data PathReport is Json {
 
 // Reports one of the paths through a node, by its position among them.
 pub fn path(below: Place, at: Size) -> PathReport {
+  // Its handle leads to the node where the path ends.
+  claim Handle.parse(result.handle) is some(handle)
+    and handle.tree == below.tree_id
+    and below.tree.find_node(handle.start, handle.depth) is some(node)
+    and below.tree.path_to(node) == below.tree.paths[below.node.start + at].frames
+  claim result.samples == below.tree.paths[below.node.start + at].counts.run
+
   profile = below.tree.profile.value
   stack = below.tree.paths_through(below.node)[at]
 

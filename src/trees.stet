@@ -120,6 +120,9 @@ pub fn Tree.find_node(self, start: Size, depth: Size) -> Node? {
     if @has_node(node) and node.start == start and node.depth == depth { result == node }
   }
 
+  // So is the node where each path ends.
+  claim if @paths.get(start) is some(path) and depth == path.frames.size { result is not none }
+
   if start == 0 and depth == 0 { return @root() }
 
   frames = (try @paths.get(start)).frames
