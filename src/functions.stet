@@ -13,11 +13,20 @@ pub fn count_functions(profile: Profile) -> List<FunctionCounts> {
     counts.function == at and counts.total.is_total_with(profile.stacks.value, counts.function)
   }
 
+  // Its own samples are those that ended in it.
+  claim every counts in result {
+    counts.own.is_total_ending_in(profile.stacks.value, counts.function)
+  }
+
   var functions =
     List.filled_by(profile.names.size, id => FunctionCounts { function: FunctionId(id) })
   for done, stack in profile.stacks.value {
     invariant every at, counts in functions {
       counts.function == at and counts.total.is_total_with(profile.stacks[..done], counts.function)
+    }
+
+    invariant every counts in functions {
+      counts.own.is_total_ending_in(profile.stacks[..done], counts.function)
     }
 
     add_stack(edit functions, stack)
@@ -37,6 +46,15 @@ fn add_stack(edit functions: [FunctionCounts], stack: Stack) {
       )
   }
 
+  claim every at in 0..functions.size {
+    is_sum(
+      functions[at].own,
+      (old functions)[at].own,
+      stack.counts,
+      stack.frames.last() is some(id) and id == at,
+    )
+  }
+
   // A recursive function is in several frames, but in the set only once.
   distinct = Set.of(stack.frames)
   for id in distinct {
@@ -49,6 +67,8 @@ fn add_stack(edit functions: [FunctionCounts], stack: Stack) {
           FunctionId.of(at) is some(f) and distinct.has(f) and not _rest.has(f),
         )
     }
+
+    invariant every at in 0..functions.size { functions[at].own == (old functions)[at].own }
 
     functions[id].total = functions[id].total.plus(stack.counts)
   }

@@ -26,6 +26,10 @@ fn Measure.score(self, counts: Counts, whole: Counts) -> i128 {
 // `at` is a position in the paths that were ranked.
 pub data Ranked { at: Size, score: i128 }
 
+pub spec fn Ranked.beats(self, at: Int, score: Int) -> Bool {
+  @score > score or (@score == score and @at < at)
+}
+
 // Returns the best `limit` of the paths that score above zero, best first. Ties keep their order.
 pub fn top_paths(paths: [Stack], measure: Measure, whole: Counts, limit: Size) -> List<Ranked> {
   // **Ranking.** Each result has its true score, above zero, and they're in order.
@@ -44,21 +48,35 @@ pub fn top_paths(paths: [Stack], measure: Measure, whole: Counts, limit: Size) -
     every j in 0..i { result[j].at != result[i].at }
   }
 
-  // A path that scores is left out only if the list is full of others that are at least as good.
+  // Of two that tie, the earlier path comes first.
+  claim every i in 0..result.size {
+    every j in 0..i { result[j].beats(result[i].at, result[i].score) }
+  }
+
+  // A path that scores is left out only if the list is full of others that beat it.
   claim every at, path in paths {
     measure.exact(path.counts, whole) <= 0
       or result.any(found => found.at == at)
       or (result.size == limit
-        and result.all(found => found.score >= measure.exact(path.counts, whole)))
+        and result.all(found => found.beats(at, measure.exact(path.counts, whole))))
   }
 
   var ranked = List<Ranked>()
   for at, path in paths {
+    invariant every found in ranked { found.at < at }
+    invariant every i in 0..ranked.size {
+      every j in 0..i { ranked[j].at < ranked[i].at }
+    }
+
     score = measure.score(path.counts, whole)
     if score > 0 { ranked.push(Ranked { at, score }) }
   }
 
   ranked.sort_by(path => -path.score)
+  prove every i in 0..ranked.size {
+    every j in 0..i { ranked[j].beats(ranked[i].at, ranked[i].score) }
+  }
+
   ranked.truncate(limit)
   ranked
 }

@@ -54,6 +54,15 @@ pub spec fn Counts.is_total_with(self, stacks: [Stack], function: FunctionId) ->
     and @baseline == baseline_samples_with(stacks, function)
 }
 
+pub spec fn Counts.is_total_ending_in(self, stacks: [Stack], function: FunctionId) -> Bool {
+  @run == stacks.sum(stack => if stack.frames.last() == function { stack.counts.run } else { 0 })
+    and @baseline == stacks.sum(stack => if stack.frames.last() == function {
+      stack.counts.baseline
+    } else {
+      0
+    })
+}
+
 pub fn total_of(stacks: [Stack]) -> Counts {
   claim result.is_total_of(stacks)
 
