@@ -14,6 +14,15 @@ pub type Profile {
   claim @total.is_total_of(@stacks.value)
   claim is_ordered(@stacks.value)
 
+  // A name has one id, and what's in order of id is in order of name.
+  claim is_ascending(@names)
+
+pub spec fn is_ascending(names: [Text]) -> Bool {
+  every j in 0..names.size {
+    every i in 0..j { names[i] < names[j] }
+  }
+}
+
 // `baseline` is empty if the run isn't compared with another.
 pub fn Profile.new(
   run: [Frozen<Batch>],
@@ -39,11 +48,16 @@ pub fn Profile.new(
 pub fn Profile.has_baseline(self) -> Bool { @total.baseline > 0 }
 
 pub fn Profile.find_function(self, wanted: Str) -> FunctionId? {
+  claim (result is not none) == @names.has(wanted)
+  claim if result is some(id) { @names.get(id) == wanted }
+
   at = @names.partition_point(name => name < wanted)
   if @names.get(at) == wanted { FunctionId(at) } else { none }
 }
 
 fn visible_names(batches: [Frozen<Batch>], hidden: Hidden) -> List<Text> {
+  claim is_ascending(result)
+
   var names = Set<Text>()
   for batch in batches { names.extend(batch.names) }
   for name in hidden.names { names.swap_remove(name) }

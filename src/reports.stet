@@ -1,8 +1,9 @@
 // What a viewer is told about a tree.
 import format
 import json { Json }
-import ./functions { count_functions }
+import ./functions { count_functions, FunctionCounts }
 import ./handles { Handle }
+import ./rankings { Measure }
 import ./stacks { Counts }
 import ./trees { Node, Tree }
 
@@ -21,15 +22,33 @@ fn figures(total: Counts, own: Counts, tree: Tree) -> format.Flat<Figures> {
   format.Flat(figures)
 }
 
+// The samples in the run, or in a comparison, the growth of their share.
+spec fn importance(total: Counts, whole: Counts) -> Int {
+  (if whole.baseline > 0 { Measure.growth } else { Measure.samples }).exact(total, whole)
+}
+
+// Whether one item belongs before another in a list. Ties go by name.
+spec fn precedes(a: Counts, a_id: Int, b: Counts, b_id: Int, whole: Counts) -> Bool {
+  importance(a, whole) > importance(b, whole)
+    or (importance(a, whole) == importance(b, whole) and a_id < b_id)
+}
+
 // Orders a list with the busiest first, or in a comparison, with what grew most first.
 fn rank(total: Counts, tree: Tree) -> i128 {
+  claim result == -importance(total, tree.profile.total)
+
   if tree.profile.has_baseline() { -total.scaled_growth(tree.profile.total) } else { -total.run }
 }
 
 // The part of a long list that a viewer asks for.
 pub data Page { offset: Size, limit: Size }
 
-fn Page.select<T>(self, items: [T]) -> [T] { items[min(@offset, items.size)..].first_items(@limit) }
+fn Page.select<T>(self, items: [T]) -> [T] {
+  claim result.size == max(min(items.size - @offset, @limit), 0)
+  claim every at, item in result { identical(item, items[@offset + at]) }
+
+  items[min(@offset, items.size)..].first_items(@limit)
+}
 
 // What a handle stands for.
 pub type Place {
@@ -74,21 +93,64 @@ pub fn opened(tree_id: Size, tree: Tree) -> Opened {
 // `count` includes the children that are on other pages.
 pub data Children is Json { count: Size, children: List<NodeReport> }
 
-pub fn children(parent: Place, page: Page) -> Children {
-  tree = parent.tree.value
-  nodes = tree.children(parent.node).sorted_by(node => rank(node.total, tree))
-  Children {
-    count: nodes.size,
-    children: page.select(nodes).map(node => node_report(parent.tree_id, tree, node)),
+fn ranked_children(tree: Tree, parent: Node) -> List<Node> {
+  proved require tree.has_node(parent)
+  claim is_permutation(result, tree.children(parent))
+  claim every j in 0..result.size {
+    every i in 0..j {
+      precedes(
+        result[i].total,
+        tree.path_to(result[i])[parent.depth],
+        result[j].total,
+        tree.path_to(result[j])[parent.depth],
+        tree.profile.total,
+      )
+    }
   }
+
+  tree.children(parent).sorted_by(node => rank(node.total, tree))
+}
+
+pub fn children(parent: Place, page: Page) -> Children {
+  // **Sums.** The figures on a page that has all the children add up to their parent's.
+  claim if page.offset == 0 and page.limit >= result.count {
+    parent.node.total.run
+      == parent.node.own.run + result.children.sum(child => child.figures.value.total)
+  }
+
+  tree = parent.tree.value
+  nodes = ranked_children(tree, parent.node)
+  shown = page.select(nodes)
+  reports = shown.map(node => node_report(parent.tree_id, tree, node))
+  prove reports.sum(child => child.figures.value.total) == shown.sum(node => node.total.run)
+  prove if page.offset == 0 and page.limit >= nodes.size { shown == nodes }
+  proof permutation_sum(nodes, tree.children(parent.node), node => node.total.run)
+  Children { count: nodes.size, children: reports }
 }
 
 data FunctionReport { function: Text, figures: format.Flat<Figures> }
 
 pub data Functions is Json { count: Size, functions: List<FunctionReport> }
 
+fn ranked_functions(tree: Tree) -> List<FunctionCounts> {
+  claim is_permutation(result, count_functions(tree.profile.value))
+  claim every j in 0..result.size {
+    every i in 0..j {
+      precedes(
+        result[i].total,
+        result[i].function,
+        result[j].total,
+        result[j].function,
+        tree.profile.total,
+      )
+    }
+  }
+
+  count_functions(tree.profile.value).sorted_by(counts => rank(counts.total, tree))
+}
+
 pub fn functions(tree: Tree, page: Page) -> Functions {
-  all = count_functions(tree.profile.value).sorted_by(counts => rank(counts.total, tree))
+  all = ranked_functions(tree)
   Functions {
     count: all.size,
     functions: page.select(all).map(counts => FunctionReport {
