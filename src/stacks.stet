@@ -1,4 +1,5 @@
 // Call stacks, and how many samples showed each.
+part proofs/stacks
 
 // A position in a profile's list of function names.
 pub type FunctionId = u32
@@ -72,14 +73,38 @@ pub fn total_of(stacks: [Stack]) -> Counts {
   }
 }
 
+// A call to a function that's already on the path goes back to that function's place.
+pub spec fn after_call(path: [FunctionId], called: FunctionId) -> [FunctionId] {
+  path[..path.find_where(function => function == called) else path.size] + [called]
+}
+
+pub spec fn without_loops(frames: [FunctionId]) -> [FunctionId] {
+  claim result.size <= frames.size
+
+  innermost = frames.last() else return []
+  after_call(without_loops(frames[..frames.size - 1]), innermost)
+}
+
+// Whether one function calls the other directly, somewhere in a stack.
+pub spec fn has_call(frames: [FunctionId], caller: FunctionId, callee: FunctionId) -> Bool {
+  any at in 1..frames.size { frames[at - 1] == caller and frames[at] == callee }
+}
+
 // Cuts out each stretch that leads from a function back to itself, so `a b a c` becomes `a c`.
 pub fn fold_recursion(frames: [FunctionId]) -> List<FunctionId> {
+  claim result == without_loops(frames)
+
   // No function is left twice, and the sample stays with the function that was running.
   claim every i in 0..result.size {
     every j in 0..i { result[i] != result[j] }
   }
 
   claim result.last() == frames.last()
+
+  // It shows no call that wasn't made, and leaves alone a stack that has no recursion.
+  claim result.first() == frames.first()
+  claim every at in 1..result.size { has_call(frames, result[at - 1], result[at]) }
+  claim if frames.all_distinct(function => function) { result == frames }
 
   var innermost = Map<FunctionId, Size>()
   for at, function in frames {
@@ -94,7 +119,12 @@ pub fn fold_recursion(frames: [FunctionId]) -> List<FunctionId> {
   while next < frames.size {
     invariant 0 <= next <= frames.size and folded.last() == frames[..next].last()
     invariant every i in 0..folded.size { innermost.get(folded[i]) is some(last) and last < next }
+    invariant folded == without_loops(frames[..next])
+    invariant folded.first() == frames[..next].first()
+    invariant every at in 1..folded.size { has_call(frames, folded[at - 1], folded[at]) }
+    invariant if frames.all_distinct(function => function) { folded == frames[..next] }
 
+    proof call_keeps_its_place(frames, next, innermost[frames[next]] + 1)
     folded.push(frames[next])
     next = innermost[frames[next]] + 1
   }
