@@ -29,6 +29,15 @@ pub spec fn Batch.stack_of(self, sample: PackedSample) -> [Text] {
   sample.frames.map(frame => @names.get(frame) else "")
 }
 
+// The samples whose stacks pass a test.
+pub spec fn Batch.samples_where(self, test: fn([Text]) -> Bool) -> Int {
+  @samples.sum(sample => if test(@stack_of(sample)) { sample.count } else { 0 })
+}
+
+pub spec fn uploaded_where(run: [Frozen<Batch>], test: fn([Text]) -> Bool) -> Int {
+  run.sum(batch => batch.samples_where(test))
+}
+
 pub fn Batch.new(samples: [Sample]) -> Batch {
   // Samples are refused only if there are too many, and otherwise they're all kept.
   claim succeeds == (samples.sum(sample => sample.count) <= max_samples)

@@ -1,9 +1,15 @@
 // A profile is a snapshot of a run, and perhaps of a baseline, as one list of distinct stacks.
-import ./batches { Batch }
-import ./stacks { Counts, FunctionId, is_ordered, Stack, Tally, total_of }
+part proofs/profiles
+
+import ./batches { Batch, uploaded_where }
+import ./stacks { Counts, FunctionId, is_ordered, samples_at, Side, Stack, Tally, total_of }
 
 // The functions to leave out. Their own samples go to the nearest caller that's left in.
 pub data Hidden { names: List<Text> = [], prefixes: List<Text> = [] }
+
+pub spec fn Hidden.hides(self, name: Str) -> Bool {
+  @names.has(name) or @prefixes.any(prefix => name.starts_with(prefix))
+}
 
 pub type Profile {
   // These are sorted, so that no answer depends on the order of the uploads.
@@ -23,6 +29,23 @@ pub spec fn is_ascending(names: [Text]) -> Bool {
   }
 }
 
+pub spec fn id_of(name: Str, names: [Text]) -> FunctionId? {
+  FunctionId.of(try names.find_where(other => other == name))
+}
+
+// A stack's frames, without those whose functions aren't among the names.
+pub spec fn ids_of(stack: [Text], names: [Text]) -> [FunctionId] {
+  stack.filter_map(name => id_of(name, names))
+}
+
+// Whether each stack has the samples of just those uploaded stacks that come to the same frames.
+pub spec fn Profile.has_uploads(self, side: Side, run: [Frozen<Batch>]) -> Bool {
+  every path: List<FunctionId> {
+    samples_at(@stacks.value, side, path)
+      == uploaded_where(run, stack => ids_of(stack, @names) == path)
+  }
+}
+
 // `baseline` is empty if the run isn't compared with another.
 pub fn Profile.new(
   run: [Frozen<Batch>],
@@ -33,13 +56,15 @@ pub fn Profile.new(
   claim result.total.run == run.sum(batch => batch.total)
   claim result.total.baseline == baseline.sum(batch => batch.total)
 
-  names = visible_names(run + baseline, hidden)
-  var ids = Map<Text, FunctionId>()
-  for at, name in names { ids[name] = FunctionId(at) }
+  // Each sample keeps its stack, apart from the functions that are hidden.
+  claim are_visible(result.names, run + baseline, hidden)
+  claim result.has_uploads(:run, run) and result.has_uploads(:baseline, baseline)
 
+  names = visible_names(run + baseline, hidden)
+  ids = Ids(names)
   var tally = Tally()
-  for batch in run { add_batch(edit tally, batch.value, ids, :run) }
-  for batch in baseline { add_batch(edit tally, batch.value, ids, :baseline) }
+  add_run(edit tally, run, ids, :run)
+  add_run(edit tally, baseline, ids, :baseline)
 
   stacks = tally.sorted_stacks()
   Profile { names, total: total_of(stacks), stacks: Frozen.of(stacks) }
@@ -55,27 +80,116 @@ pub fn Profile.find_function(self, wanted: Str) -> FunctionId? {
   if @names.get(at) == wanted { FunctionId(at) } else { none }
 }
 
+pub spec fn are_visible(names: [Text], batches: [Frozen<Batch>], hidden: Hidden) -> Bool {
+  every name: Text {
+    names.has(name) == (batches.any(batch => batch.names.has(name)) and not hidden.hides(name))
+  }
+}
+
 fn visible_names(batches: [Frozen<Batch>], hidden: Hidden) -> List<Text> {
-  claim is_ascending(result)
+  claim is_ascending(result) and are_visible(result, batches, hidden)
 
   var names = Set<Text>()
-  for batch in batches { names.extend(batch.names) }
-  for name in hidden.names { names.swap_remove(name) }
+  for at, batch in batches {
+    invariant every name: Text {
+      names.has(name) == batches[..at].any(done => done.names.has(name))
+    }
+
+    names.extend(batch.names)
+  }
+
+  spec uploaded = names
+  for at, name in hidden.names {
+    invariant every other: Text {
+      names.has(other) == (uploaded.has(other) and not hidden.names[..at].has(other))
+    }
+
+    names.swap_remove(name)
+  }
+
   names.retain(name => not hidden.prefixes.any(prefix => name.starts_with(prefix)))
 
   names.keys().sorted()
 }
 
-type Side = run | baseline
+// Finds the ids of many names, faster than a search of the list would.
+type Ids { by_name: Map<Text, FunctionId>, names: ProofOnly<List<Text>> }
+  claim every name: Text { @by_name.get(name) == id_of(name, @names) }
+
+fn Ids.new(names: [Text]) -> Ids {
+  proved require is_ascending(names)
+  claim result.names == names
+
+  var by_name = Map<Text, FunctionId>()
+  for at, name in names {
+    invariant every other: Text { by_name.get(other) == id_of(other, names[..at]) }
+
+    by_name[name] = FunctionId(at)
+  }
+
+  Ids { by_name, names: proof_only(names) }
+}
+
+fn add_run(edit tally: Tally, run: [Frozen<Batch>], ids: Ids, side: Side) {
+  claim tally.run_samples()
+    == (old tally).run_samples() + if side is :run { run.sum(batch => batch.total) } else { 0 }
+  claim tally.baseline_samples()
+    == (old tally).baseline_samples()
+      + if side is :baseline { run.sum(batch => batch.total) } else { 0 }
+  claim every of: Side {
+    every path: List<FunctionId> {
+      tally.samples_at(of, path)
+        == (old tally).samples_at(of, path)
+          + if of == side {
+            uploaded_where(run, stack => ids_of(stack, ids.names) == path)
+          } else {
+            0
+          }
+    }
+  }
+
+  for at, batch in run {
+    invariant tally.run_samples()
+      == (old tally).run_samples()
+        + if side is :run { run[..at].sum(done => done.total) } else { 0 }
+    invariant tally.baseline_samples()
+      == (old tally).baseline_samples()
+        + if side is :baseline { run[..at].sum(done => done.total) } else { 0 }
+    invariant every of: Side {
+      every path: List<FunctionId> {
+        tally.samples_at(of, path)
+          == (old tally).samples_at(of, path)
+            + if of == side {
+              uploaded_where(run[..at], stack => ids_of(stack, ids.names) == path)
+            } else {
+              0
+            }
+      }
+    }
+
+    add_batch(edit tally, batch.value, ids, side)
+  }
+}
 
 // Leaves out the frames whose functions aren't in `ids`. A stack that has none left still counts.
-fn add_batch(edit tally: Tally, batch: Batch, ids: Map<Text, FunctionId>, side: Side) {
+fn add_batch(edit tally: Tally, batch: Batch, ids: Ids, side: Side) {
   claim tally.run_samples()
     == (old tally).run_samples() + if side is :run { batch.total } else { 0 }
   claim tally.baseline_samples()
     == (old tally).baseline_samples() + if side is :baseline { batch.total } else { 0 }
+  claim every of: Side {
+    every path: List<FunctionId> {
+      tally.samples_at(of, path)
+        == (old tally).samples_at(of, path)
+          + if of == side {
+            batch.samples_where(stack => ids_of(stack, ids.names) == path)
+          } else {
+            0
+          }
+    }
+  }
 
-  batch_ids: List<FunctionId?> = batch.names.map(name => ids.get(name))
+  batch_ids: List<FunctionId?> = batch.names.map(name => ids.by_name.get(name))
   for at, sample in batch.samples {
     invariant tally.run_samples()
       == (old tally).run_samples()
@@ -83,12 +197,30 @@ fn add_batch(edit tally: Tally, batch: Batch, ids: Map<Text, FunctionId>, side: 
     invariant tally.baseline_samples()
       == (old tally).baseline_samples()
         + if side is :baseline { batch.samples[..at].sum(done => done.count) } else { 0 }
+    invariant every of: Side {
+      every path: List<FunctionId> {
+        tally.samples_at(of, path)
+          == (old tally).samples_at(of, path)
+            + if of == side {
+              batch.samples[..at].sum(done => if ids_of(batch.stack_of(done), ids.names) == path {
+                done.count
+              } else {
+                0
+              })
+            } else {
+              0
+            }
+      }
+    }
 
     counts = match side {
       :run => Counts { run: sample.count }
       :baseline => Counts { baseline: sample.count }
     }
 
-    tally.add(sample.frames.filter_map(frame => batch_ids[frame]), counts)
+    frames = sample.frames.filter_map(frame => batch_ids[frame])
+    proof frames_have_ids(sample.frames, batch.names, batch_ids, ids.names)
+    prove frames == ids_of(batch.stack_of(sample), ids.names)
+    tally.add(frames, counts)
   }
 }

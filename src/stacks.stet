@@ -7,6 +7,12 @@ pub type FunctionId = u32
 // A number of samples in a run, and in the baseline that it's compared with, if there is one.
 pub data Counts { run: Int = 0, baseline: Int = 0 }
 
+pub type Side = run | baseline
+
+pub spec fn Counts.on(self, side: Side) -> Int {
+  if side is :run { @run } else { @baseline }
+}
+
 pub fn Counts.plus(self, other: Counts) -> Counts {
   Counts { run: @run + other.run, baseline: @baseline + other.baseline }
 }
@@ -32,6 +38,15 @@ pub spec fn is_ordered(stacks: [Stack]) -> Bool {
 
 pub spec fn Stack.begins_with(self, path: [FunctionId]) -> Bool {
   path.size <= @frames.size and @frames[..path.size] == path
+}
+
+// The samples of one run whose stacks pass a test.
+pub spec fn samples_where(stacks: [Stack], side: Side, test: fn([FunctionId]) -> Bool) -> Int {
+  stacks.sum(stack => if test(stack.frames) { stack.counts.on(side) } else { 0 })
+}
+
+pub spec fn samples_at(stacks: [Stack], side: Side, path: [FunctionId]) -> Int {
+  samples_where(stacks, side, frames => frames == path)
 }
 
 pub spec fn run_samples(stacks: [Stack]) -> Int { stacks.sum(stack => stack.counts.run) }
@@ -138,7 +153,15 @@ pub type Tally { counts: Map<List<FunctionId>, Counts> }
 pub spec fn Tally.run_samples(self) -> Int { @counts.values().sum(counts => counts.run) }
 pub spec fn Tally.baseline_samples(self) -> Int { @counts.values().sum(counts => counts.baseline) }
 
+pub spec fn Tally.samples_at(self, side: Side, path: [FunctionId]) -> Int {
+  @counts.entry_list().sum(entry => if entry.key == path { entry.value.on(side) } else { 0 })
+}
+
 pub fn Tally.new() -> Tally {
+  claim every side: Side {
+    every path: List<FunctionId> { result.samples_at(side, path) == 0 }
+  }
+
   claim result.run_samples() == 0 and result.baseline_samples() == 0
 
   Tally { counts: Map() }
@@ -147,6 +170,12 @@ pub fn Tally.new() -> Tally {
 pub fn Tally.add(edit self, frames: [FunctionId], counts: Counts) {
   claim @run_samples() == (old self).run_samples() + counts.run
   claim @baseline_samples() == (old self).baseline_samples() + counts.baseline
+  claim every side: Side {
+    every path: List<FunctionId> {
+      @samples_at(side, path)
+        == (old self).samples_at(side, path) + if frames == path { counts.on(side) } else { 0 }
+    }
+  }
 
   edit sum = @counts.get_or_insert(frames, Counts {})
   sum = sum.plus(counts)
@@ -156,6 +185,9 @@ pub fn Tally.add(edit self, frames: [FunctionId], counts: Counts) {
 pub fn Tally.sorted_stacks(self) -> List<Stack> {
   claim run_samples(result) == @run_samples() and baseline_samples(result) == @baseline_samples()
   claim is_ordered(result)
+  claim every side: Side {
+    every path: List<FunctionId> { samples_at(result, side, path) == @samples_at(side, path) }
+  }
 
   var stacks = @counts.entry_list().map(entry => Stack { frames: entry.key, counts: entry.value })
   spec unsorted = stacks
