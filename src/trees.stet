@@ -4,14 +4,14 @@ part proofs/trees
 
 import ./profiles { Profile }
 import ./stacks {
-  baseline_samples, run_samples, Counts, fold_recursion, FunctionId, is_ordered, Stack, Tally,
-  total_of,
+  baseline_samples, run_samples, Counts, fold_recursion, FunctionId, is_ordered, samples_at,
+  samples_where, Side, without_loops, Stack, Tally, total_of,
 }
 
 pub type Tree {
   pub readonly profile: Frozen<Profile>,
   pub readonly paths: Frozen<List<Stack>>,
-  folds: Bool,
+  pub readonly folds: Bool,
   callee: FunctionId? = none,  // In a tree of callers, this is the function at the root.
 }
   claim is_ordered(@paths.value)
@@ -25,9 +25,30 @@ pub type Node {
   pub readonly total: Counts,
 }
 
+// Where a tree puts the samples of a stack.
+pub spec fn path_of(frames: [FunctionId], folds: Bool) -> [FunctionId] {
+  if folds { without_loops(frames) } else { frames }
+}
+
+// Where a tree of callers puts them, if the stack has the function.
+pub spec fn path_outward(frames: [FunctionId], callee: FunctionId, folds: Bool) -> [FunctionId]? {
+  innermost = try frames.find_last_where(function => function == callee)
+  calls = path_of(frames[..innermost + 1], folds)
+  calls[..max(calls.size - 1, 0)].reversed()
+}
+
 pub fn Tree.new(take profile: Profile, folds: Bool = false) -> Tree {
   // **Folding.** Folded or not, the paths have every sample of the profile, so the root does.
   claim profile.total.is_total_of(result.paths.value)
+
+  // Each sample is at the path that its stack comes to.
+  claim identical(result.profile.value, profile) and result.folds == folds
+  claim every side: Side {
+    every path: List<FunctionId> {
+      samples_at(result.paths.value, side, path)
+        == samples_where(profile.stacks.value, side, frames => path_of(frames, folds) == path)
+    }
+  }
 
   paths = if folds { Frozen.of(folded_paths(profile.stacks.value)) } else { profile.stacks }
   Tree { paths, profile: Frozen.of(profile), folds }
@@ -37,9 +58,26 @@ fn folded_paths(stacks: [Stack]) -> List<Stack> {
   claim run_samples(result) == run_samples(stacks)
   claim baseline_samples(result) == baseline_samples(stacks)
   claim is_ordered(result)
+  claim every side: Side {
+    every path: List<FunctionId> {
+      samples_at(result, side, path)
+        == samples_where(stacks, side, frames => without_loops(frames) == path)
+    }
+  }
 
   var tally = Tally()
-  for stack in stacks { tally.add(fold_recursion(stack.frames), stack.counts) }
+  for done, stack in stacks {
+    invariant tally.run_samples() == run_samples(stacks[..done])
+    invariant tally.baseline_samples() == baseline_samples(stacks[..done])
+    invariant every side: Side {
+      every path: List<FunctionId> {
+        tally.samples_at(side, path)
+          == samples_where(stacks[..done], side, frames => without_loops(frames) == path)
+      }
+    }
+
+    tally.add(fold_recursion(stack.frames), stack.counts)
+  }
 
   tally.sorted_stacks()
 }
@@ -52,17 +90,39 @@ pub fn Tree.callers_of(self, callee: FunctionId) -> Tree {
   claim baseline_samples(result.paths.value)
     == stacks.baseline_samples_with(@profile.stacks.value, callee)
 
+  // Each of those samples is at the path of its callers.
+  claim identical(result.profile, @profile) and result.folds == @folds
+  claim every side: Side {
+    every path: List<FunctionId> {
+      samples_at(result.paths.value, side, path) == samples_where(
+        @profile.stacks.value,
+        side,
+        frames => path_outward(frames, callee, @folds) == path,
+      )
+    }
+  }
+
   var tally = Tally()
   for done, stack in @profile.stacks.value {
     invariant tally.run_samples() == stacks.run_samples_with(@profile.stacks[..done], callee)
     invariant tally.baseline_samples()
       == stacks.baseline_samples_with(@profile.stacks[..done], callee)
+    invariant every side: Side {
+      every path: List<FunctionId> {
+        tally.samples_at(side, path) == samples_where(
+          @profile.stacks[..done],
+          side,
+          frames => path_outward(frames, callee, @folds) == path,
+        )
+      }
+    }
 
     innermost = stack.frames.find_last_where(function => function == callee) else continue
     calls = stack.frames[..innermost + 1]
     var callers = if @folds { fold_recursion(calls) } else { copy calls }
     _ = callers.pop()
     callers.reverse()
+    prove path_outward(stack.frames, callee, @folds) == callers
     tally.add(callers, stack.counts)
   }
 
