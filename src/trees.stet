@@ -12,9 +12,20 @@ pub type Tree {
   pub readonly profile: Frozen<Profile>,
   pub readonly paths: Frozen<List<Stack>>,
   pub readonly folds: Bool,
-  callee: FunctionId? = none,  // In a tree of callers, this is the function at the root.
+  pub readonly callee: FunctionId? = none,  // In a tree of callers, this is the root's function.
 }
   claim is_ordered(@paths.value)
+
+  // Each path has the samples of just those stacks that come to it.
+  claim every side: Side {
+    every path: List<FunctionId> {
+      samples_at(@paths.value, side, path) == samples_where(
+        @profile.stacks.value,
+        side,
+        frames => path_of(frames, @folds, @callee) == path,
+      )
+    }
+  }
 
 // The paths from `start` up to `end` are those that have the same first `depth` frames.
 pub type Node {
@@ -25,30 +36,18 @@ pub type Node {
   pub readonly total: Counts,
 }
 
-// Where a tree puts the samples of a stack.
-pub spec fn path_of(frames: [FunctionId], folds: Bool) -> [FunctionId] {
-  if folds { without_loops(frames) } else { frames }
-}
-
-// Where a tree of callers puts them, if the stack has the function.
-pub spec fn path_outward(frames: [FunctionId], callee: FunctionId, folds: Bool) -> [FunctionId]? {
-  innermost = try frames.find_last_where(function => function == callee)
-  calls = path_of(frames[..innermost + 1], folds)
+// Where a tree puts the samples of a stack. A tree of callers leaves out those without its callee.
+pub spec fn path_of(frames: [FunctionId], folds: Bool, callee: FunctionId?) -> [FunctionId]? {
+  wanted = callee else return if folds { without_loops(frames) } else { frames }
+  through_callee = frames[..(try frames.find_last_where(function => function == wanted)) + 1]
+  calls = if folds { without_loops(through_callee) } else { through_callee }
   calls[..max(calls.size - 1, 0)].reversed()
 }
 
 pub fn Tree.new(take profile: Profile, folds: Bool = false) -> Tree {
   // **Folding.** Folded or not, the paths have every sample of the profile, so the root does.
   claim profile.total.is_total_of(result.paths.value)
-
-  // Each sample is at the path that its stack comes to.
-  claim identical(result.profile.value, profile) and result.folds == folds
-  claim every side: Side {
-    every path: List<FunctionId> {
-      samples_at(result.paths.value, side, path)
-        == samples_where(profile.stacks.value, side, frames => path_of(frames, folds) == path)
-    }
-  }
+  claim identical(result.profile.value, profile) and result.folds == folds and result.callee is none
 
   paths = if folds { Frozen.of(folded_paths(profile.stacks.value)) } else { profile.stacks }
   Tree { paths, profile: Frozen.of(profile), folds }
@@ -89,18 +88,7 @@ pub fn Tree.callers_of(self, callee: FunctionId) -> Tree {
   claim run_samples(result.paths.value) == stacks.run_samples_with(@profile.stacks.value, callee)
   claim baseline_samples(result.paths.value)
     == stacks.baseline_samples_with(@profile.stacks.value, callee)
-
-  // Each of those samples is at the path of its callers.
-  claim identical(result.profile, @profile) and result.folds == @folds
-  claim every side: Side {
-    every path: List<FunctionId> {
-      samples_at(result.paths.value, side, path) == samples_where(
-        @profile.stacks.value,
-        side,
-        frames => path_outward(frames, callee, @folds) == path,
-      )
-    }
-  }
+  claim identical(result.profile, @profile) and result.folds == @folds and result.callee == callee
 
   var tally = Tally()
   for done, stack in @profile.stacks.value {
@@ -112,7 +100,7 @@ pub fn Tree.callers_of(self, callee: FunctionId) -> Tree {
         tally.samples_at(side, path) == samples_where(
           @profile.stacks[..done],
           side,
-          frames => path_outward(frames, callee, @folds) == path,
+          frames => path_of(frames, @folds, callee) == path,
         )
       }
     }
@@ -122,7 +110,7 @@ pub fn Tree.callers_of(self, callee: FunctionId) -> Tree {
     var callers = if @folds { fold_recursion(calls) } else { copy calls }
     _ = callers.pop()
     callers.reverse()
-    prove path_outward(stack.frames, callee, @folds) == callers
+    prove path_of(stack.frames, @folds, callee) == callers
     tally.add(callers, stack.counts)
   }
 
