@@ -12,6 +12,7 @@ import ./protocol { Callers, Command, Done, ok_line, Open, Upload }
 import ./refusal { Refusal }
 import ./reports { Page, Place }
 import ./runs { Runs, Summary }
+import ./views { View }
 
 pub type Outcome = reply(Text) | later(Work)
 
@@ -74,12 +75,8 @@ fn open(request: Open) -> Work {
     ),
   )
 
-  :open(
-    run,
-    baseline,
-    Hidden { names: request.hide, prefixes: request.hide_prefixes },
-    request.fold,
-  )
+  hidden = Hidden { names: request.hide, prefixes: request.hide_prefixes }
+  :open(View { run, baseline, hidden, folds: request.fold })
 }
 
 fn callers(request: Callers) -> Work {

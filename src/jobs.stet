@@ -1,22 +1,21 @@
 // The work that runs in the background while a connection goes on reading. A job holds all that it
 // reads, so nothing that's uploaded, deleted or closed in the meantime changes its answer.
 import tasks
-import ./batches { Batch }
 import ./effort { check_memory, compute, contained }
 import ./handles { Trees }
 import ./outbox { Replies }
-import ./profiles { Hidden, Profile }
 import ./protocol { error_line, item_line, ok_line }
 import ./rankings { Measure, top_paths }
 import ./refusal { canceled }
 import ./reports { Page, Place }
 import ./stacks { FunctionId }
 import ./trees { Tree }
+import ./views { View }
 
 const chunk_size = 16 << 10  // About how much a stream sends in one turn.
 
 pub type Work =
-  | open(run: List<Frozen<Batch>>, baseline: List<Frozen<Batch>>, hidden: Hidden, folds: Bool)
+  | open(View)
   | callers(source: Frozen<Tree>, callee: FunctionId)
   | expand(parent: Place, page: Page)
   | functions(tree: Frozen<Tree>, page: Page)
@@ -38,9 +37,7 @@ pub fn run(job: Job) {
 
 fn perform(id: Int, work: Work) -> Text {
   match work {
-    :open(run, baseline, hidden, folds) => {
-      open_tree(id, () => Tree(Profile(run, baseline, hidden), folds))
-    }
+    :open(view) => open_tree(id, () => view.open())
     :callers(source, callee) => open_tree(id, () => source.callers_of(callee))
     :expand(parent, page) => compute(() => ok_line(id, reports.children(parent, page)))
     :functions(tree, page) => compute(() => ok_line(id, reports.functions(tree.value, page)))

@@ -1,0 +1,95 @@
+// What a viewer asks to see, and the claims that tie the figures in its trees to her uploads.
+part proofs/views
+
+import ./batches { Batch, uploaded_where }
+import ./functions { count_functions, FunctionCounts }
+import ./profiles { are_visible, Hidden, id_of, ids_of, Profile }
+import ./stacks { FunctionId, samples_at, samples_where, Side, Stack }
+import ./trees { Node, path_of, Tree }
+
+// `baseline` is empty if the run isn't compared with another.
+pub data View {
+  run: List<Frozen<Batch>>,
+  baseline: List<Frozen<Batch>>,
+  hidden: Hidden,
+  folds: Bool,
+}
+
+pub spec fn View.uploads(self, side: Side) -> [Frozen<Batch>] {
+  if side is :run { @run } else { @baseline }
+}
+
+// This is true of the tree that it opens, and of every tree of callers that's made from that one.
+pub spec fn View.is_source_of(self, tree: Tree) -> Bool {
+  tree.folds == @folds
+    and are_visible(tree.profile.names, @run + @baseline, @hidden)
+    and tree.profile.has_uploads(:run, @run)
+    and tree.profile.has_uploads(:baseline, @baseline)
+}
+
+pub fn View.open(self) -> Tree {
+  claim @is_source_of(result) and result.callee is none
+
+  Tree(Profile(@run, @baseline, @hidden), @folds)
+}
+
+// A node's total counts the uploaded samples whose paths lead through it, and its own those whose
+// paths end there. A stack's path is what's left of it after hiding and folding.
+pub proof fn nodes_count_uploads(view: View, tree: Tree, node: Node, side: Side) {
+  require view.is_source_of(tree), tree.has_node(node)
+
+  spec names = tree.profile.names
+  spec path = tree.path_to(node)
+  claim node.total.on(side) == uploaded_where(
+    view.uploads(side),
+    stack => passes(path_of(ids_of(stack, names), view.folds, tree.callee), path),
+  )
+  claim node.own.on(side) == uploaded_where(
+    view.uploads(side),
+    stack => path_of(ids_of(stack, names), view.folds, tree.callee) == path,
+  )
+
+  node_counts_its_paths(tree, node, side)
+  paths_count_stacks(tree, side, path)
+  stacks_count_uploads(
+    tree.profile.value,
+    view.uploads(side),
+    side,
+    frames => passes(path_of(frames, view.folds, tree.callee), path),
+  )
+  stacks_count_uploads(
+    tree.profile.value,
+    view.uploads(side),
+    side,
+    frames => path_of(frames, view.folds, tree.callee) == path,
+  )
+}
+
+pub spec fn passes(path: [FunctionId]?, prefix: [FunctionId]) -> Bool {
+  path is some(frames) and prefix.is_prefix_of(frames)
+}
+
+// A function's total counts once each uploaded sample whose stack has its name, whatever else is
+// hidden or folded. Its own samples are those in which it's the innermost that isn't hidden.
+pub proof fn functions_count_uploads(
+  view: View,
+  tree: Tree,
+  counts: FunctionCounts,
+  name: Str,
+  side: Side,
+) {
+  spec profile = tree.profile.value
+
+  require view.is_source_of(tree), profile.names.get(counts.function) == name
+  require count_functions(profile) returns _, count_functions(profile).has(counts)
+
+  spec id = counts.function
+  claim counts.total.on(side) == uploaded_where(view.uploads(side), stack => stack.has(name))
+  claim counts.own.on(side)
+    == uploaded_where(view.uploads(side), stack => ids_of(stack, profile.names).last() == id)
+
+  function_counts_its_stacks(counts, profile.stacks.value, side)
+  stacks_count_uploads(profile, view.uploads(side), side, frames => frames.has(id))
+  stacks_count_uploads(profile, view.uploads(side), side, frames => frames.last() == id)
+  id_stands_for_name(view.uploads(side), profile, id, name)
+}
