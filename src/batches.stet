@@ -29,6 +29,12 @@ pub spec fn Batch.stack_of(self, sample: PackedSample) -> [Text] {
   sample.frames.map(frame => @names.get(frame) else "")
 }
 
+pub spec fn Batch.holds(self, samples: [Sample]) -> Bool {
+  @samples.size == samples.size and every at, sample in samples {
+    @samples[at].count == sample.count and @stack_of(@samples[at]) == sample.stack
+  }
+}
+
 // The samples whose stacks pass a test.
 pub spec fn Batch.samples_where(self, test: fn([Text]) -> Bool) -> Int {
   @samples.sum(sample => if test(@stack_of(sample)) { sample.count } else { 0 })
@@ -44,12 +50,7 @@ pub fn Batch.new(samples: [Sample]) -> Batch {
   claim if succeeds { result.total == samples.sum(sample => sample.count) }
 
   // **Uploads.** Each stack is kept as it was sent, with its count.
-  claim if succeeds {
-    result.samples.size == samples.size and every at, sample in samples {
-      result.samples[at].count == sample.count
-        and result.stack_of(result.samples[at]) == sample.stack
-    }
-  }
+  claim if succeeds { result.holds(samples) }
 
   var positions = Map<Text, u32>(), packed = List<PackedSample>(), total = 0
   for at, sample in samples {

@@ -11,7 +11,7 @@ import ./profiles { Hidden }
 import ./protocol { Callers, Command, Done, ok_line, Open, Upload }
 import ./refusal { Refusal }
 import ./reports { Page, Place }
-import ./runs { Runs, Summary }
+import ./runs { Runs, State, Summary }
 import ./views { View }
 
 pub type Outcome = reply(Text) | later(Work)
@@ -19,6 +19,10 @@ pub type Outcome = reply(Text) | later(Work)
 data RunList is Json { runs: List<Summary> }
 
 pub fn start(id: Int, command: Command) -> Outcome {
+  claim never uses State.add except [upload]
+  claim upload.calls.size == Int(command is :upload(_))
+  claim if command is :upload(_) { succeeds == (upload returned _) }
+
   match command {
     :upload(request) => :reply(ok_line(id, upload(request)))
     :runs => {
@@ -61,6 +65,12 @@ pub fn start(id: Int, command: Command) -> Outcome {
 }
 
 fn upload(request: Upload) -> Summary {
+  // **Uploads.** It's reported as counted exactly when its one change was committed.
+  claim shared_state.change.calls.size <= 1
+  claim succeeds == (shared_state.change returned _)
+  claim before State.add(_, name, added) { name == request.run and added.holds(request.samples) }
+  claim if succeeds { State.add returned _ }
+
   batch = contained(() => compute(() => Frozen.of(Batch(request.samples))))
   check_memory()
   shared_state.change(Runs, (state, _) => state.add(request.run, batch))

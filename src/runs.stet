@@ -27,8 +27,24 @@ fn State.visit_tables(edit self, edit visitor: Visitor) {
 
 pub fn new() -> SharedState<State> { shared_state.new(State {}, State.visit_tables) }
 
+spec fn Summary.has_room_for(self, batch: Batch) -> Bool {
+  @samples + batch.total <= max_samples
+    and @stacks + batch.samples.size <= max_stacks
+    and @frames + batch.samples.sum(sample => sample.frames.size) <= max_frames
+}
+
+spec fn Summary.is_after_adding(self, before: Summary, batch: Batch) -> Bool {
+  @run == before.run
+    and @samples == before.samples + batch.total
+    and @stacks == before.stacks + batch.samples.size
+    and @frames == before.frames + batch.samples.sum(sample => sample.frames.size)
+}
+
 // Fails if the run has no room for the batch.
 fn Summary.after_adding(self, batch: Batch) -> Summary {
+  claim succeeds == @has_room_for(batch)
+  claim if succeeds { result.is_after_adding(self, batch) }
+
   samples = @samples + batch.total
   stacks = @stacks + batch.samples.size
   frames = @frames + batch.frame_count()
@@ -42,25 +58,64 @@ fn Summary.after_adding(self, batch: Batch) -> Summary {
   Summary { run: @run, samples, stacks, frames }
 }
 
-// Adds a batch to a run, which is created if it's new. If this fails, discard the draft.
+// std doesn't claim that a push makes a Queue longer, so this says where the batch is found.
+spec fn Run.is_after_adding(self, before: Run?, batch: Frozen<Batch>) -> Bool {
+  count = before?.batches.size() else 0
+  @batches.size() <= count + 1
+    and identical(@batches.get(count), some(batch))
+    and every at in 0..count { identical(@batches.get(at), before?.batches.get(at)) }
+}
+
+// Adds a batch to a run, which is created if it's new.
 pub fn State.add(edit self, name: Str, batch: Frozen<Batch>) -> Summary {
+  // **Uploads.** The run gets the whole batch once, after those that it had, or nothing changes.
+  claim if fails { identical(self, old self) }
+  claim if succeeds {
+    @runs.get(name) is some(run)
+      and run.is_after_adding((old self).runs.get(name), batch)
+      and run.summary == result
+  }
+
+  claim every other: Text {
+    other == name or identical(@runs.get(other), (old self).runs.get(other))
+  }
+
+  // It's refused only at a limit.
+  spec before = (old self).runs.get(name)?.summary else Summary { run: name }
+  claim succeeds
+    == (((old self).runs.has(name) or (old self).runs.size() < max_runs)
+      and before.has_room_for(batch.value))
+  claim if succeeds { result.is_after_adding(before, batch.value) }
+
   if @runs.size() >= max_runs and not @runs.has(name) {
     fail Refusal(:over_limit, "the server holds {max_runs} runs")
   }
 
-  edit run = @runs.get_or_insert(name, Run { summary: Summary { run: name } })
-  run.summary = run.summary.after_adding(batch.value)
+  summary = (@runs.get(name)?.summary else Summary { run: name }).after_adding(batch.value)
+  edit run = @runs.get_or_insert(name, Run { summary })
+  run.summary = summary
   run.batches.push_back(batch)
-  run.summary
+  summary
 }
 
 pub fn State.delete(edit self, name: Str) {
+  claim succeeds == (old self).runs.has(name) and not @runs.has(name)
+  claim every other: Text {
+    other == name or identical(@runs.get(other), (old self).runs.get(other))
+  }
+
   if not @runs.has(name) { fail unknown_run(name) }
   @runs.remove(name)
 }
 
 // Returns the run's batches so far. Later uploads and deletions don't affect them.
 pub fn State.snapshot(self, name: Str) -> List<Frozen<Batch>> {
+  claim succeeds == @runs.has(name)
+  claim if succeeds and @runs.get(name) is some(run) {
+    result.size == run.batches.size()
+      and every at, batch in result { identical(run.batches.get(at), some(batch)) }
+  }
+
   run = @runs.get(name) else fail unknown_run(name)
   var batches = List<Frozen<Batch>>()
   run.batches.each(batch => batches.push(batch))
