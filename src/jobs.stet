@@ -25,6 +25,12 @@ pub data Job { id: Int, work: Work }
 
 // Sends exactly one final reply, even if the work is canceled or runs out of memory.
 pub fn run(job: Job) {
+  // **Replies.** It answers its own request once, and sends that request's items only before then.
+  claim Replies.finish.calls.size == 1
+  claim before Replies.finish(id, _) { id == job.id }
+  claim before Replies.send_items(id, _) { id == job.id and not Replies.finish called }
+  claim Replies.send never called and Replies.begin never called
+
   canceled_signal = Replies.signals().request_canceled
   reply = tasks.cancel_when(
     () => contained(() => perform(job.id, job.work)) catch why { error_line(job.id, why) },
@@ -32,7 +38,12 @@ pub fn run(job: Job) {
       _ = canceled_signal.wait_until(forever, () => Replies.is_canceled(job.id))
     },
   )
-  Replies.finish(job.id, reply)
+  answer(job.id, reply)
+}
+
+// Sends a request's final reply.
+pub fn answer(id: Int, line: Str) {
+  if not Replies.finish(id, line) { panic("a request is answered only once") }
 }
 
 fn perform(id: Int, work: Work) -> Text {

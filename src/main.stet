@@ -6,8 +6,14 @@ import cli
 import net
 import tasks
 import server/listener
+import ./jobs
+import ./outbox
 import ./runs { Runs }
 import ./talk
+
+// Only these two answer a request, and each claims that it does so once.
+claim never uses outbox.Replies.finish except [talk.respond_to, jobs.run]
+claim never uses outbox.Replies.send_items except [jobs.run]
 
 data Options is cli.Cli {
   port: net.Port,  // where viewers connect, on this machine

@@ -11,6 +11,12 @@ pub type Outbox {
   text: Text,
   signals: Signals,
 }
+  // A cancel can't reach a later request that has the same id.
+  claim every id in @canceled { @pending.has(id) }
+
+  // **Replies.** A request is owed its reply until `finish`, and a line waits until it's taken.
+  claim every method except [begin, finish] { identical(@pending, old @pending) }
+  claim every method except [take_text] { @text.starts_with(old @text) }
 
 pub data Signals {
   line_added: tasks.Notify,
@@ -45,25 +51,51 @@ pub fn Outbox.new() -> Outbox {
 pub fn Outbox.signals(self) -> Signals { @signals }
 
 // Returns false if a request with this id is still unanswered.
-pub fn Outbox.begin(edit self, id: Int) -> Bool { @pending.add(id) }
+pub fn Outbox.begin(edit self, id: Int) -> Bool {
+  claim result == not (old @pending).has(id) and @text == old @text
+  claim every other: Int {
+    @pending.has(other) == (other == id or (old @pending).has(other))
+  }
 
-// Sends a request's final reply, which frees its id.
-pub fn Outbox.finish(edit self, id: Int, line: Str) {
-  @pending.swap_remove(id)
-  @canceled.swap_remove(id)
-  @send(line)
+  @pending.add(id)
 }
 
+// Sends a request's final reply, which frees its id. Returns false, and sends nothing, if the
+// request isn't owed one.
+pub fn Outbox.finish(edit self, id: Int, line: Str) -> Bool {
+  claim result == (old @pending).has(id)
+  claim @text == if result { old @text + line } else { old @text }
+  claim every other: Int {
+    @pending.has(other) == (other != id and (old @pending).has(other))
+  }
+
+  if not @pending.has(id) { return false }
+  @pending.swap_remove(id)
+  @canceled.swap_remove(id)
+  @add_text(line)
+  true
+}
+
+// Sends an error that ends no request.
 pub fn Outbox.send(edit self, line: Str) {
-  @text.add(line)
+  claim @text == old @text + line
+
+  @add_text(line)
+}
+
+fn Outbox.add_text(edit self, lines: Str) {
+  @text.add(lines)
   @signals.line_added.wake_all()
 }
 
-// Returns false, and sends nothing, if the stream has been canceled.
+// Returns false, and sends nothing, if the stream has been canceled or has had its final reply.
 pub fn Outbox.send_items(edit self, id: Int, lines: Str) -> Bool {
-  if @canceled.has(id) { return false }
+  claim result == (@pending.has(id) and not @canceled.has(id))
+  claim @text == if result { old @text + lines } else { old @text }
+
+  if @canceled.has(id) or not @pending.has(id) { return false }
   @unsent.add(id)
-  @send(lines)
+  @add_text(lines)
   true
 }
 
@@ -71,6 +103,10 @@ pub fn Outbox.has_unsent_items(self, id: Int) -> Bool { @unsent.has(id) }
 
 // Does nothing if the request has been answered, since its reply and the cancel may have crossed.
 pub fn Outbox.cancel(edit self, id: Int) {
+  claim every other: Int {
+    @canceled.has(other) == ((old @canceled).has(other) or (other == id and @pending.has(id)))
+  }
+
   if @pending.has(id) {
     @canceled.add(id)
     @signals.request_canceled.wake_all()
@@ -84,6 +120,8 @@ pub fn Outbox.pending_count(self) -> Size { @pending.size }
 pub fn Outbox.has_text(self) -> Bool { not @text.is_empty() }
 
 pub fn Outbox.take_text(edit self) -> Text {
+  claim result == old @text and @text.is_empty()
+
   @unsent.clear()
   @signals.text_taken.wake_all()
   replace(edit @text, "")

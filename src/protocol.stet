@@ -51,6 +51,13 @@ pub type Line =
   | refused(id: Int, why: Refusal)
   | not_a_request(why: Refusal)
 
+pub spec fn Line.id(self) -> Int? {
+  match self {
+    :request(id, _) | :refused(id, _) => id
+    :not_a_request(_) => none
+  }
+}
+
 // An unknown field is an error, or a misspelled option would give a wrong answer in silence.
 pub fn parse(line: [u8]) -> Line {
   request = json.decode_strict<Request>(line) catch e {

@@ -7,7 +7,7 @@ import server/listener
 import ./commands
 import ./effort { compute, contained }
 import ./handles { OpenTrees, Trees }
-import ./jobs { Job }
+import ./jobs { answer, Job }
 import ./outbox { Outbox, Replies }
 import ./protocol { Command, error_line }
 import ./refusal { Refusal }
@@ -67,21 +67,38 @@ fn read_requests(edit connection: listener.Connection, start_job: fn(take Job) -
       return
     }
 
-    match parse(line else continue) {
-      :request(id, command) => if admit(id) and start_request(id, command) is some(job) {
-        if not start_job(job) { fail listener.EndReason.aborted }
-      }
-      :refused(id, why) => if admit(id) { Replies.finish(id, error_line(id, why)) }
+    parsed = parse(line else continue)
+    if respond_to(parsed) is some(job) and not start_job(job) { fail listener.EndReason.aborted }
 
-      // The client may be speaking some other protocol, so its later lines mustn't run.
-      :not_a_request(why) => return Replies.send(error_line(none, why))
-    }
+    // The client may be speaking some other protocol, so its later lines mustn't run.
+    if parsed is :not_a_request(_) { return }
   }
 }
 
 fn parse(line: [u8]) -> protocol.Line {
   if line.size <= max_quick_line_size { return protocol.parse(line) }
   contained(() => compute(() => protocol.parse(line))) catch why { protocol.refuse(line, why) }
+}
+
+// Returns the job that will answer a line, unless it's answered here.
+fn respond_to(line: protocol.Line) -> Job? {
+  // **Replies.** A line gets exactly one of an error, a final reply and a job.
+  claim Replies.send.calls.size + Replies.finish.calls.size + Int(result is not none) == 1
+
+  // It gets one of the last two exactly when its id was free, and is now taken for it.
+  claim Replies.begin.calls.size == Int(line is not :not_a_request(_))
+  claim before Replies.begin(taken) { line.id() == taken }
+  claim (Replies.begin returned true) == (Replies.send.calls.size == 0)
+  claim before Replies.finish(answered, _) { Replies.begin(answered) returned true }
+  claim if result is some(job) { Replies.begin(job.id) returned true }
+
+  match line {
+    :request(id, command) => if admit(id) { return start_request(id, command) }
+    :refused(id, why) => if admit(id) { answer(id, error_line(id, why)) }
+    :not_a_request(why) => Replies.send(error_line(none, why))
+  }
+
+  none
 }
 
 // Refuses a request whose id is in use, whatever else is wrong with it. The viewer would take any
@@ -98,7 +115,7 @@ fn start_request(id: Int, command: Command) -> Job? {
   match take outcome {
     :later(work) => Job { id, work }
     :reply(line) => {
-      Replies.finish(id, line)
+      answer(id, line)
       none
     }
   }
