@@ -422,6 +422,61 @@ test "a bad request that reuses a search's id isn't taken for that search's repl
   })
 }
 
+// With so few ids, they're often reused or canceled while they're unanswered.
+type FewIds = Int where 0 <= it <= 2
+type Hasty = search | open | upload | close | misspelled | cancel(FewIds)
+type Burst = List<(FewIds, Hasty)> where it.size <= 10
+
+fn Hasty.fields(self) -> Text {
+  match self {
+    :search => `"op":"search","handle":"1.0.0","limit":12`
+    :open => `"op":"open","run":"old"`
+    :upload => upload_of("old", ["main 1"])
+    :close => `"op":"close","tree":1`
+    :misspelled => `"op":"serch"`
+    :cancel(id) => "\"op\":\"cancel\",\"request\":{id}"
+  }
+}
+
+test "in a burst of requests, each gets one final reply, after all of its items" (burst: Burst)
+    with scenarios {
+  with_server(() => {
+    // A search of these takes three turns.
+    upload("old", ["main 1"])
+    upload("new", List.filled_by(12, i => "{"f".repeat(4000)}{i} 1").map(stack => stack[..]))
+    _ = open(`"run":"new","baseline":"old"`)
+
+    requests = burst.map(((id, request)) => "\{\"id\":{id},{request.fields()}}")
+    lines = simulate(only: [], () => send("a", requests))
+    for id in 0..=2 {
+      var replies = 0, items = 0
+      for line in lines.filter(line => id_of(line) == id) {
+        reply = json.parse(line)
+        if reply.at("item").has_value() {
+          items += 1
+          continue
+        }
+
+        replies += 1
+        code = reply.at("error").at("code").opt_text()
+        if code == "duplicate_id" { continue }
+        if code != "canceled" {
+          expect items == (reply.at("ok").at("count").opt_int() else 0)
+        }
+
+        items = 0
+      }
+
+      expect items == 0 and replies == burst.count(request => request.0 == id)
+    }
+
+    // An upload was counted just if its reply said so.
+    uploads = lines.count(line => line.contains(`"ok":{"run":"old"`))
+    expect json.parse(ask("b", `"op":"open","run":"old"`)).at("root").at("total").int()
+      == 1 + uploads
+  })
+}
+
 test "a viewer that stops reading holds up neither others nor a shutdown" with scenarios {
   with_server(() => {
     _ = stall_long_search()
