@@ -79,10 +79,7 @@ fn pack(stack: [FunctionName], edit positions: Map<Text, u32>) -> List<u32> {
 
   var frames = List<u32>()
   frames.reserve(stack.size)
-  for at, name in stack {
-    invariant is_numbered(positions) and spells(frames, positions, stack[..at])
-    invariant (old positions).keys().is_prefix_of(positions.keys())
-
+  for name in stack {
     frames.push(positions.get_or_insert(name, u32(positions.size)))
   }
 

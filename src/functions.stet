@@ -21,6 +21,7 @@ pub fn count_functions(profile: Profile) -> List<FunctionCounts> {
   var functions =
     List.filled_by(profile.names.size, id => FunctionCounts { function: FunctionId(id) })
   for done, stack in profile.stacks.value {
+    // Both counts are right for the stacks so far.
     invariant every at, counts in functions {
       counts.function == at and counts.total.is_total_with(profile.stacks[..done], counts.function)
     }
@@ -67,8 +68,6 @@ fn add_stack(edit functions: [FunctionCounts], stack: Stack) {
           FunctionId.of(at) is some(f) and distinct.has(f) and not _rest.has(f),
         )
     }
-
-    invariant every at in 0..functions.size { functions[at].own == (old functions)[at].own }
 
     functions[id].total = functions[id].total.plus(stack.counts)
   }

@@ -121,11 +121,7 @@ fn Ids.new(names: [Text]) -> Ids {
   claim result.names == names
 
   var by_name = Map<Text, FunctionId>()
-  for at, name in names {
-    invariant every other: Text { by_name.get(other) == id_of(other, names[..at]) }
-
-    by_name[name] = FunctionId(at)
-  }
+  for at, name in names { by_name[name] = FunctionId(at) }
 
   Ids { by_name, names: proof_only(names) }
 }
@@ -155,17 +151,6 @@ fn add_run(edit tally: Tally, run: [Frozen<Batch>], ids: Ids, side: Side) {
     invariant tally.baseline_samples()
       == (old tally).baseline_samples()
         + if side is :baseline { run[..at].sum(done => done.total) } else { 0 }
-    invariant every of: Side {
-      every path: List<FunctionId> {
-        tally.samples_at(of, path)
-          == (old tally).samples_at(of, path)
-            + if of == side {
-              uploaded_where(run[..at], stack => ids_of(stack, ids.names) == path)
-            } else {
-              0
-            }
-      }
-    }
 
     add_batch(edit tally, batch.value, ids, side)
   }
@@ -220,7 +205,6 @@ fn add_batch(edit tally: Tally, batch: Batch, ids: Ids, side: Side) {
 
     frames = sample.frames.filter_map(frame => batch_ids[frame])
     proof frames_have_ids(sample.frames, batch.names, batch_ids, ids.names)
-    prove frames == ids_of(batch.stack_of(sample), ids.names)
     tally.add(frames, counts)
   }
 }

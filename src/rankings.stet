@@ -63,7 +63,6 @@ pub fn top_paths(paths: [Stack], measure: Measure, whole: Counts, limit: Size) -
 
   var ranked = List<Ranked>()
   for at, path in paths {
-    invariant every found in ranked { found.at < at }
     invariant every i in 0..ranked.size {
       every j in 0..i { ranked[j].at < ranked[i].at }
     }

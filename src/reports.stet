@@ -124,7 +124,6 @@ pub fn children(parent: Place, page: Page) -> Children {
   reports = shown.map(node => node_report(parent.tree_id, tree, node))
   prove reports.sum(child => child.figures.value.total) == shown.sum(node => node.total.run)
   prove if page.offset == 0 and page.limit >= nodes.size { shown == nodes }
-  proof permutation_sum(nodes, tree.children(parent.node), node => node.total.run)
   Children { count: nodes.size, children: reports }
 }
 

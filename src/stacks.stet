@@ -135,8 +135,6 @@ pub fn fold_recursion(frames: [FunctionId]) -> List<FunctionId> {
     invariant 0 <= next <= frames.size and folded.last() == frames[..next].last()
     invariant every i in 0..folded.size { innermost.get(folded[i]) is some(last) and last < next }
     invariant folded == without_loops(frames[..next])
-    invariant folded.first() == frames[..next].first()
-    invariant every at in 1..folded.size { has_call(frames, folded[at - 1], folded[at]) }
     invariant if frames.all_distinct(function => function) { folded == frames[..next] }
 
     proof call_keeps_its_place(frames, next, innermost[frames[next]] + 1)

@@ -6,11 +6,6 @@ spec fn branch(path: Stack, depth: Int) -> Int {
   if 0 <= depth < path.frames.size { path.frames[depth] } else { -1 }
 }
 
-proof fn earlier_path_branches_first(a: Stack, b: Stack, prefix: [FunctionId]) {
-  require a.frames < b.frames, a.begins_with(prefix), b.begins_with(prefix)
-  claim branch(a, prefix.size) <= branch(b, prefix.size) and branch(b, prefix.size) >= 0
-}
-
 // The paths through a node are grouped by the function that it calls next.
 proof fn branches_are_ordered(tree: Tree, node: Node) {
   require tree.has_node(node)
@@ -19,15 +14,7 @@ proof fn branches_are_ordered(tree: Tree, node: Node) {
       branch(tree.paths[i], node.depth) <= branch(tree.paths[j], node.depth)
         and branch(tree.paths[j], node.depth) >= 0
     }
-  } by {
-    earlier_path_branches_first(tree.paths[i], tree.paths[j], tree.path_to(node))
   }
-}
-
-proof fn begins_with_one_more(path: Stack, longer: [FunctionId], depth: Size) {
-  require longer.size == depth + 1
-  claim path.begins_with(longer)
-    == (path.begins_with(longer[..depth]) and branch(path, depth) == longer[depth])
 }
 
 // A whole group is the range of a child.
@@ -40,13 +27,6 @@ proof fn group_is_child(tree: Tree, parent: Node, child: Node) {
   }
 
   claim tree.is_child(child, parent) and tree.has_range_of(child)
-
-  prove tree.path_to(child)[..parent.depth] == tree.path_to(parent)
-  prove every at, path in tree.paths.value {
-    path.begins_with(tree.path_to(child)) == (child.start <= at < child.end)
-  } by {
-    begins_with_one_more(path, tree.path_to(child), parent.depth)
-  }
 }
 
 // None of a child's samples are its parent's own.

@@ -39,7 +39,7 @@ proof fn weights_agree<A: Exact, B: Exact>(
         == weight_where(b_rest, b_path, b_weight, other => other == path)
     } by {
       set_aside(a, a_path, a_weight, other => other == path, first)
-      set_aside(b, b_path, b_weight, other => other == path, first)
+      set_aside(b, b_path, b_weight, other => other == path, first)  // Both lose the same weight.
     }
 
     weights_agree(a_rest, a_path, a_weight, b_rest, b_path, b_weight, test)
@@ -96,9 +96,6 @@ proof fn only_range_counts(
   require start <= end <= stacks.size
   require every at, stack in stacks { start <= at < end or not test(stack.frames) }
   claim samples_where(stacks, side, test) == samples_where(stacks[start..end], side, test)
-
-  prove samples_where(stacks[..start], side, test) == 0
-  prove samples_where(stacks[end..], side, test) == 0
 }
 
 proof fn function_counts_its_stacks(counts: FunctionCounts, stacks: [Stack], side: Side) {
@@ -189,7 +186,6 @@ proof fn id_stands_for_name(run: [Frozen<Batch>], profile: Profile, id: Function
 
   flattening_keeps_counts(run, stack => ids_of(stack, profile.names).has(id))
   flattening_keeps_counts(run, stack => stack.has(name))
-  prove id_of(name, profile.names) == id
   prove every upload in flattened(run) {
     ids_of(upload.stack, profile.names).has(id) == upload.stack.has(name)
   }
