@@ -62,26 +62,53 @@ start in the order they're sent, but run at the same time, so replies can come i
 
 ## What's proved
 
-These hold in both runs of a comparison, for the functions that work out the answers.
-- A node's samples equal its own plus its children's.
-- A function's total counts each sample that has the function exactly once, and so does the root of
-  its tree of callers.
-- A tree's root has all the samples of the uploads that it was built from, whatever is hidden or
-  folded. A folded stack has no function twice, and ends in the function that it ended in before.
-- The busiest paths and the search are in exact order, with no path twice. The search has only paths
-  whose share grew, and leaves one out only when its limit is filled with others that grew as much.
-- A tree's id stands for the same unchanging tree until it's closed, and is never given to another
-  on that connection.
+These hold in both runs of a comparison, for the functions that work out the answers, whenever those
+return. Each item ends with where its proof stops, and that part is only tested.
+
+- **Nodes.** A node's total is the uploaded samples whose paths lead through it, and its own are
+  those whose paths end there, in a tree of callers too. Its samples equal its own plus its
+  children's. It has one child for each function that comes next, and no others. *Only tested:* its
+  function's name in a reply, and `has_children`.
+- **Hiding and folding.** A stack's path is the stack without its hidden functions, and if the tree
+  is folded, without its loops. So the root has every sample. A folded stack has no function twice,
+  shows no call that wasn't in it, and begins and ends as it did. *Only tested:* that an `open`
+  passes on the runs and the options that it names.
+- **Functions.** A function's total counts once each uploaded sample that has it, and so does the
+  root of its tree of callers. Its own samples are those in which it's the innermost that isn't
+  hidden. *Only tested:* copying those figures and its name into a reply.
+- **Handles.** The handle in the report of a node or a path leads back to that very node in its
+  tree. A tree's id stands for the same unchanging tree until it's closed, and is never given to
+  another on that connection. *Only tested:* that a request looks up, and a reply names, the right
+  tree id.
+- **Order.** Children and functions are sorted by their samples or their exact growth, with ties by
+  name. So are the busiest paths and the search, which have no path twice. The search has only paths
+  whose share grew, and leaves one out only when its limit is filled with others that come before
+  it. *Only tested:* that a request ranks the right paths, and that its pages or items follow that
+  order.
+- **Uploads.** An upload's stacks and counts are added to its run as they were sent, in one change.
+  It's reported as counted exactly when that change is committed. The change is refused only at a
+  quota, and then alters nothing. No other run changes, and a snapshot has all of a run's uploads.
+  *Only tested:* reading the JSON, and the list of `runs`. That a change is committed whole and once
+  is taken from std's `shared_state`.
+- **Replies.** Each line that's read gets exactly one of an error, a final reply and a background
+  job. A job gives its own request one final reply, after any items. A request's id is taken until
+  that reply, and the outbox accepts no item or final reply for an id that isn't taken, and no item
+  after a cancel. *Only tested:* that a job is run and comes to an end, and that what's in the
+  outbox has the right id in its text and reaches the viewer.
+
+src/views.stet has the claims that tie the figures to the uploads. `stet prove --list-claims` lists
+them all.
 
 ## What's only tested
 
-- That a stack keeps just its visible functions, that each sample is under the right node, that a
-  handle leads back to its node, and the replies' order and figures. These are compared with a slow
-  model on generated runs.
-- Paging, snapshots, the quotas, concurrent requests and viewers, streaming, canceling and shutdown,
-  mostly on a simulated network.
-- The largest runs and lines, and running short of memory, which test/limits.py tries on the built
-  server. Comparing two runs of a million distinct stacks takes about 2 s to open.
+- The parts named above, and the replies' JSON, with its baselines and `growth`. A slow model checks
+  whole trees of generated runs, with counts that nearly fill a run. It also checks generated sessions
+  of two viewers over the protocol, who page and reuse handles between uploads and deletions.
+- That a slow request doesn't hold up browsing, concurrent viewers, streaming, canceling and shutdown,
+  on a simulated network. So are the sizes of names, pages and `hide_prefixes`, and the 60 s limits.
+- The largest runs and lines, 32 unanswered requests, and running short of memory, which
+  test/limits.py tries on the built server. Comparing two runs of a million distinct stacks takes
+  about 2 s to open.
 
 Overflow and indexes are checked at run time. A failed check ends its request or its connection.
 
@@ -90,7 +117,9 @@ Overflow and indexes are checked at run time. A failed check ends its request or
 | In src/ | |
 |-|-|
 | batches, runs | uploads, and the runs that connections share |
-| stacks, profiles, trees | a snapshot without its hidden functions, and its call tree |
+| stacks, profiles, trees, views | a snapshot without its hidden functions, and its call tree |
 | functions, rankings, reports | the answers |
 | protocol, refusal, commands | the requests, and the first step of each |
 | talk, jobs, effort, outbox, handles | a connection, its background work and its state |
+| proofs/ | the lemmas that the claims rest on |
+| model.tests, sessions.tests | the slow model, and the sessions that are compared with it |
