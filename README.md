@@ -93,8 +93,9 @@ return. Each item ends with where its proof stops, and that part is only tested.
 - **Replies.** Each line that's read gets exactly one of an error, a final reply and a background
   job. A job gives its own request one final reply, after any items. A request's id is taken until
   that reply, and the outbox accepts no item or final reply for an id that isn't taken, and no item
-  after a cancel. *Only tested:* that a job is run and comes to an end, and that what's in the
-  outbox has the right id in its text and reaches the viewer.
+  after a cancel. *Only tested:* that the reading loop passes on every line and every job, that a
+  job comes to an end, and that what's in the outbox has the right id in its text and reaches the
+  viewer.
 
 src/views.stet has the claims that tie the figures to the uploads. `stet prove --list-claims` lists
 them all.
