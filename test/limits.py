@@ -51,6 +51,14 @@ class Viewer:
         assert reply["id"] == request, reply
         return {**reply["ok"], "items": items} if "ok" in reply else reply["error"]["code"]
 
+    def ask_at_once(self, count, op, **fields):
+        """Sends a request many times before reading. Returns "ok" or an error's code for each."""
+        requests = [self.send(op, **fields) for _ in range(count)]
+        finals = (json.loads(line) for line in self.lines if b',"item":' not in line[:30])
+        replies = sorted(itertools.islice(finals, count), key=lambda reply: reply["id"])
+        assert [reply["id"] for reply in replies] == requests, replies
+        return ["ok" if "ok" in reply else reply["error"]["code"] for reply in replies]
+
     def timed(self, op, **fields):
         start = time.monotonic()
         reply = self.ask(op, **fields)
@@ -187,6 +195,32 @@ def short_of_memory():
     assert summary == "over_limit" and len(viewer.ask("runs")["runs"]) == uploads + 1
 
 
+def upload_one_at_a_time(viewer, run):
+    """Makes a run of 200,000 uploads, as a viewer would that sent each sample as it was taken."""
+    for _ in range(200):
+        assert set(viewer.ask_at_once(1000, "upload", run=run, samples=[{"stack": []}])) == {"ok"}
+
+
+def fill_memory(viewer):
+    """Uploads runs until one is refused, and returns the names of those that weren't."""
+    runs, samples = [], [{"stack": [str(i), "work"]} for i in range(20_000)]
+    while (summary := viewer.ask("upload", run=f"filler {len(runs)}", samples=samples)) != "over_limit":
+        runs.append(summary["run"])
+    return runs
+
+
+def opening_a_live_run_short_of_memory():
+    viewer = Viewer()
+    upload_one_at_a_time(viewer, "live")
+    root = viewer.ask("open", run="live")["root"]
+    assert root["total"] == 200_000
+
+    fill_memory(viewer)
+    outcomes = viewer.ask_at_once(32, "open", run="live", baseline="live")
+    assert set(outcomes) - {"ok"} == {"over_limit"}, outcomes
+    assert viewer.ask("paths", handle=root["handle"])["items"][0]["samples"] == 200_000
+
+
 with server():
     largest_runs()
     deepest_stack()
@@ -196,3 +230,6 @@ with server():
 
 with server(STET_MEMORY="256M"):
     short_of_memory()
+
+with server(STET_MEMORY="256M"):
+    opening_a_live_run_short_of_memory()
