@@ -107,8 +107,8 @@ them all.
   of two viewers over the protocol, who page and reuse handles between uploads and deletions.
 - That a slow request doesn't hold up browsing, concurrent viewers, streaming, canceling and shutdown,
   on a simulated network. So are the sizes of names, pages and `hide_prefixes`, and the 60 s limits.
-- The largest runs and lines, 32 unanswered requests, and running short of memory, which
-  test/limits.py tries on the built server. Comparing two runs of a million distinct stacks takes
+- The largest runs and lines, 32 unanswered requests, and running short of memory, which the
+  scripts in test/ try on the built server. Comparing two runs of a million distinct stacks takes
   about 2 s to open.
 
 Overflow and indexes are checked at run time. A failed check ends its request or its connection.

@@ -1,69 +1,11 @@
 #!/usr/bin/env python3
-"""Runs the built server at its limits, over real sockets.
-
-The server's path is in PROGRAM, and a free port in PORT. Behavior and races are in src/main.tests.
-"""
-import contextlib
+"""Runs the built server at its limits. Behavior and races are in src/main.tests."""
 import itertools
 import json
-import os
 import socket
-import subprocess
 import threading
-import time
 
-PORT = int(os.environ["PORT"])
-MAX_LINE = 4 << 20
-
-
-@contextlib.contextmanager
-def server(**settings):
-    command = [os.environ["PROGRAM"], "--port", str(PORT)]
-    process = subprocess.Popen(command, stdout=subprocess.PIPE, env={**os.environ, **settings})
-    try:
-        assert process.stdout.readline().startswith(b"listening")
-        yield
-        process.terminate()
-        assert process.wait(20) == 0
-    finally:
-        process.kill()
-
-
-class Viewer:
-    def __init__(self):
-        self.socket = socket.create_connection(("127.0.0.1", PORT), timeout=120)
-        self.lines = self.socket.makefile("rb")
-        self.ids = itertools.count(1)
-
-    def send(self, op, **fields):
-        request = {"id": next(self.ids), "op": op, **fields}
-        self.socket.sendall(json.dumps(request, separators=(",", ":")).encode() + b"\n")
-        return request["id"]
-
-    def receive(self):
-        return json.loads(self.lines.readline())
-
-    def ask(self, op, **fields):
-        """Returns the final reply's `ok` or its error's code. A stream's items go in `items`."""
-        request, items = self.send(op, **fields), []
-        while "item" in (reply := self.receive()):
-            items.append(reply["item"])
-        assert reply["id"] == request, reply
-        return {**reply["ok"], "items": items} if "ok" in reply else reply["error"]["code"]
-
-    def ask_at_once(self, count, op, **fields):
-        """Sends a request many times before reading. Returns "ok" or an error's code for each."""
-        requests = [self.send(op, **fields) for _ in range(count)]
-        finals = (json.loads(line) for line in self.lines if b',"item":' not in line[:30])
-        replies = sorted(itertools.islice(finals, count), key=lambda reply: reply["id"])
-        assert [reply["id"] for reply in replies] == requests, replies
-        return ["ok" if "ok" in reply else reply["error"]["code"] for reply in replies]
-
-    def timed(self, op, **fields):
-        start = time.monotonic()
-        reply = self.ask(op, **fields)
-        print(f"{op}: {time.monotonic() - start:.2f} s")
-        return reply
+from harness import MAX_LINE, Viewer, server
 
 
 def largest_runs():
@@ -167,69 +109,9 @@ def ends_of_connections():
     assert [reply["id"] for reply in replies if "error" in reply] == [None]
 
 
-def short_of_memory():
-    """Trees and uploads are refused when memory runs low, and closing trees makes room."""
-    viewer = Viewer()
-    samples = [{"stack": [str(i), "work"]} for i in range(100_000)]
-    viewer.ask("upload", run="wide", samples=samples)
-    trees = []
-    while isinstance(opened := viewer.ask("open", run="wide"), dict):
-        trees.append(opened["tree"])
-    assert opened == "over_limit" and 0 < len(trees) < 64, (opened, trees)
-
-    for tree in trees:
-        viewer.ask("close", tree=tree)
-    assert viewer.ask("open", run="wide")["root"]["total"] == 100_000
-
-    # Viewers that leave partway through a stream take their trees with them.
-    for _ in range(2 * len(trees)):
-        leaver = Viewer()
-        leaver.send("paths", handle=leaver.ask("open", run="wide")["root"]["handle"], limit=100_000)
-        assert "item" in leaver.receive()
-        leaver.lines.close()
-        leaver.socket.close()
-
-    uploads = 0
-    while isinstance(summary := viewer.ask("upload", run=str(uploads), samples=samples), dict):
-        uploads += 1
-    assert summary == "over_limit" and len(viewer.ask("runs")["runs"]) == uploads + 1
-
-
-def upload_one_at_a_time(viewer, run):
-    """Makes a run of 200,000 uploads, as a viewer would that sent each sample as it was taken."""
-    for _ in range(200):
-        assert set(viewer.ask_at_once(1000, "upload", run=run, samples=[{"stack": []}])) == {"ok"}
-
-
-def fill_memory(viewer):
-    """Uploads runs until one is refused, and returns the names of those that weren't."""
-    runs, samples = [], [{"stack": [str(i), "work"]} for i in range(20_000)]
-    while (summary := viewer.ask("upload", run=f"filler {len(runs)}", samples=samples)) != "over_limit":
-        runs.append(summary["run"])
-    return runs
-
-
-def opening_a_live_run_short_of_memory():
-    viewer = Viewer()
-    upload_one_at_a_time(viewer, "live")
-    root = viewer.ask("open", run="live")["root"]
-    assert root["total"] == 200_000
-
-    fill_memory(viewer)
-    outcomes = viewer.ask_at_once(32, "open", run="live", baseline="live")
-    assert set(outcomes) - {"ok"} == {"over_limit"}, outcomes
-    assert viewer.ask("paths", handle=root["handle"])["items"][0]["samples"] == 200_000
-
-
 with server():
     largest_runs()
     deepest_stack()
     flood_of_requests()
     most_unanswered_requests()
     ends_of_connections()
-
-with server(STET_MEMORY="256M"):
-    short_of_memory()
-
-with server(STET_MEMORY="256M"):
-    opening_a_live_run_short_of_memory()
