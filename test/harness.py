@@ -50,12 +50,12 @@ class Viewer:
         return {**reply["ok"], "items": items} if "ok" in reply else reply["error"]["code"]
 
     def ask_at_once(self, count, op, **fields):
-        """Sends a request many times before reading. Returns "ok" or an error's code for each."""
+        """Sends a request many times before reading. Returns each one's `ok` or error's code."""
         requests = [self.send(op, **fields) for _ in range(count)]
         finals = (json.loads(line) for line in self.lines if b',"item":' not in line[:30])
         replies = sorted(itertools.islice(finals, count), key=lambda reply: reply["id"])
         assert [reply["id"] for reply in replies] == requests, replies
-        return ["ok" if "ok" in reply else reply["error"]["code"] for reply in replies]
+        return [reply["ok"] if "ok" in reply else reply["error"]["code"] for reply in replies]
 
     def timed(self, op, **fields):
         start = time.monotonic()

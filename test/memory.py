@@ -1,6 +1,9 @@
 #!/usr/bin/env python3
 """Runs the built server short of memory, which a simulated one never is."""
-from harness import Viewer, server
+import itertools
+import reprlib
+
+from harness import MAX_LINE, Viewer, server
 
 
 def short_of_memory():
@@ -34,7 +37,7 @@ def short_of_memory():
 def upload_one_at_a_time(viewer, run):
     """Makes a run of 200,000 uploads, as a viewer would that sent each sample as it was taken."""
     for _ in range(200):
-        assert set(viewer.ask_at_once(1000, "upload", run=run, samples=[{"stack": []}])) == {"ok"}
+        viewer.ask_at_once(1000, "upload", run=run, samples=[{"stack": ["0"]}])
 
 
 def fill_memory(viewer):
@@ -53,8 +56,90 @@ def opening_a_live_run_short_of_memory():
 
     fill_memory(viewer)
     outcomes = viewer.ask_at_once(32, "open", run="live", baseline="live")
-    assert set(outcomes) - {"ok"} == {"over_limit"}, outcomes
+    assert "over_limit" in outcomes
+    assert all(opened == "over_limit" or opened["root"]["total"] == 200_000 for opened in outcomes)
     assert viewer.ask("paths", handle=root["handle"])["items"][0]["samples"] == 200_000
+
+
+def heavy_requests(viewer):
+    """Opens a tree of each shape. Returns their roots, and requests with how many to send at once.
+
+    Each request is tried on each tree, as many times as a viewer may leave unanswered. It's also
+    tried with each of its texts and lists filling a line, in several forms.
+    """
+    viewer.ask("upload", run="wide", samples=[{"stack": [str(i)]} for i in range(20_000)])
+    viewer.ask("upload", run="deep", samples=[{"stack": ["0"] * 50_000}])
+    viewer.ask("upload", run="long", samples=[{"stack": [f"{i:4096}", "0"]} for i in range(200)])
+    upload_one_at_a_time(viewer, "live")
+
+    roots, requests = [], []
+    for run in ["wide", "deep", "long", "live"]:
+        opened = viewer.ask("open", run=run, baseline="wide")
+        tree, handle = opened["tree"], opened["root"]["handle"]
+        roots.append(handle)
+        browsing = {
+            "open": {"run": run, "baseline": run, "hide": [], "hide_prefixes": []},
+            "expand": {"handle": handle, "limit": 1000},
+            "functions": {"tree": tree, "limit": 1000},
+            "callers": {"tree": tree, "function": "0"},
+            "paths": {"handle": handle},
+            "search": {"handle": handle},
+        }
+        requests += [(32, op, fields) for op, fields in browsing.items()]
+
+    size = MAX_LINE - 1000
+    forms = [
+        "." * size,
+        ["a" * size],
+        ["a"] * (size // 4),
+        [str(i) for i in range(size // 10)],
+        [{"stack": ["a"] * (size // 4)}],
+        [{"stack": []}] * (size // 13),
+    ]
+    changes = {"upload": {"run": "new", "samples": [{"stack": []}]}, "delete": {"run": "new"}}
+    for op, fields in (browsing | changes).items():
+        for (field, value), form in itertools.product(fields.items(), forms):
+            if type(form) is type(value):
+                requests.append((1, op, fields | {field: form}))
+
+    return roots, requests
+
+
+def outcomes_of(viewer, count, op, fields):
+    """Returns "ok" and the errors' codes that requests got, and undoes what they added."""
+    replies = viewer.ask_at_once(count, op, **fields)
+    for reply in replies:
+        if isinstance(reply, dict) and "tree" in reply:
+            viewer.ask("close", tree=reply["tree"])
+    viewer.ask("delete", run="new")
+    return {"ok" if isinstance(reply, dict) else reply for reply in replies}
+
+
+def any_request_short_of_memory():
+    """Lack of memory can turn a request's outcome into over_limit, and costs the viewer no more."""
+    with server():
+        viewer = Viewer()
+        roots, requests = heavy_requests(viewer)
+        branches = [viewer.ask("expand", handle=root, limit=1) for root in roots]
+        usual = [outcomes_of(viewer, 1, op, fields) for _, op, fields in requests]
+
+    with server(STET_MEMORY="256M"):
+        viewer = Viewer()
+        assert heavy_requests(viewer) == (roots, requests)
+        fillers = fill_memory(viewer)
+
+        # When it's full, a request fails early on. With some room, it gets further.
+        for freed in [[], fillers[:15]]:
+            for run in freed:
+                assert viewer.ask("delete", run=run) == {"items": []}
+
+            for (count, op, fields), outcomes in zip(requests, usual):
+                print(count, op, reprlib.repr(fields), flush=True)
+                assert outcomes_of(viewer, count, op, fields) <= outcomes | {"over_limit"}
+
+        for run in fillers[15:]:
+            viewer.ask("delete", run=run)
+        assert [viewer.ask("expand", handle=root, limit=1) for root in roots] == branches
 
 
 with server(STET_MEMORY="256M"):
@@ -62,3 +147,5 @@ with server(STET_MEMORY="256M"):
 
 with server(STET_MEMORY="256M"):
     opening_a_live_run_short_of_memory()
+
+any_request_short_of_memory()
