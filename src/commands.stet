@@ -76,7 +76,11 @@ fn upload(request: Upload) -> Summary {
   shared_state.change(Runs, (state, _) => state.add(request.run, batch))
 }
 
-fn open(request: Open) -> Work {
+// A view can be large, since it lists every upload and hidden name. In a Frozen, it reaches its job
+// without being copied.
+fn open(request: Open) -> Work { :open(contained(() => Frozen.of(view_for(request)))) }
+
+fn view_for(request: Open) -> View {
   (run, baseline) = shared_state.read(
     Runs,
     state => (
@@ -86,7 +90,7 @@ fn open(request: Open) -> Work {
   )
 
   hidden = Hidden { names: request.hide, prefixes: request.hide_prefixes }
-  :open(View { run, baseline, hidden, folds: request.fold })
+  View { run, baseline, hidden, folds: request.fold }
 }
 
 fn callers(request: Callers) -> Work {

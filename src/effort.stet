@@ -10,7 +10,8 @@ pub fn compute<R: Copy + Owned>(f: pure fn() -> R fails Refusal) -> R fails Refu
   cores.compute(f) else fail canceled()
 }
 
-// If `f` panics or reaches a limit, this fails and the connection goes on.
+// If `f` panics or reaches a limit, this fails and the connection goes on. Running out of memory
+// anywhere else in a connection's own task ends the connection, so build anything large in here.
 pub fn contained<R: Copy + Owned>(f: concurrent fn() -> R fails Refusal) -> R fails Refusal {
   tasks.isolated(f) catch tasks.StopReport(report) {
     fail match report.reason {

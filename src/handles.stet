@@ -19,8 +19,13 @@ pub fn Handle.to_text(self) -> Text {
 pub fn Handle.parse(text: Str) -> Handle? {
   claim never panics
 
-  [tree, start, depth] = text.split('.').list() else return none
-  Handle { tree: try parse_size(tree), start: try parse_size(start), depth: try parse_size(depth) }
+  (tree, rest) = text.cut('.')
+  (start, depth) = (try rest).cut('.')
+  Handle {
+    tree: try parse_size(tree),
+    start: try parse_size(start),
+    depth: try parse_size(try depth),
+  }
 }
 
 fn parse_size(text: Str) -> Size? { Size.of(try text.parse_digits(10)) }

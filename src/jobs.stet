@@ -15,7 +15,7 @@ import ./views { View }
 const chunk_size = 16 << 10  // About how much a stream sends in one turn.
 
 pub type Work =
-  | open(View)
+  | open(Frozen<View>)
   | callers(source: Frozen<Tree>, callee: FunctionId)
   | expand(parent: Place, page: Page)
   | functions(tree: Frozen<Tree>, page: Page)
