@@ -75,7 +75,8 @@ return. Each item ends with where its proof stops, and that part is only tested.
   passes on the runs and the options that it names.
 - **Functions.** A function's total counts once each uploaded sample that has it, and so does the
   root of its tree of callers. Its own samples are those in which it's the innermost that isn't
-  hidden. *Only tested:* copying those figures and its name into a reply.
+  hidden. *Only tested:* that a `callers` passes on the function that it names, and copying those
+  figures and its name into a reply.
 - **Handles.** The handle in the report of a node or a path leads back to that very node in its
   tree. A tree's id stands for the same unchanging tree until it's closed, and is never given to
   another on that connection. *Only tested:* that a request looks up, and a reply names, the right
@@ -86,10 +87,11 @@ return. Each item ends with where its proof stops, and that part is only tested.
   it. *Only tested:* that a request ranks the right paths, and that its pages or items follow that
   order.
 - **Uploads.** An upload's stacks and counts are added to its run as they were sent, in one change.
-  It's reported as counted exactly when that change is committed. The change is refused only at a
-  quota, and then alters nothing. No other run changes, and a snapshot has all of a run's uploads.
-  *Only tested:* reading the JSON, and the list of `runs`. That a change is committed whole and once
-  is taken from std's `shared_state`.
+  A request makes that change at most once, and gets an error exactly when it isn't committed. The
+  change is refused only at a quota, and then alters nothing. No other run changes, and a snapshot
+  has all of a run's uploads. *Only tested:* reading the JSON, and the list of `runs`. That a change
+  is committed whole and once, and that a push makes a queue longer, is taken from std's
+  `shared_state`.
 - **Replies.** Each line that's read gets exactly one of an error, a final reply and a background
   job. A job gives its own request one final reply, after any items. A request's id is taken until
   that reply, and the outbox accepts no item or final reply for an id that isn't taken, and no item

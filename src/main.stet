@@ -15,6 +15,10 @@ import ./talk
 claim never uses outbox.Replies.finish except [talk.respond_to, jobs.run]
 claim never uses outbox.Replies.send_items except [jobs.run]
 
+// The runs change only in answer to a request.
+claim never uses runs.State.add except [talk.respond_to]
+claim never uses runs.State.delete except [talk.respond_to]
+
 data Options is cli.Cli {
   port: net.Port,  // where viewers connect, on this machine
 }

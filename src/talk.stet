@@ -92,6 +92,10 @@ fn respond_to(line: protocol.Line) -> Job? {
   claim before Replies.finish(answered, _) { Replies.begin(answered) returned true }
   claim if result is some(job) { Replies.begin(job.id) returned true }
 
+  // **Uploads.** A command is started once if its id was free, and otherwise not at all.
+  claim commands.start.calls.size == Int(line is :request(_, _) and (Replies.begin returned true))
+  claim before commands.start(id, command) { identical(line, :request(id, command)) }
+
   match line {
     :request(id, command) => if admit(id) { return start_request(id, command) }
     :refused(id, why) => if admit(id) { answer(id, error_line(id, why)) }
@@ -111,6 +115,9 @@ fn admit(id: Int) -> Bool {
 
 // Either answers the request, or returns the job that will.
 fn start_request(id: Int, command: Command) -> Job? {
+  // A command that was carried out isn't answered with an error, and one that was refused is.
+  claim (error_line called) != (commands.start returned _)
+
   outcome = commands.start(id, command) catch why { :reply(error_line(id, why)) }
   match take outcome {
     :later(work) => Job { id, work }
