@@ -8,10 +8,13 @@ import ./sessions { Session, Step, Upload }
 
 fn with_server(scenario: fn()) { scenarios.run(main, settings: ["--port", "8090"], scenario) }
 
-// Sends lines on the named connection, which stays open, and returns the lines that come back.
+// Sends bytes on the named connection, which stays open, and returns the lines that come back.
+fn send_bytes(connection: Str, bytes: [u8]) -> List<Text> {
+  write_bytes(connection, bytes, 1s).bytes().utf8_lossy().lines().map(line => copy line)
+}
+
 fn send(connection: Str, lines: [Text]) -> List<Text> {
-  text = write_bytes(connection, lines.map(line => "{line}\n").join(""), 1s).bytes().utf8_lossy()
-  text.lines().map(line => copy line)
+  send_bytes(connection, lines.map(line => "{line}\n").join(""))
 }
 
 // Sends one request with these fields, and returns its reply's `ok` or else its error's code.
@@ -583,17 +586,79 @@ test "a viewer is dropped once it has read nothing for 60 s" with scenarios {
   })
 }
 
-test "a bad request is refused, and a line that isn't one closes the connection" with scenarios {
+test "a bad request is refused" with scenarios {
   with_server(() => {
     expect ask("a", `"op":"dance"`) == "bad_request"
     expect ask("a", `"op":"delete","run":"new","force":true`) == "bad_request"
     expect ask("a", `"op":"runs","force":true`) == "bad_request"
+  })
+}
 
-    reply = write_bytes("a", "hello\n\{\"id\":1,\"op\":\"runs\"}\n", 1s)
-    expect reply.bytes().utf8_lossy().lines() == [
-      `{"id":null,"error":{"code":"bad_request","message":"expected a JSON object with an integer id"}}`,
+const no_id = "expected a JSON object with an integer id"
+const not_utf8 = "the line isn't UTF-8"
+const too_long = "a line holds 4194304 bytes"
+
+// The error for a line that was skipped.
+fn skipped(line: Int, code: Str, message: Str) -> Text {
+  "\{\"id\":null,\"line\":{line},\"error\":\{\"code\":\"{code}\",\"message\":\"{message}\"}}"
+}
+
+test "a bad line costs a viewer only that line" with scenarios {
+  with_server(() => {
+    summary = ask("a", upload_of("r", ["main step 6", "main save 2"]))
+    expect summary == `{"run":"r","samples":8,"stacks":2,"frames":4}`
+    root = open(`"run":"r"`)
+
+    expect send("a", ["", `{"id":3,"op":"runs"`]) == [skipped(4, "bad_request", no_id)]
+    expect send("a", ["\{\"id\":3,\"op\":\"expand\",\"handle\":\"{root}\"}"]) == [
+      `{"id":3,"ok":{"count":1,"children":[{"handle":"1.0.1","function":"main","total":8,"own":0,"has_children":true}]}}`,
     ]
+
+    start = `{"id":4,"op":"upload","run":"r","samples":[{"stack":["main"]},{"stack":["caf`
+    expect send_bytes("a", concat([start, [0xE9], "\"]}]}\n"]))
+      == [skipped(6, "bad_request", not_utf8)]
+    expect ask("a", `"op":"runs"`) == "\{\"runs\":[{summary}]}"
+
+    expect send("a", [" ".repeat(20 << 20) + `{"id":5,"op":"delete","run":"r"}`])
+      == [skipped(8, "over_limit", too_long)]
+    expect send("a", [`{"op":"runs"}`]) == [skipped(9, "bad_request", no_id)]
+    expect ask("a", `"op":"runs"`) == "\{\"runs\":[{summary}]}"
+
+    names = List.filled_by(50_000, i => "f{i.zero_pad(5)}")
+    _ = ask("a", upload_of("wide", names.map(name => "{name} 1").map(stack => stack[..])))
+    paths = "\{\"id\":6,\"op\":\"paths\",\"handle\":\"{open(`"run":"wide"`)}\",\"limit\":50000}"
+    lines = send("a", [paths, "[]", "oops"])
+    items = lines.filter(line => line.starts_with(`{"id":6,"item"`))
+    expect items.map(line => json.parse(line).at("item").at("path").item(0).text()) == names
+    expect lines.filter(line => not line.starts_with(`{"id":6,"item"`)) == [
+      skipped(14, "bad_request", no_id),
+      skipped(15, "bad_request", no_id),
+      `{"id":6,"ok":{"count":50000}}`,
+    ]
+  })
+}
+
+test "a bad line before the first request ends the connection" with scenarios {
+  with_server(() => {
+    upload("r", ["main 1"])
+    (line, code, message) = each(
+      ("hello".repeat(1), "bad_request", no_id),
+      (" ".repeat((4 << 20) + 1), "over_limit", too_long),
+    )
+
+    reply = write_bytes("a", "\n{line}\n" + `{"id":1,"op":"delete","run":"r"}` + "\n", 1s)
+    expect reply.bytes().utf8_lossy().lines()
+      == ["\{\"id\":null,\"error\":\{\"code\":\"{code}\",\"message\":\"{message}\"}}"]
     expect reply.is_closed()
+    expect ask("b", `"op":"runs"`).contains(`"run":"r"`)
+  })
+}
+
+test "a bad line is skipped even if the only request so far was refused" with scenarios {
+  with_server(() => {
+    lines = send("a", ["  \r", `{"id":1,"op":"nonsense"}`, "hello", `{"id":2,"op":"runs"}`])
+    expect lines[0].starts_with(`{"id":1,"error":{"code":"bad_request",`)
+    expect lines[1..] == [skipped(3, "bad_request", no_id), `{"id":2,"ok":{"runs":[]}}`]
   })
 }
 
