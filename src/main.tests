@@ -3,6 +3,7 @@
 import json
 import tasks
 import server/scenarios { checkpoint, send_sigterm, wait, write_bytes, write_bytes_until }
+import ./garbling { DrawnLines }
 import ./model
 import ./sessions { Session, Step, Upload }
 
@@ -659,6 +660,46 @@ test "a bad line is skipped even if the only request so far was refused" with sc
     lines = send("a", ["  \r", `{"id":1,"op":"nonsense"}`, "hello", `{"id":2,"op":"runs"}`])
     expect lines[0].starts_with(`{"id":1,"error":{"code":"bad_request",`)
     expect lines[1..] == [skipped(3, "bad_request", no_id), `{"id":2,"ok":{"runs":[]}}`]
+  })
+}
+
+test "whatever lines hold, each bad one is named once, and the rest go on" (
+  lines: DrawnLines,
+  pause_at: u16,
+) with scenarios {
+  with_server(() => {
+    // The viewer has sent two lines, and has a tree and a search that's under way.
+    var received = stall_long_search()
+    var sent = List<u8>(), expected = List<Text>(), uploads = 0
+    for at, line in lines {
+      sent.extend(line.bytes())
+      sent.push('\n')
+      match line {
+        :blank(_) => {}
+        :upload(_) => {
+          uploads += 1
+          summary = "\"run\":\"r\",\"samples\":{uploads},\"stacks\":{uploads},\"frames\":{uploads}"
+          expected.push("\{\"id\":1,\"ok\":\{{summary}}}")
+        }
+        :cut_short(_) | :followed_by(_) | :other(_) => {
+          expected.push(skipped(at + 3, "bad_request", no_id))
+        }
+        :latin1(_, _) => expected.push(skipped(at + 3, "bad_request", not_utf8))
+        :too_long(_) => expected.push(skipped(at + 3, "over_limit", too_long))
+      }
+    }
+
+    cut = Int(pause_at) % (sent.size + 1)
+    received.extend(write_bytes_until("a", sent[..cut], 0s, _ => true).bytes())
+    wait(1s)
+    received.extend(write_bytes("a", sent[cut..], 1s).bytes())
+
+    replies: List<Text> = received.utf8_lossy().lines().map(line => copy line)
+    search = replies.filter(line => line.starts_with(`{"id":9,`))
+    expect search.size == 101 and search.last() == `{"id":9,"ok":{"count":100}}`
+    expect replies.filter(line => not line.starts_with(`{"id":9,`)) == expected
+    expect brief(expand("1.0.0")) == ["main 0/5050"]
+    expect ask("b", upload_of("r", ["f 1"])).contains("\"samples\":{uploads + 1},")
   })
 }
 

@@ -41,6 +41,12 @@ pub fn handle_connection(edit connection: listener.Connection) {
 
 // Returns when there are no more to read, though some may still be unanswered.
 fn read_requests(edit connection: listener.Connection, start_job: fn(take Job) -> Bool) {
+  // **Bad lines.** Once there has been a request, it returns only if the viewer has stopped
+  // sending.
+  claim if succeeds {
+    after Replies.begin(_) returned _ { listener.Connection.read_line_or failed :closed }
+  }
+
   loop {
     send_until_fewer_pending(edit connection, max_pending)
 
