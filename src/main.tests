@@ -703,6 +703,63 @@ test "whatever lines hold, each bad one is named once, and the rest go on" (
   })
 }
 
+test "a long line's error says if any of it isn't UTF-8" with scenarios {
+  with_server(() => {
+    _ = ask("a", `"op":"runs"`)
+
+    // The server drops 4 MiB at a time, which is partway through one of these.
+    line = "€".repeat(3 << 20) + "\n"
+    expect send_bytes("a", line) == [skipped(2, "over_limit", too_long)]
+
+    var damaged = copy line.bytes
+    damaged[each(0, 4 << 20, line.size - 2)] = 0xFF
+    expect send_bytes("a", damaged)
+      == [skipped(3, "over_limit", "{too_long}, and this one isn't UTF-8")]
+  })
+}
+
+test "a search goes on while a long line arrives, and gives it its 60 s again" with scenarios {
+  with_server(() => {
+    var received = stall_long_search()
+    received.extend(write_bytes_until("a", " ", 0s, _ => true).bytes())
+    wait(40s)
+    received.extend(write_bytes("a", " ".repeat((4 << 20) + 100), 1s).bytes())
+    expect received.utf8_lossy().lines().size == 101
+
+    wait(57s)
+    expect send("a", [""]) == [skipped(3, "over_limit", too_long)]
+  })
+}
+
+test "a line that's being skipped has 60 s from its first byte" with scenarios {
+  with_server(() => {
+    upload("new", ["main 1"])
+    _ = open(`"run":"new"`)
+    wait(1h)
+
+    for size in [each(1, 5 << 20), 5 << 20, each(0, 5 << 20)] {
+      expect not write_bytes("a", " ".repeat(size), 19s).is_closed()
+    }
+
+    if each(false, true) {
+      expect send("a", [""]) == [skipped(2, "over_limit", too_long)]
+      expect is_slow_line_answered(58)
+    } else {
+      expect write_bytes("a", "", 4s).is_closed()
+    }
+  })
+}
+
+test "a blank line takes none of the next line's 60 s" with scenarios {
+  with_server(() => {
+    upload("new", ["main 1"])
+    _ = open(`"run":"new"`)
+    expect write_bytes("a", " ", 50s).bytes().is_empty()
+    expect write_bytes("a", "\n", each(1s, 1h)).bytes().is_empty()
+    expect is_slow_line_answered(58)
+  })
+}
+
 test "a shutdown doesn't wait for an idle viewer" with scenarios {
   with_server(() => {
     expect ask("a", `"op":"runs"`) == `{"runs":[]}`

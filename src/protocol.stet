@@ -50,13 +50,16 @@ pub type Line =
   | request(id: Int, command: Command)
   | refused(id: Int, why: Refusal)
   | not_a_request(why: Refusal)
+  | blank
 
 pub spec fn Line.id(self) -> Int? {
   match self {
     :request(id, _) | :refused(id, _) => id
-    :not_a_request(_) => none
+    :not_a_request(_) | :blank => none
   }
 }
+
+pub fn is_blank(line: [u8]) -> Bool { line.all(byte => byte is ' ' | '\t' | '\r') }
 
 // An unknown field is an error, or a misspelled option would give a wrong answer in silence.
 pub fn parse(line: [u8]) -> Line {
@@ -67,8 +70,13 @@ pub fn parse(line: [u8]) -> Line {
   :request(request.id, request.command.value)
 }
 
-// Reads only the line's id, so that the refusal can be sent as its reply.
+// Reads only the line's id, if it has one, so that the refusal can be sent as its reply.
 pub fn refuse(line: [u8], why: Refusal) -> Line {
+  if is_blank(line) { return :blank }
+  if line.utf8() is none {
+    return :not_a_request(Refusal(:bad_request, "the line isn't UTF-8"))
+  }
+
   envelope = json.decode<Envelope>(line) catch _ {
     return :not_a_request(Refusal(:bad_request, "expected a JSON object with an integer id"))
   }
@@ -88,7 +96,9 @@ pub fn item_line<T: Json>(id: Int, value: T) -> Text {
   json.object().put("id", id).put("item", value).finish() + "\n"
 }
 
-// The id is null if the error is about the whole connection.
-pub fn error_line(id: Int?, why: Refusal) -> Text {
-  json.object().put("id", id).put("error", why).finish() + "\n"
+// An error with no id has the number of the line that was skipped, or else ends the connection.
+pub fn error_line(id: Int?, why: Refusal, skipped_line: Int? = none) -> Text {
+  var reply = json.object().put("id", id)
+  if skipped_line is some(number) { reply = reply.put("line", number) }
+  reply.put("error", why).finish() + "\n"
 }

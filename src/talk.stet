@@ -5,21 +5,19 @@ import queue
 import tasks
 import server/listener
 import ./commands
-import ./effort { compute, contained }
 import ./handles { OpenTrees, Trees }
 import ./jobs { answer, Job }
+import ./lines { line_timeout, max_line_size, Reader }
 import ./outbox { Outbox, Replies }
 import ./protocol { Command, error_line }
 import ./refusal { Refusal }
 
-const max_line_size = 4 << 20
-const max_quick_line_size = 64 << 10  // A longer line is parsed on a helper thread.
 const max_pending = 32  // With this many unanswered requests, a connection's next one has to wait.
 
 pub const options: listener.Options = listener.Options {
   shutdown_timeout: 4s,
-  read_timeout: 60s,
-  request_read_timeout: 60s,
+  read_timeout: line_timeout,
+  request_read_timeout: line_timeout,
   files_per_connection: 0,
   memory_per_connection: max_line_size,
 }
@@ -44,9 +42,10 @@ fn read_requests(edit connection: listener.Connection, start_job: fn(take Job) -
   // **Bad lines.** Once there has been a request, it returns only if the viewer has stopped
   // sending.
   claim if succeeds {
-    after Replies.begin(_) returned _ { listener.Connection.read_line_or failed :closed }
+    after Replies.begin(_) returned _ { Reader.next failed :closed }
   }
 
+  var reader = Reader()
   loop {
     send_until_fewer_pending(edit connection, max_pending)
 
@@ -61,40 +60,36 @@ fn read_requests(edit connection: listener.Connection, start_job: fn(take Job) -
       forever
     }
 
-    line = connection.read_line_or(
-      max_line_size,
-      Replies.signals().line_added,
-      () => Replies.has_text(),
-    ) catch :closed {
-      if connection.buffered_size() > 0 {
-        Replies.send(error_line(none, Refusal(:bad_request, "the last line has no newline")))
+    next = reader.next(edit connection) catch :closed {
+      if reader.last_line_refusal(connection.buffered()) is some(why) {
+        Replies.send(error_line(none, why))
       }
 
       return
     }
 
-    parsed = parse(line else continue)
-    if respond_to(parsed) is some(job) and not start_job(job) { fail listener.EndReason.aborted }
+    line = next else continue
+    if line is :not_a_request(why) and not reader.has_sent_request {
+      // The client may be speaking some other protocol, so its later lines mustn't run.
+      return Replies.send(error_line(none, why))
+    }
 
-    // The client may be speaking some other protocol, so its later lines mustn't run.
-    if parsed is :not_a_request(_) { return }
+    if respond_to(line, reader.count) is some(job) and not start_job(job) {
+      fail listener.EndReason.aborted
+    }
   }
 }
 
-fn parse(line: [u8]) -> protocol.Line {
-  if line.size <= max_quick_line_size { return protocol.parse(line) }
-  contained(() => compute(() => protocol.parse(line))) catch why { protocol.refuse(line, why) }
-}
-
 // Returns the job that will answer a line, unless it's answered here.
-fn respond_to(line: protocol.Line) -> Job? {
-  // **Replies.** A line gets exactly one of an error, a final reply and a job.
-  claim Replies.send.calls.size + Replies.finish.calls.size + Int(result is not none) == 1
+fn respond_to(line: protocol.Line, number: Size) -> Job? {
+  // **Replies.** A line that isn't blank gets exactly one of an error, a final reply and a job.
+  claim Replies.send.calls.size + Replies.finish.calls.size + Int(result is not none)
+    == Int(line is not :blank)
 
   // It gets one of the last two exactly when its id was free, and is now taken for it.
-  claim Replies.begin.calls.size == Int(line is not :not_a_request(_))
+  claim Replies.begin.calls.size == Int(line.id() is not none)
   claim before Replies.begin(taken) { line.id() == taken }
-  claim (Replies.begin returned true) == (Replies.send.calls.size == 0)
+  claim (Replies.begin returned true) == (line is not :blank and Replies.send.calls.size == 0)
   claim before Replies.finish(answered, _) { Replies.begin(answered) returned true }
   claim if result is some(job) { Replies.begin(job.id) returned true }
 
@@ -105,7 +100,8 @@ fn respond_to(line: protocol.Line) -> Job? {
   match line {
     :request(id, command) => if admit(id) { return start_request(id, command) }
     :refused(id, why) => if admit(id) { answer(id, error_line(id, why)) }
-    :not_a_request(why) => Replies.send(error_line(none, why))
+    :not_a_request(why) => Replies.send(error_line(none, why, skipped_line: number))
+    :blank => {}
   }
 
   none
@@ -158,11 +154,11 @@ fn send_until_fewer_pending(edit connection: listener.Connection, count: Int) {
 
 // The listener calls this whenever a connection ends, unless handle_connection returned normally.
 pub fn send_goodbye(socket: net.Conn, reason: listener.EndReason) {
-  message: Text = match reason {
-    :full => "the server is full"
-    :too_long => "a line holds {max_line_size} bytes"
+  why = match reason {
+    :full => Refusal(:over_limit, "the server is full")
+    :too_long => lines.too_long()
     :draining | :idle | :stopped(_) | :closed | :aborted => return
   }
 
-  _ = Net.write(socket, error_line(none, Refusal(:over_limit, message)))
+  _ = Net.write(socket, error_line(none, why))
 }

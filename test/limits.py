@@ -87,26 +87,41 @@ def most_unanswered_requests():
         assert (answered[0] == -1) == (streams == 31), answered
 
 
-def ends_of_connections():
-    # A line holds exactly 4 MiB, apart from its newline.
+def longest_lines():
+    """A line holds exactly 4 MiB, apart from its newline."""
     viewer = Viewer()
-    viewer.socket.sendall(b'{"id":1,"op":"runs"}'.ljust(MAX_LINE) + b"\n")
-    assert "ok" in viewer.receive()
-    viewer.socket.sendall(b'{"id":2,"op":"runs"}'.ljust(MAX_LINE + 1) + b"\n")
-    assert viewer.receive()["error"]["code"] == "over_limit" and viewer.lines.read() == b""
+    for newline in (b"\n", b"\r\n"):
+        viewer.socket.sendall(b'{"id":1,"op":"runs"}'.ljust(MAX_LINE) + newline)
+        assert "ok" in viewer.receive()
 
+    viewer.socket.sendall(b" " * MAX_LINE + b"\n")
+    for number, line in enumerate([b'{"id":2,"op":"runs"}', b""], start=4):
+        viewer.socket.sendall(line.ljust(MAX_LINE + 1) + b"\n")
+        reply = viewer.receive()
+        assert (reply["id"], reply["line"], reply["error"]["code"]) == (None, number, "over_limit")
+    assert "runs" in viewer.ask("runs")
+
+
+def ends_of_connections():
     viewer = Viewer()
     viewer.socket.sendall(b" " * (MAX_LINE + 2) + b"\n")
     assert viewer.receive()["error"]["code"] == "over_limit" and viewer.lines.read() == b""
 
     # A viewer that has closed its sending side still gets what it asked for.
-    viewer = Viewer()
-    requests = [viewer.send("open", run="distinct") for _ in range(3)]
-    viewer.socket.sendall(b'{"id":')
-    viewer.socket.shutdown(socket.SHUT_WR)
-    replies = [json.loads(line) for line in viewer.lines]
-    assert sorted(reply["id"] for reply in replies if "ok" in reply) == requests
-    assert [reply["id"] for reply in replies if "error" in reply] == [None]
+    for last_line, codes in [
+        (b'{"id":', ["bad_request"]),
+        (b" \t\r", []),
+        (b" " * (2 * MAX_LINE + 9), ["over_limit"]),
+    ]:
+        viewer = Viewer()
+        requests = [viewer.send("open", run="distinct") for _ in range(3)]
+        viewer.socket.sendall(last_line)
+        viewer.socket.shutdown(socket.SHUT_WR)
+        replies = [json.loads(line) for line in viewer.lines]
+        assert sorted(reply["id"] for reply in replies if "ok" in reply) == requests
+        errors = [reply for reply in replies if "error" in reply]
+        assert [reply["error"]["code"] for reply in errors] == codes
+        assert all(reply["id"] is None and "line" not in reply for reply in errors)
 
 
 with server():
@@ -114,4 +129,5 @@ with server():
     deepest_stack()
     flood_of_requests()
     most_unanswered_requests()
+    longest_lines()
     ends_of_connections()
