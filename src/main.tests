@@ -731,6 +731,24 @@ test "a search goes on while a long line arrives, and gives it its 60 s again" w
   })
 }
 
+test "a viewer that finishes writing before it reads isn't held up by long lines" with scenarios {
+  with_server(() => {
+    var received = stall_long_search()
+    long = " ".repeat(9 << 20)
+    lines = "{long}\noops\n{long}\n" + `{"id":1,"op":"close","tree":1}` + "\n"
+    received.extend(write_bytes("a", lines, 1s).bytes())
+
+    replies: List<Text> = received.utf8_lossy().lines().map(line => copy line)
+    expect replies.count(line => line.starts_with(`{"id":9,`)) == 101
+    expect replies.filter(line => not line.starts_with(`{"id":9,`)) == [
+      skipped(3, "over_limit", too_long),
+      skipped(4, "bad_request", no_id),
+      skipped(5, "over_limit", too_long),
+      `{"id":1,"ok":{}}`,
+    ]
+  })
+}
+
 test "a line that's being skipped has 60 s from its first byte" with scenarios {
   with_server(() => {
     upload("new", ["main 1"])

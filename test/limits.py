@@ -4,6 +4,7 @@ import itertools
 import json
 import socket
 import threading
+import time
 
 from harness import MAX_LINE, Viewer, server
 
@@ -102,6 +103,20 @@ def longest_lines():
     assert "runs" in viewer.ask("runs")
 
 
+def long_line_behind_a_stream():
+    """A viewer writes all of a long line before it reads a stream that has filled its socket."""
+    viewer = Viewer()
+    root = viewer.ask("open", run="new")["root"]["handle"]
+    viewer.send("paths", handle=root, limit=100_000)
+    assert "item" in viewer.receive()
+    time.sleep(1)
+
+    viewer.socket.sendall(b"x" * (10 * MAX_LINE) + b"\n")
+    others = (json.loads(line) for line in viewer.lines if b'"item"' not in line)
+    replies = {reply["id"]: reply for reply in itertools.islice(others, 2)}
+    assert replies[None]["line"] == 3 and replies[2]["ok"] == {"count": 100_000}
+
+
 def ends_of_connections():
     viewer = Viewer()
     viewer.socket.sendall(b" " * (MAX_LINE + 2) + b"\n")
@@ -130,4 +145,5 @@ with server():
     flood_of_requests()
     most_unanswered_requests()
     longest_lines()
+    long_line_behind_a_stream()
     ends_of_connections()
