@@ -17,7 +17,6 @@ const max_pending = 32  // With this many unanswered requests, a connection's ne
 pub const options: listener.Options = listener.Options {
   shutdown_timeout: 4s,
   read_timeout: line_timeout,
-  request_read_timeout: line_timeout,
   files_per_connection: 0,
   memory_per_connection: max_line_size,
 }
@@ -27,8 +26,9 @@ pub fn handle_connection(edit connection: listener.Connection) {
     queue.Queue<Job>.new(max_pending).feed_workers(
       max_tasks: tasks.unlimited,
       start_job => {
-        read_requests(edit connection, start_job)
-        send_until_fewer_pending(edit connection, 1)
+        var reader = Reader()
+        read_requests(edit connection, edit reader, start_job)
+        send_until_fewer_pending(edit connection, edit reader, 1)
       },
       job => jobs.run(job),
     ) catch queue.Unfinished(_) {
@@ -38,19 +38,23 @@ pub fn handle_connection(edit connection: listener.Connection) {
 }
 
 // Returns when there are no more to read, though some may still be unanswered.
-fn read_requests(edit connection: listener.Connection, start_job: fn(take Job) -> Bool) {
+fn read_requests(
+  edit connection: listener.Connection,
+  edit reader: Reader,
+  start_job: fn(take Job) -> Bool,
+) {
   // **Bad lines.** Once there has been a request, it returns only if the viewer has stopped
   // sending.
   claim if succeeds {
     after Replies.begin(_) returned _ { Reader.next failed :closed }
   }
 
-  var reader = Reader()
   loop {
-    send_until_fewer_pending(edit connection, max_pending)
+    send_until_fewer_pending(edit connection, edit reader, max_pending)
 
     // A shutdown doesn't wait for a connection that is owed nothing.
-    is_idle = Replies.pending_count() == 0 and not Replies.has_text()
+    is_idle =
+      Replies.pending_count() == 0 and not Replies.has_text() and not reader.has_read_ahead()
     if is_idle { connection.mark_idle() }
 
     // Someone can stare at a profile for a long time, and shouldn't lose her handles.
@@ -132,16 +136,12 @@ fn start_request(id: Int, command: Command) -> Job? {
 
 // Sends what's in the outbox, and goes on doing so until fewer than `count` requests are
 // unanswered.
-fn send_until_fewer_pending(edit connection: listener.Connection, count: Int) {
+fn send_until_fewer_pending(edit connection: listener.Connection, edit reader: Reader, count: Int) {
   loop {
     // Count first, so that a request that ends during the write isn't taken as already answered.
     is_last_round = Replies.pending_count() < count
 
-    // The viewer may be in the middle of an upload, and not read until it has written all of it.
-    if Replies.has_text() {
-      connection.send_while_reading(Replies.take_text(), max_line_size)
-    }
-
+    if Replies.has_text() { send(edit connection, edit reader, Replies.take_text()) }
     if is_last_round { return }
 
     _ = connection.wait_for(
@@ -149,6 +149,28 @@ fn send_until_fewer_pending(edit connection: listener.Connection, count: Int) {
       forever,
       () => Replies.has_text() or Replies.pending_count() < count,
     )
+  }
+}
+
+// The viewer may be in the middle of an upload, and not read until it has written all of it. The
+// listener's `send_while_reading` would stop reading partway through a line that's too long.
+fn send(edit connection: listener.Connection, edit reader: Reader, bytes: [u8]) {
+  socket = connection.socket
+  var sent = 0, last_progress = Clock.monotonic(), can_read = true
+  loop {
+    :sent(count) = Net.write_some(socket, bytes[sent..]) else fail listener.EndReason.aborted
+    sent += count
+    if sent == bytes.size { return }
+
+    if count > 0 { last_progress = Clock.monotonic() }
+    if Clock.monotonic() - last_progress >= options.write_timeout or tasks.is_canceled() {
+      fail listener.EndReason.aborted
+    }
+
+    // A slow reader makes too little room to end the wait, so try again each second.
+    to_read: List<net.ConnId> = if can_read { [socket] } else { [] }
+    _ = tasks.limit_waits(1s, () => Net.wait_for_any(to_read, [socket]))
+    if can_read and Net.peek(socket) is :has_input { can_read = reader.read_ahead(edit connection) }
   }
 }
 
