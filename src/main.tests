@@ -111,7 +111,7 @@ test "an upload that's refused adds nothing" with scenarios {
 test "a name's size is counted in bytes, up to its limit and no further" with scenarios {
   with_server(() => {
     longest_run = "é".repeat(128)
-    longest_function = "é".repeat(2048)
+    longest_function = "é".repeat(32_768)
     for run in ["", "{longest_run}x"] {
       expect ask("a", upload_of(run, ["main 1"])) == "bad_request"
     }
@@ -604,7 +604,7 @@ fn skipped(line: Int, code: Str, message: Str) -> Text {
   "\{\"id\":null,\"line\":{line},\"error\":\{\"code\":\"{code}\",\"message\":\"{message}\"}}"
 }
 
-test "a bad line costs a viewer only that line" with scenarios {
+test "a bad line costs a viewer only that line, and a long name costs her nothing" with scenarios {
   with_server(() => {
     summary = ask("a", upload_of("r", ["main step 6", "main save 2"]))
     expect summary == `{"run":"r","samples":8,"stacks":2,"frames":4}`
@@ -636,6 +636,12 @@ test "a bad line costs a viewer only that line" with scenarios {
       skipped(15, "bad_request", no_id),
       `{"id":6,"ok":{"count":50000}}`,
     ]
+
+    name = "n".repeat(65_536)
+    expect ask("a", upload_of("long", ["{name} 1"])).contains(`"samples":1,`)
+    expect brief(expand(open(`"run":"long"`))) == ["{name} 1/1"]
+    expect ask("a", upload_of("long", ["main 1", "{name}n 1"])) == "bad_request"
+    expect ask("a", `"op":"runs"`).contains(`{"run":"long","samples":1,`)
   })
 }
 
