@@ -127,6 +127,31 @@ test "a name's size is counted in bytes, up to its limit and no further" with sc
   })
 }
 
+test "names that differ only in their last byte are kept apart, and every reply has them whole" (
+  shorter_by: u16,
+) with scenarios {
+  with_server(() => {
+    start = "x".repeat(65_535 - Int(shorter_by))
+    (caller, callee) = ("{start}a", "{start}b")
+    upload("old", ["main 1"])
+    upload("new", ["{caller} {callee} 1"])
+
+    root = open(`"run":"new","baseline":"old"`)
+    expect brief(expand(root)) == ["{caller} 0/1", "main 0/0"]
+    expect brief(ask("a", `"op":"functions","tree":1`), "functions")
+      == ["{caller} 0/1", "{callee} 1/1", "main 0/0"]
+    for op in ["paths", "search"] {
+      lines = ask_at_once("a", ["\"op\":\"{op}\",\"handle\":\"{root}\""])
+      expect json.parse(lines[0]).at("item").at("path").items().map(name => name.text())
+        == [caller, callee]
+    }
+
+    callers = json.parse(ask("a", "\"op\":\"callers\",\"tree\":1,\"function\":\"{callee}\""))
+    expect callers.at("root").at("function").text() == callee
+    expect brief(expand(open("\"run\":\"new\",\"hide\":[\"{caller}\"]"))) == ["{callee} 1/1"]
+  })
+}
+
 test "names are compared byte for byte" with scenarios {
   with_server(() => {
     upload("new", ["step 1", "Step 1", "\u{e9} 1", "e\u{301} 1", "STEP 1"])
