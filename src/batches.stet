@@ -5,7 +5,7 @@ import ./refusal { Refusal }
 // The most samples in a run. A viewer that reads JSON numbers as floats still gets exact counts.
 pub const max_samples = 1_000_000_000_000_000
 
-pub type FunctionName = Text where 1 <= it.size <= 4096
+pub type FunctionName = Text where 1 <= it.size <= 65_536
 pub type SampleCount = Int where 1 <= it <= max_samples
 
 // A stack as it's uploaded, outermost function first, and how many samples showed it.
