@@ -1,0 +1,83 @@
+#!/usr/bin/env python3
+"""Fills a server that has the 1 GB that README.md asks for. Nobody may lose a connection."""
+import json
+from concurrent.futures import ThreadPoolExecutor
+
+from harness import MAX_LINE, Viewer, server
+
+MAX_NAME = 65_536
+
+
+def longest_names():
+    """A page of the longest names takes 64 MB, so 32 of them at once don't all fit."""
+    viewer = Viewer()
+    names = [f"{i:{MAX_NAME}}" for i in range(1000)]
+    for at in range(0, 1000, 50):
+        viewer.ask("upload", run="long", samples=[{"stack": [name]} for name in names[at : at + 50]])
+
+    opened = viewer.timed("open", run="long")
+    for op, fields, key in [
+        ("expand", {"handle": opened["root"]["handle"]}, "children"),
+        ("functions", {"tree": opened["tree"]}, "functions"),
+    ]:
+        page = viewer.timed(op, limit=1000, **fields)[key]
+        assert [item["function"] for item in page] == names
+        replies = viewer.ask_at_once(32, op, limit=1000, **fields)
+        assert all(reply == "over_limit" or reply[key] == page for reply in replies)
+
+    paths = viewer.timed("paths", handle=opened["root"]["handle"], limit=1000)["items"]
+    assert [item["path"] for item in paths] == [[name] for name in names]
+    viewer.ask("close", tree=opened["tree"])
+
+
+def line_larger_than_memory():
+    viewer = Viewer()
+    viewer.ask("runs")
+    for _ in range(300):
+        viewer.socket.sendall(b"x" * MAX_LINE)
+    viewer.socket.sendall(b"\n")
+    assert viewer.receive()["line"] == 2
+
+
+def crowd_at_a_full_server():
+    """16 viewers each send 25 uploads of nearly 4 MiB, and large bad lines between them."""
+    filler = Viewer()
+    filler.ask("upload", run="small", samples=[{"stack": ["main"]}])
+    viewers = [Viewer() for _ in range(16)]
+    roots = [viewer.ask("open", run="small")["root"]["handle"] for viewer in viewers]
+    samples = [{"stack": [f"{i:1000}"]} for i in range(4000)]
+    while filler.ask("upload", run="filler", samples=samples) != "over_limit":
+        pass
+
+    samples = [{"stack": [f"{i:200}", "work"]} for i in range(18_500)]
+    request = {"id": 0, "op": "upload", "run": "new", "samples": samples}
+    upload = json.dumps(request, separators=(",", ":")).encode()
+    assert 0.9 * MAX_LINE < len(upload) <= MAX_LINE
+    bad_lines = [
+        (upload[:-1], "bad_request"),
+        (upload.replace(b"18499", b"caf\xe9"), "bad_request"),
+        (b"[" * MAX_LINE, "bad_request"),
+        (b"{" + b",".join(b'"%d":0' % i for i in range(380_000)) + b"}", "bad_request"),
+        (upload * 3, "over_limit"),
+    ]
+
+    def visit(viewer, root):
+        for at, (line, code) in enumerate(bad_lines):
+            for _ in range(5):
+                viewer.socket.sendall(upload + b"\n")
+                reply = viewer.receive()
+                assert reply["id"] == 0 and ("ok" in reply or reply["error"]["code"] == "over_limit")
+
+            viewer.socket.sendall(line + b"\n")
+            reply = viewer.receive()
+            assert (reply["line"], reply["error"]["code"]) == (7 + 6 * at, code), reply
+        assert viewer.ask("expand", handle=root)["count"] == 1
+
+    with ThreadPoolExecutor(len(viewers)) as pool:
+        list(pool.map(visit, viewers, roots))
+
+
+with server(STET_MEMORY="1G"):
+    longest_names()
+    line_larger_than_memory()
+    crowd_at_a_full_server()
