@@ -1,6 +1,9 @@
 #!/usr/bin/env python3
 """Fills a server that has the 1 GB that README.md asks for. Nobody may lose a connection."""
+import itertools
 import json
+import threading
+import time
 from concurrent.futures import ThreadPoolExecutor
 
 from harness import MAX_LINE, Viewer, server
@@ -42,9 +45,10 @@ def line_larger_than_memory():
 def crowd_at_a_full_server():
     """16 viewers each send 25 uploads of nearly 4 MiB, and large bad lines between them."""
     filler = Viewer()
-    filler.ask("upload", run="small", samples=[{"stack": ["main"]}])
+    for i in range(30):
+        filler.ask("upload", run="deep", samples=[{"stack": ["f" * 4000] * 100 + [str(i)]}])
     viewers = [Viewer() for _ in range(16)]
-    roots = [viewer.ask("open", run="small")["root"]["handle"] for viewer in viewers]
+    roots = [viewer.ask("open", run="deep")["root"]["handle"] for viewer in viewers]
     samples = [{"stack": [f"{i:1000}"]} for i in range(4000)]
     while filler.ask("upload", run="filler", samples=samples) != "over_limit":
         pass
@@ -73,8 +77,19 @@ def crowd_at_a_full_server():
             assert (reply["line"], reply["error"]["code"]) == (7 + 6 * at, code), reply
         assert viewer.ask("expand", handle=root)["count"] == 1
 
+    def upload_behind_a_stream(viewer, root):
+        stream = viewer.send("paths", handle=root)
+        time.sleep(0.5)
+        sender = threading.Thread(target=viewer.socket.sendall, args=[(upload + b"\n") * 4])
+        sender.start()
+        time.sleep(1.5)
+        finals = (json.loads(line) for line in viewer.lines if b',"item":' not in line[:30])
+        assert sorted(reply["id"] for reply in itertools.islice(finals, 5)) == [0] * 4 + [stream]
+        sender.join()
+
     with ThreadPoolExecutor(len(viewers)) as pool:
         list(pool.map(visit, viewers, roots))
+        list(pool.map(upload_behind_a_stream, viewers, roots))
 
 
 with server(STET_MEMORY="1G"):
