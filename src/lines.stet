@@ -11,6 +11,9 @@ pub const max_line_size = 4 << 20
 pub const line_timeout = 60s
 const max_quick_line_size = 64 << 10  // A longer line is parsed on a helper thread.
 
+// Any more, on top of a full buffer, can cost a viewer her connection when the server is full.
+const max_ahead_size = 1 << 20
+
 // What has been dropped so far of a line that's too long.
 type Dropped = nothing | utf8 | not_utf8
 
@@ -115,7 +118,11 @@ pub fn Reader.read_ahead(edit self, edit connection: listener.Connection) -> Boo
 
   // This much is enough for a whole line and its CR LF, so the read doesn't wait.
   while connection.buffered_size() >= max_line_size + 2 {
-    if @ahead_size >= max_line_size { return false }
+    (line, _) = connection.buffered().cut('\n')
+    size = (line.strip_suffix("\r") else line).size
+    is_kept = @dropped is :nothing and size <= max_line_size
+    if is_kept and @ahead_size + size > max_ahead_size { return false }
+
     rest = connection.read_line(max_line_size) catch :too_long {
       @drop_piece(edit connection)
       continue
@@ -126,7 +133,8 @@ pub fn Reader.read_ahead(edit self, edit connection: listener.Connection) -> Boo
     @ahead.push_back(received)
   }
 
-  connection.fill_buffer() catch :closed { return false }
+  // If this fails, so will the next read, and the write can finish first.
+  connection.fill_buffer() catch _ { return false }
   true
 }
 

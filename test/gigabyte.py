@@ -45,10 +45,9 @@ def line_larger_than_memory():
 def crowd_at_a_full_server():
     """16 viewers each send 25 uploads of nearly 4 MiB, and large bad lines between them."""
     filler = Viewer()
-    for i in range(30):
-        filler.ask("upload", run="deep", samples=[{"stack": ["f" * 4000] * 100 + [str(i)]}])
+    filler.ask("upload", run="wide", samples=[{"stack": ["f" * 4000, str(i)]} for i in range(1000)])
     viewers = [Viewer() for _ in range(16)]
-    roots = [viewer.ask("open", run="deep")["root"]["handle"] for viewer in viewers]
+    roots = [viewer.ask("open", run="wide")["root"]["handle"] for viewer in viewers]
     samples = [{"stack": [f"{i:1000}"]} for i in range(4000)]
     while filler.ask("upload", run="filler", samples=samples) != "over_limit":
         pass
@@ -78,13 +77,13 @@ def crowd_at_a_full_server():
         assert viewer.ask("expand", handle=root)["count"] == 1
 
     def upload_behind_a_stream(viewer, root):
-        stream = viewer.send("paths", handle=root)
+        streams = [viewer.send("paths", handle=root, limit=1000) for _ in range(3)]
         time.sleep(0.5)
         sender = threading.Thread(target=viewer.socket.sendall, args=[(upload + b"\n") * 4])
         sender.start()
         time.sleep(1.5)
         finals = (json.loads(line) for line in viewer.lines if b',"item":' not in line[:30])
-        assert sorted(reply["id"] for reply in itertools.islice(finals, 5)) == [0] * 4 + [stream]
+        assert sorted(reply["id"] for reply in itertools.islice(finals, 7)) == [0] * 4 + streams
         sender.join()
 
     with ThreadPoolExecutor(len(viewers)) as pool:
