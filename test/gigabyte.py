@@ -43,7 +43,10 @@ def line_larger_than_memory():
 
 
 def crowd_at_a_full_server():
-    """16 viewers each send 25 uploads of nearly 4 MiB, and large bad lines between them."""
+    """16 viewers each send 25 uploads of nearly 4 MiB, and large bad lines between them.
+
+    Then they send several at once, with and without streams that have filled their sockets.
+    """
     filler = Viewer()
     filler.ask("upload", run="wide", samples=[{"stack": ["f" * 4000, str(i)]} for i in range(1000)])
     viewers = [Viewer() for _ in range(16)]
@@ -76,19 +79,21 @@ def crowd_at_a_full_server():
             assert (reply["line"], reply["error"]["code"]) == (7 + 6 * at, code), reply
         assert viewer.ask("expand", handle=root)["count"] == 1
 
-    def upload_behind_a_stream(viewer, root):
-        streams = [viewer.send("paths", handle=root, limit=1000) for _ in range(3)]
+    def upload_without_reading(viewer, root, stream_count):
+        streams = [viewer.send("paths", handle=root, limit=1000) for _ in range(stream_count)]
         time.sleep(0.5)
         sender = threading.Thread(target=viewer.socket.sendall, args=[(upload + b"\n") * 4])
         sender.start()
         time.sleep(1.5)
         finals = (json.loads(line) for line in viewer.lines if b',"item":' not in line[:30])
-        assert sorted(reply["id"] for reply in itertools.islice(finals, 7)) == [0] * 4 + streams
+        answered = sorted(reply["id"] for reply in itertools.islice(finals, 4 + stream_count))
+        assert answered == [0] * 4 + streams
         sender.join()
 
     with ThreadPoolExecutor(len(viewers)) as pool:
         list(pool.map(visit, viewers, roots))
-        list(pool.map(upload_behind_a_stream, viewers, roots))
+        for stream_count in (3, 0, 0):
+            list(pool.map(upload_without_reading, viewers, roots, itertools.repeat(stream_count)))
 
 
 with server(STET_MEMORY="1G"):
