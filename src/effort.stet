@@ -28,4 +28,4 @@ pub fn check_memory() {
   if not config.has_memory_for_growth() { fail short_of_memory() }
 }
 
-fn short_of_memory() -> Refusal { Refusal(:over_limit, "the server is short of memory") }
+pub fn short_of_memory() -> Refusal { Refusal(:over_limit, "the server is short of memory") }

@@ -1,8 +1,9 @@
 // Reads a connection's lines and counts them. It never waits while there are replies to send.
 import runtime
 import tasks
+import server/config
 import server/listener
-import ./effort { compute, contained }
+import ./effort { compute, contained, short_of_memory }
 import ./outbox { Replies }
 import ./protocol { Line }
 import ./refusal { Refusal }
@@ -11,18 +12,14 @@ pub const max_line_size = 4 << 20
 pub const line_timeout = 60s
 const max_quick_line_size = 64 << 10  // A longer line is parsed on a helper thread.
 
-// Any more, on top of a full buffer, can cost a viewer her connection when the server is full.
-const max_ahead_size = 1 << 20
+// Much more, on top of a full buffer, could cost a viewer her connection when the server is full.
+const max_ahead_size = 256 << 10
 
 // What has been dropped so far of a line that's too long.
 type Dropped = nothing | utf8 | not_utf8
 
-type Received = whole(List<u8>) | too_long(is_utf8: Bool)
-
-// About how much memory it takes in a queue.
-fn Received.size(self) -> Int {
-  64 + if self is :whole(bytes) { bytes.size } else { 0 }
-}
+// `size` is about how much memory it takes.
+type Queued { line: Line, size: Int }
 
 pub type Reader {
   pub readonly count: Size = 0,
@@ -32,7 +29,7 @@ pub type Reader {
   dropped: Dropped = :nothing,
 
   // The lines that were taken from the connection's buffer during a write, to make room there.
-  ahead: Deque<Received> = Deque(),
+  ahead: Deque<Queued> = Deque(),
   ahead_size: Int = 0,
 }
 
@@ -42,9 +39,18 @@ pub fn Reader.has_read_ahead(self) -> Bool { not @ahead.is_empty() }
 
 // Returns none if there are replies to send first. Sending them gives the line its time again.
 pub fn Reader.next(edit self, edit connection: listener.Connection) -> Line? {
-  line: Line = match try @receive(edit connection) {
-    :whole(bytes) => parse(bytes)
-    :too_long(is_utf8) => :not_a_request(too_long(is_utf8))
+  // In a burst of lines, nothing else here would let other tasks run.
+  if @has_read_ahead() or connection.buffered_size() > 0 { _ = tasks.yield_now() }
+
+  line = match @ahead.pop_front() {
+    some(queued) => {
+      @ahead_size -= queued.size
+      take queued.line
+    }
+    none => {
+      end = try @wait_for_line(edit connection)
+      @take_line(edit connection, end)
+    }
   }
 
   @count += 1
@@ -52,63 +58,58 @@ pub fn Reader.next(edit self, edit connection: listener.Connection) -> Line? {
   line
 }
 
-fn Reader.receive(edit self, edit connection: listener.Connection) -> Received? {
-  if @ahead.pop_front() is some(received) {
-    @ahead_size -= received.size()
-    return received
-  }
-
-  if not @wait_for_input(edit connection) { return none }
-
-  // The listener's own limit would start again with each piece of a long line, and its `skip_line`
-  // would hold up the replies.
-  tasks.limit_waits(
-    line_timeout,
-    () => loop {
-      rest = connection.read_line_or(
-        max_line_size,
-        Replies.signals().line_added,
-        () => Replies.has_text(),
-      ) catch :too_long {
-        if not @has_sent_request { fail listener.EndReason.too_long }
-        @drop_piece(edit connection)
-        continue
-      }
-
-      return @end_line(try rest)
-    },
-  )
-}
-
-// Returns false if there are replies to send first.
-fn Reader.wait_for_input(self, edit connection: listener.Connection) -> Bool {
+// Returns where the line ends in the connection's buffer, or none if there are replies to send.
+fn Reader.wait_for_line(edit self, edit connection: listener.Connection) -> Size? {
   // In this wait, a full listener can evict a client that has sent nothing.
   if not @has_sent_request { _ = connection.peek(1) }
 
   line_added = Replies.signals().line_added
-  match connection.wait_for_input_or(
-    line_added,
-    connection.idle_timeout,
-    () => Replies.has_text(),
-  ) {
-    :input => true
-    :condition_met => false
-    :timed_out => fail listener.EndReason.idle
+  var waited =
+    connection.wait_for_input_or(line_added, connection.idle_timeout, () => Replies.has_text())
+
+  // The listener's limits would start again with each piece that's dropped, and not with a write.
+  connection.read_timeout = forever
+  tasks.limit_waits(
+    line_timeout,
+    () => loop {
+      match waited {
+        :input => if @find_line(edit connection) is some(end) { return end }
+        :condition_met => return none
+        :timed_out => fail listener.EndReason.idle
+      }
+
+      waited = connection.wait_for_more_input_or(line_added, forever, () => Replies.has_text())
+    },
+  )
+}
+
+// Returns where the buffer's first line ends, if it has all arrived. Of a line that's too long, it
+// drops pieces until the rest is short enough. The listener's `skip_line` would hold up replies.
+fn Reader.find_line(edit self, edit connection: listener.Connection) -> Size? {
+  loop {
+    (line, later) = connection.buffered().cut('\n')
+    if (line.strip_suffix("\r") else line).size <= max_line_size {
+      return if later is none { none } else { line.size }
+    }
+
+    if not @has_sent_request { fail listener.EndReason.too_long }
+    piece = line[..max_line_size].trim_partial_char()
+    @dropped = if @dropped is :not_utf8 or piece.utf8() is none { :not_utf8 } else { :utf8 }
+    connection.skip(piece.size)
   }
 }
 
-fn Reader.drop_piece(edit self, edit connection: listener.Connection) {
-  piece = connection.buffered()[..max_line_size].trim_partial_char()
-  @dropped = if @dropped is :not_utf8 or piece.utf8() is none { :not_utf8 } else { :utf8 }
-  connection.skip(piece.size)
-}
-
-fn Reader.end_line(edit self, take rest: List<u8>) -> Received {
-  match replace(edit @dropped, :nothing) {
-    :nothing => :whole(rest)
-    :utf8 => :too_long(is_utf8: rest.utf8() is not none)
-    :not_utf8 => :too_long(is_utf8: false)
+// It's parsed where it is, since a full server has no room for a copy of each viewer's line.
+fn Reader.take_line(edit self, edit connection: listener.Connection, end: Size) -> Line {
+  rest = connection.buffered()[..end]
+  line: Line = match replace(edit @dropped, :nothing) {
+    :nothing => parse(rest)
+    :utf8 => :not_a_request(too_long(is_utf8: rest.utf8() is not none))
+    :not_utf8 => :not_a_request(too_long(is_utf8: false))
   }
+
+  connection.skip(end + 1)
+  line
 }
 
 // Takes in input that has arrived, to be returned by `next`. A line that's too long takes no room.
@@ -116,21 +117,12 @@ fn Reader.end_line(edit self, take rest: List<u8>) -> Received {
 pub fn Reader.read_ahead(edit self, edit connection: listener.Connection) -> Bool {
   if runtime.reserve(3 * max_line_size, is_lasting: false) is none { return false }
 
-  // This much is enough for a whole line and its CR LF, so the read doesn't wait.
-  while connection.buffered_size() >= max_line_size + 2 {
-    (line, _) = connection.buffered().cut('\n')
-    size = (line.strip_suffix("\r") else line).size
-    is_kept = @dropped is :nothing and size <= max_line_size
-    if is_kept and @ahead_size + size > max_ahead_size { return false }
-
-    rest = connection.read_line(max_line_size) catch :too_long {
-      @drop_piece(edit connection)
-      continue
-    }
-
-    received = @end_line(rest)
-    @ahead_size += received.size()
-    @ahead.push_back(received)
+  while connection.buffered_size() > max_line_size {
+    end = @find_line(edit connection) else break
+    size = 256 + if @dropped is :nothing { end } else { 0 }
+    if @ahead_size + size > max_ahead_size { return false }
+    @ahead_size += size
+    @ahead.push_back(Queued { line: @take_line(edit connection, end), size })
   }
 
   // If this fails, so will the next read, and the write can finish first.
@@ -140,6 +132,12 @@ pub fn Reader.read_ahead(edit self, edit connection: listener.Connection) -> Boo
 
 fn parse(line: [u8]) -> Line {
   if line.size <= max_quick_line_size { return protocol.parse(line) }
+
+  // A full server would refuse it anyway, and has no room to parse many at once.
+  if not config.has_memory_for_growth() and protocol.upload_id(line) is some(id) {
+    return :refused(id, short_of_memory())
+  }
+
   contained(() => compute(() => protocol.parse(line))) catch why { protocol.refuse(line, why) }
 }
 

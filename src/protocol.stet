@@ -46,6 +46,9 @@ pub Command is Json { tag = :member("op") }
 data Request is Json { id: Int, command: format.Flat<Command> }
 data Envelope is Json { id: Int }
 
+type UploadOp = upload
+data UploadEnvelope is Json { id: Int, op: UploadOp }
+
 pub type Line =
   | request(id: Int, command: Command)
   | refused(id: Int, why: Refusal)
@@ -83,6 +86,9 @@ pub fn refuse(line: [u8], why: Refusal) -> Line {
 
   :refused(envelope.id, why)
 }
+
+// Returns the id if the line is an upload, without keeping its samples.
+pub fn upload_id(line: [u8]) -> Int? { json.try_decode<UploadEnvelope>(try line.utf8())?.id }
 
 // The reply to a command that has nothing to report.
 pub data Done is Json {}
