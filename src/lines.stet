@@ -39,6 +39,12 @@ pub fn Reader.has_read_ahead(self) -> Bool { not @ahead.is_empty() }
 
 // Returns none if there are replies to send first. Sending them gives the line its time again.
 pub fn Reader.next(edit self, edit connection: listener.Connection) -> Line? {
+  // **Bad lines.** Each line counts once, whatever it holds.
+  claim if succeeds { @count == old @count + Int(result is not none) }
+  claim if succeeds {
+    @has_sent_request == (old @has_sent_request or result?.id() is not none)
+  }
+
   // In a burst of lines, nothing else here would let other tasks run.
   if @has_read_ahead() or connection.buffered_size() > 0 { _ = tasks.yield_now() }
 

@@ -43,13 +43,14 @@ fn read_requests(
   edit reader: Reader,
   start_job: fn(take Job) -> Bool,
 ) {
-  // **Bad lines.** Once there has been a request, it returns only if the viewer has stopped
-  // sending.
+  // **Bad lines.** After a request, it returns only once the viewer has stopped sending.
   claim if succeeds {
     after Replies.begin(_) returned _ { Reader.next failed :closed }
   }
 
   loop {
+    invariant if Replies.begin called { reader.has_sent_request }
+
     send_until_fewer_pending(edit connection, edit reader, max_pending)
 
     // A shutdown doesn't wait for a connection that is owed nothing.
@@ -100,6 +101,9 @@ fn respond_to(line: protocol.Line, number: Size) -> Job? {
   // **Uploads.** A command is started once if its id was free, and otherwise not at all.
   claim commands.start.calls.size == Int(line is :request(_, _) and (Replies.begin returned true))
   claim before commands.start(id, command) { identical(line, :request(id, command)) }
+
+  // **Bad lines.** The one error for a line that's skipped has its number.
+  claim if line is :not_a_request(why) { Replies.send(error_line(none, why, number)) called }
 
   match line {
     :request(id, command) => if admit(id) { return start_request(id, command) }
