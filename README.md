@@ -7,7 +7,9 @@ function's callers, compare two runs, and search for the paths whose share of th
     stet build
     tmp/main --port 7070
 
-It listens on 127.0.0.1, has no sign-in, and keeps its runs in memory until it stops.
+It listens on 127.0.0.1, has no sign-in, and keeps its runs in memory until it stops. It needs a
+memory limit of at least 1 GB, or a full server drops viewers that send long lines. The limit is
+`STET_MEMORY`, as in `STET_MEMORY=1G`, or else its container's or the machine's memory.
 
 ## A first session
 
@@ -56,7 +58,15 @@ start in the order they're sent, but run at the same time, so replies can come i
 - **Folding** cuts out each loop, so `a a b` becomes `a b`, and `a b a c` becomes `a c`.
 - **An error** has a `message` and a `code`: `bad_request`, `unknown_run`, `unknown_tree`,
   `unknown_handle`, `unknown_function`, `no_baseline`, `over_limit`, `duplicate_id`, `canceled`, or
-  `failed` for a bug. If its `id` is null, the server reads no more from the connection.
+  `failed` for a bug. If its `id` is null and it has no `line`, the server reads no more from the
+  connection.
+- **A bad line** is one that's over 4 MiB, or is neither blank nor a UTF-8 JSON object with an
+  integer id. After a connection's first object with an id, it's skipped, and gets one error such as
+  `{"id":null,"line":4,"error":{"code":"bad_request","message":"the line isn't UTF-8"}}`. `line`
+  counts all of the connection's lines from 1, and a long line's code is `over_limit`. Before that
+  first object, a bad line ends the connection. A blank line gets no reply.
+- **Leave a place for a `cancel`.** With 32 requests unanswered, the next one waits, even a `cancel`.
+  So a viewer that may want to cancel should leave at most 31 unanswered.
 
 `count` is 1 by default and `limit` is 100. NOTES.md has the quotas and the finer rules.
 
@@ -92,12 +102,17 @@ return. Each item ends with where its proof stops, and that part is only tested.
   has all of a run's uploads. *Only tested:* reading the JSON, and the list of `runs`. That a change
   is committed whole and once, and that a push makes a queue longer, is taken from std's
   `shared_state`.
-- **Replies.** Each line that's read gets exactly one of an error, a final reply and a background
-  job. A job gives its own request one final reply, after any items. A request's id is taken until
+- **Replies.** Each line that's read, unless it's blank, gets exactly one of an error, a final reply
+  and a background job. A job gives its own request one final reply, after any items. A request's id is taken until
   that reply, and the outbox accepts no item or final reply for an id that isn't taken, and no item
   after a cancel. *Only tested:* that the reading loop passes on every line and every job, that a
   job comes to an end, and that what's in the outbox has the right id in its text and reaches the
   viewer.
+- **Bad lines.** A line that's skipped starts no command, and gets one error, with the number that
+  the reading loop gives it. A blank one gets nothing. The reader counts each line that it returns
+  once. After a request, the loop returns only when the reader says that the viewer has stopped
+  sending. *Only tested:* finding where lines end and which are bad or blank, that the loop passes
+  on the reader's count, and that no line makes the connection fail instead.
 
 src/views.stet has the claims that tie the figures to the uploads. `stet prove --list-claims` lists
 them all.
@@ -110,7 +125,8 @@ them all.
 - That a slow request doesn't hold up browsing, concurrent viewers, streaming, canceling and shutdown,
   on a simulated network. So are the sizes of names, pages and `hide_prefixes`, and the 60 s limits.
 - The largest runs and lines, 32 unanswered requests, and running short of memory, which the
-  scripts in test/ try on the built server. Comparing two runs of a million distinct stacks takes
+  scripts in test/ try on the built server. One has 16 viewers send lines of nearly 4 MiB to a full
+  server of 1 GB. Comparing two runs of a million distinct stacks takes
   about 2 s to open.
 
 Overflow and indexes are checked at run time. A failed check ends its request or its connection.
@@ -123,6 +139,8 @@ Overflow and indexes are checked at run time. A failed check ends its request or
 | stacks, profiles, trees, views | a snapshot without its hidden functions, and its call tree |
 | functions, rankings, reports | the answers |
 | protocol, refusal, commands | the requests, and the first step of each |
-| talk, jobs, effort, outbox, handles | a connection, its background work and its state |
+| talk, lines | a connection, and reading its lines |
+| jobs, effort, outbox, handles | a connection's background work and its state |
 | proofs/ | the lemmas that the claims rest on |
 | model.tests, sessions.tests | the slow model, and the sessions that are compared with it |
+| garbling.tests | the bad lines that tests draw |
