@@ -13,6 +13,9 @@ None.
 7. Each of my requests gets exactly one final reply, and a slow one doesn't stop me from browsing.
 8. Once I've made a request, nothing that a line holds costs me a handle or a reply that I'm owed.
 9. A skipped line changes nothing, and I'm told once which line it was.
+10. The causes and the rest add up exactly to the node's total, in both runs. No sample is blamed twice.
+11. Each cause grew, and no function grew more among the samples then left.
+12. A tree of callees counts each of its function's samples once, and its nodes add up as in any tree.
 
 ## Other rules
 - Runs are kept in memory, so the viewer uploads them again after a restart. The server listens only
@@ -27,7 +30,8 @@ None.
 - An upload that's sent again counts again, so a viewer that lost the reply looks at `runs` first.
 - A run's name has 1 to 256 bytes, and a function's 1 to 65,536. Names are compared byte for byte.
 - An upload needs at least one stack, and each count is at least 1. An empty stack is the root's own.
-- A connection holds 64 open trees, a page 1,000 items, and `hide_prefixes` 256 prefixes.
+- A connection holds 64 open trees, a page or a list of causes 1,000 items, and `hide_prefixes` 256
+  prefixes.
 - When memory runs short, a request that needs more is refused with `over_limit`, and its viewer
   keeps its handles. A large upload then gets `over_limit` even if its samples are malformed.
 - A connection ends if there's no room even to read its line. The server needs a memory limit of at
@@ -37,12 +41,23 @@ None.
   it, and the first one goes on.
 - A `cancel` always succeeds. Its target sends no more items, and ends with `canceled` unless it had
   already done its work.
-- Closing a tree doesn't stop the requests that are using it, or close a tree of callers made from it.
-- `functions` and `callers` cover all of a tree's samples, even when that's a tree of callers.
-  Folding changes no function's total.
+- Closing a tree doesn't stop the requests that are using it, or close a tree of callers or callees
+  made from it.
+- `functions`, `callers` and `callees` cover all of a snapshot's samples, whatever kind of tree
+  they're given. Folding changes no function's total.
 - A tree of callers follows each sample from its innermost call of the function. Its paths lead
   outward and leave out that function, and a node's `own` samples are those with no further caller.
-- Shares are always of the whole run, even below a node or in a tree of callers.
+- A tree of callees follows each sample from its outermost call of the function. Its paths lead
+  inward and leave out that call. Folding applies from that call on, so a function that folding cut
+  out of the source tree still has its callees.
+- For `causes`, a sample has the functions on its path below the node, as the tree shows it. So the
+  node's own function can be a cause only where it's called again.
+- Of two causes that tie, the inner one comes first, and then they go by name. The inner one comes
+  furthest from the node on any path through the node, or in a tree of callers, nearest. That counts
+  every call of a recursive function, paths already taken, and paths that only the baseline has.
+- A cause's handle is for its first node below the one asked about, on the path that `search` would
+  rank first of those that it took. That node's figures are its own, and not the cause's.
+- Shares are always of the whole run, even below a node or in a tree of callers or callees.
 - An unknown field is a `bad_request`. A refused request counts as a connection's first object with
   an id. An id that's given twice, or doesn't fit in 64 bits, makes a bad line.
 - A blank line is empty, or has only spaces, tabs and carriage returns. Over 4 MiB, it's a bad line.
