@@ -8,10 +8,11 @@ import ./handles { Handle, Trees }
 import ./jobs { Work }
 import ./outbox { Replies }
 import ./profiles { Hidden }
-import ./protocol { Callers, Command, Done, ok_line, Open, Upload }
+import ./protocol { Calls, Command, Done, ok_line, Open, Upload }
 import ./refusal { Refusal }
 import ./reports { Page, Place }
 import ./runs { Runs, State, Summary }
+import ./trees { Direction, Focus }
 import ./views { View }
 
 pub type Outcome = reply(Text) | later(Work)
@@ -43,7 +44,8 @@ pub fn start(id: Int, command: Command) -> Outcome {
       page = Page { offset: request.offset, limit: request.limit }
       :later(:functions(Trees.get(request.tree), page))
     }
-    :callers(request) => :later(callers(request))
+    :callers(request) => :later(focus(request, :callers))
+    :callees(request) => :later(focus(request, :callees))
     :paths(request) => :later(:rank(resolve(request.handle), :samples, request.limit))
     :search(request) => {
       below = resolve(request.handle)
@@ -93,11 +95,11 @@ fn view_for(request: Open) -> View {
   View { run, baseline, hidden, folds: request.fold }
 }
 
-fn callers(request: Callers) -> Work {
+fn focus(request: Calls, direction: Direction) -> Work {
   source = Trees.get(request.tree)
-  callee = source.profile.find_function(request.function)
+  function = source.profile.find_function(request.function)
     else fail Refusal(:unknown_function, "that function is hidden, or has no samples")
-  :callers(source, callee)
+  :focus(source, Focus { function, direction })
 }
 
 fn resolve(text: Str) -> Place {

@@ -8,15 +8,14 @@ import ./protocol { error_line, item_line, ok_line }
 import ./rankings { Measure, top_paths }
 import ./refusal { canceled }
 import ./reports { Page, Place }
-import ./stacks { FunctionId }
-import ./trees { Tree }
+import ./trees { Focus, Tree }
 import ./views { View }
 
 const chunk_size = 16 << 10  // About how much a stream sends in one turn.
 
 pub type Work =
   | open(Frozen<View>)
-  | callers(source: Frozen<Tree>, callee: FunctionId)
+  | focus(source: Frozen<Tree>, focus: Focus)
   | expand(parent: Place, page: Page)
   | functions(tree: Frozen<Tree>, page: Page)
   | rank(below: Place, measure: Measure, limit: Size)
@@ -49,7 +48,7 @@ pub fn answer(id: Int, line: Str) {
 fn perform(id: Int, work: Work) -> Text {
   match work {
     :open(view) => open_tree(id, () => view.open())
-    :callers(source, callee) => open_tree(id, () => source.callers_of(callee))
+    :focus(source, focus) => open_tree(id, () => source.focused_on(focus))
     :expand(parent, page) => compute(() => ok_line(id, reports.children(parent, page)))
     :functions(tree, page) => compute(() => ok_line(id, reports.functions(tree.value, page)))
     :rank(below, measure, limit) => stream_paths(id, below, measure, limit)

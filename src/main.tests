@@ -148,6 +148,7 @@ test "names that differ only in their last byte are kept apart, and every reply 
 
     callers = json.parse(ask("a", "\"op\":\"callers\",\"tree\":1,\"function\":\"{callee}\""))
     expect callers.at("root").at("function").text() == callee
+    expect brief(expand(handle_of(focus("callees", 1, caller)))) == ["{callee} 1/1"]
     expect brief(expand(open("\"run\":\"new\",\"hide\":[\"{caller}\"]"))) == ["{callee} 1/1"]
   })
 }
@@ -254,6 +255,106 @@ test "a function's callers are a tree of the same samples, which outlives its so
   })
 }
 
+// Opens a tree of `callers` or `callees` for viewer "a", and returns its root.
+fn focus(op: Str, tree: Int, function: Str) -> Text {
+  reply = ask("a", "\"op\":\"{op}\",\"tree\":{tree},\"function\":\"{function}\"")
+  json.parse(reply).at("root").json()
+}
+
+fn handle_of(node: Str) -> Text { json.parse(node).at("handle").text() }
+
+// Writes a node as its function, its own samples, and its (total, baseline, growth).
+fn compared(report: Str) -> Text {
+  node = json.parse(report)
+  totals =
+    (node.at("total").int(), node.at("baseline").at("total").int(), node.at("growth").float())
+  "{node.at("function").text()} {node.at("own").int()} {totals}"
+}
+
+fn compared_children(parent: Str) -> List<Text> {
+  json.parse(expand(handle_of(parent))).at("children").items().map(child => compared(child.json()))
+}
+
+// The simulation got slower in `soft`, which is at several places, and in `write`.
+fn upload_slowdown() {
+  both = ["main walk kernel 20", "main walk walk kernel 20", "main build 50"]
+  upload("old", both + ["main save write 10"])
+  upload(
+    "new",
+    both + [
+      "main walk kernel soft pow 25",
+      "main walk walk kernel soft pow 15",
+      "main walk walk kernel soft exp 20",
+      "main save write 50",
+    ],
+  )
+}
+
+test "a function's callees are merged over its call sites, with its tree's options" with scenarios {
+  with_server(() => {
+    upload_slowdown()
+    _ = open(`"run":"new","baseline":"old"`)
+    _ = open(`"run":"new","baseline":"old","fold":true`)
+    _ = open(`"run":"new","baseline":"old","hide":["soft","write"]`)
+
+    walk = focus("callees", 1, "walk")
+    expect compared(walk) == "walk 0 (100, 40, 0.1)"
+    expect compared_children(walk) == ["walk 0 (55, 20, 0.075)", "kernel 20 (45, 20, 0.025)"]
+    expect compared_children(focus("callees", 2, "walk")) == ["kernel 40 (100, 40, 0.1)"]
+    expect compared_children(focus("callees", 3, "kernel"))
+      == ["pow 40 (40, 0, 0.2)", "exp 20 (20, 0, 0.1)"]
+    expect ask("a", `"op":"callees","tree":3,"function":"soft"`) == "unknown_function"
+    expect ask("a", `"op":"callees","tree":9,"function":"soft"`) == "unknown_tree"
+  })
+}
+
+test "a tree of callees outlives the trees and the runs that it came from" with scenarios {
+  with_server(() => {
+    upload_slowdown()
+    _ = open(`"run":"new","baseline":"old"`)
+    _ = focus("callers", 1, "soft")
+    soft = focus("callees", 2, "soft")
+
+    // It has the whole snapshot, and closing a tree that's made from it leaves it open.
+    expect ask("a", `"op":"functions","tree":3`) == ask("a", `"op":"functions","tree":1`)
+    expect compared_children(focus("callees", 3, "save")) == ["write 50 (50, 10, 0.15)"]
+    for tree in [1, 2, 4] { expect ask("a", "\"op\":\"close\",\"tree\":{tree}") == `{}` }
+    for run in ["old", "new"] {
+      expect ask("a", "\"op\":\"delete\",\"run\":\"{run}\"") == `{}`
+    }
+
+    expect compared_children(soft) == ["pow 40 (40, 0, 0.2)", "exp 20 (20, 0, 0.1)"]
+  })
+}
+
+// Writes a root's own and total samples, and then each path below it with its samples.
+fn outline(report: Str) -> List<Text> {
+  lines = ask_at_once("a", ["\"op\":\"paths\",\"handle\":\"{handle_of(report)}\""])
+  paths = lines[..lines.size - 1].map(line => {
+    reply = json.parse(line)
+    names = reply.at("item").at("path").items().map(name => name.text())
+    "{names.join(" ")}: {reply.at("item").at("samples").int()}"
+  })
+
+  root = json.parse(report)
+  ["{root.at("own").int()}/{root.at("total").int()}"] + paths
+}
+
+test "callees are folded from the outermost call on, so a function that was cut out has some"
+    with scenarios {
+  with_server(() => {
+    upload("loop", ["a b a c 3", "a b a 2", "a 1"])
+    _ = open(`"run":"loop"`)
+    _ = open(`"run":"loop","fold":true`)
+    expect outline(focus("callees", 1, "a")) == ["1/6", "b a c: 3", "b a: 2", ": 1"]
+
+    folded = focus("callees", 2, "a")
+    expect outline(folded) == ["3/6", ": 3", "c: 3"]
+    expect brief(expand(handle_of(folded))) == ["c 3/3"]
+    expect outline(focus("callees", 2, "b")) == ["0/5", "a c: 3", "a: 2"]
+  })
+}
+
 test "a comparison goes by shares, with what grew most first" with scenarios {
   with_server(() => {
     upload("old", ["step 30", "save 10"])
@@ -307,6 +408,7 @@ test "a connection that has 64 trees has to close one" with scenarios {
     upload("new", ["main 1"])
     for _ in 0..64 { _ = open(`"run":"new"`) }
     expect ask("a", `"op":"open","run":"new"`) == "over_limit"
+    expect ask("a", `"op":"callees","tree":1,"function":"main"`) == "over_limit"
     expect ask("a", `"op":"close","tree":9`) == `{}`
     expect open(`"run":"new"`) == "65.0.0"
   })

@@ -67,6 +67,16 @@ pub fn Model.callers_of(self, callee: Str) -> Model? {
   if paths.distinct().is_empty() { none } else { Model { ..self, paths } }
 }
 
+// Returns none if no sample shows the function.
+pub fn Model.callees_of(self, caller: Str) -> Model? {
+  paths = @whole.rewrite(stack => {
+    calls = copy stack[try stack.find_where(name => name == caller)..]
+    copy (if @folds { without_loops(calls) } else { calls })[1..]
+  })
+
+  if paths.distinct().is_empty() { none } else { Model { ..self, paths } }
+}
+
 pub fn Model.has_baseline(self) -> Bool { not @whole.baseline.is_empty() }
 
 pub fn Model.total(self, path: Names) -> (Int, Int) {

@@ -23,7 +23,7 @@ pub data Open {
 
 pub data Expand { handle: Text, offset: Size = 0, limit: PageSize = 100 }
 pub data Functions { tree: Size, offset: Size = 0, limit: PageSize = 100 }
-pub data Callers { tree: Size, function: Text }
+pub data Calls { tree: Size, function: Text }
 pub data Paths { handle: Text, limit: Size = 100 }
 pub data Close { tree: Size }
 pub data Cancel { request: Int }
@@ -35,7 +35,8 @@ pub type Command =
   | open(Open)
   | expand(Expand)
   | functions(Functions)
-  | callers(Callers)
+  | callers(Calls)
+  | callees(Calls)
   | paths(Paths)
   | search(Paths)
   | close(Close)

@@ -3,6 +3,7 @@ import ./batches { Batch, FunctionName, Sample, SampleCount }
 import ./model { Drawn, Function, Model, Names, Options, Uploaded }
 import ./profiles { Hidden, Profile }
 import ./rankings { Measure, top_paths }
+import ./trees { Direction, Focus }
 
 data Subject { tree: Frozen<Tree>, model: Model }
 
@@ -87,11 +88,16 @@ test "every answer agrees with the model" (
   subject.check_functions()
 
   for function in Function.all {
-    callers = subject.model.callers_of(function.name)
-    callee = tree.profile.find_function(function.name)
-    expect (callee is none) == (callers is none)
-    if callee is some(id) and callers is some(expected) {
-      Subject { tree: Frozen.of(tree.callers_of(id)), model: expected }.check_tree()
+    id = tree.profile.find_function(function.name)
+    for (direction, model) in [
+      (Direction.callers, subject.model.callers_of(function.name)),
+      (Direction.callees, subject.model.callees_of(function.name)),
+    ] {
+      expect (id is none) == (model is none)
+      if id is some(found) and model is some(expected) {
+        focused = tree.focused_on(Focus { function: found, direction })
+        Subject { tree: Frozen.of(focused), model: expected }.check_tree()
+      }
     }
   }
 }

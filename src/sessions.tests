@@ -21,6 +21,7 @@ pub type Step =
   | expand(pick: u8, page: Page)
   | functions(pick: u8, page: Page)
   | callers(pick: u8, function: Function)
+  | callees(pick: u8, function: Function)
   | rank(pick: u8, by_growth: Bool, limit: Few)
   | close(pick: u8)
 
@@ -48,7 +49,8 @@ pub fn Session.play(edit self, step: Step) {
     :open(viewer, run, baseline, options) => @open(viewer, run, baseline, options)
     :expand(pick, page) => @expand(@pick(pick), page)
     :functions(pick, page) => @functions(@pick(pick), page)
-    :callers(pick, function) => @callers(@pick(pick), function)
+    :callers(pick, function) => @focus(@pick(pick), function, is_outward: true)
+    :callees(pick, function) => @focus(@pick(pick), function, is_outward: false)
     :rank(pick, by_growth, limit) => @rank(@pick(pick), by_growth, limit)
     :close(pick) => {
       held = @pick(pick)
@@ -109,25 +111,32 @@ fn Session.open(edit self, viewer: Viewer, run: RunName, baseline: RunName?, opt
   }
 }
 
-fn Session.callers(edit self, source: Held, function: Function) {
-  reply = ask(source.viewer, "callers", "\"tree\":{source.tree},\"function\":\"{function.name}\"")
+fn Session.focus(edit self, source: Held, function: Function, is_outward: Bool) {
+  op = if is_outward { "callers" } else { "callees" }
+  reply = ask(source.viewer, op, "\"tree\":{source.tree},\"function\":\"{function.name}\"")
   if not @is_open(source, reply) { return }
 
-  if source.model.callers_of(function.name) is some(model) {
+  expected = if is_outward {
+    source.model.callers_of(function.name)
+  } else {
+    source.model.callees_of(function.name)
+  }
+
+  if expected is some(model) {
     @hold_root(source.viewer, reply, model, function)
   } else {
     expect reply.code == "unknown_function"
   }
 }
 
-fn Session.hold_root(edit self, viewer: Viewer, reply: Reply, model: Model, callee: Function?) {
+fn Session.hold_root(edit self, viewer: Viewer, reply: Reply, model: Model, focus: Function?) {
   expect reply.code == "ok"
   opened = json.parse(reply.ok)
   tree = opened.at("tree").int()
   expect not @held.any(held => held.viewer == viewer and held.tree == tree)
 
   root = opened.at("root")
-  expect root.at("function").opt_text() == callee?.name
+  expect root.at("function").opt_text() == focus?.name
   model.check_node(root, [])
   handle = root.at("handle").text()
   @held.push(Held { viewer, tree, handle, path: [], model: Frozen.of(model) })

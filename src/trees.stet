@@ -8,11 +8,16 @@ import ./stacks {
   samples_where, Side, without_loops, Stack, Tally, total_of,
 }
 
+pub type Direction = callers | callees
+
+// The function at the root of a tree, and which way its paths lead from there.
+pub data Focus { function: FunctionId, direction: Direction }
+
 pub type Tree {
   pub readonly profile: Frozen<Profile>,
   pub readonly paths: Frozen<List<Stack>>,
   pub readonly folds: Bool,
-  pub readonly callee: FunctionId? = none,  // In a tree of callers, this is the root's function.
+  pub readonly focus: Focus? = none,
 }
   claim is_ordered(@paths.value)
 
@@ -22,7 +27,7 @@ pub type Tree {
       samples_at(@paths.value, side, path) == samples_where(
         @profile.stacks.value,
         side,
-        frames => path_of(frames, @folds, @callee) == path,
+        frames => path_of(frames, @folds, @focus) == path,
       )
     }
   }
@@ -36,18 +41,27 @@ pub type Node {
   pub readonly total: Counts,
 }
 
-// Where a tree puts the samples of a stack. A tree of callers leaves out those without its callee.
-pub spec fn path_of(frames: [FunctionId], folds: Bool, callee: FunctionId?) -> [FunctionId]? {
-  wanted = callee else return if folds { without_loops(frames) } else { frames }
-  through_callee = frames[..(try frames.find_last_where(function => function == wanted)) + 1]
-  calls = if folds { without_loops(through_callee) } else { through_callee }
-  calls[..max(calls.size - 1, 0)].reversed()
+// Where a tree puts the samples of a stack. One with a focus leaves out those without its function.
+pub spec fn path_of(frames: [FunctionId], folds: Bool, focus: Focus?) -> [FunctionId]? {
+  wanted = focus else return if folds { without_loops(frames) } else { frames }
+  match wanted.direction {
+    :callers => {
+      through = frames[..(try frames.find_last_where(function => function == wanted.function)) + 1]
+      calls = if folds { without_loops(through) } else { through }
+      calls[..max(calls.size - 1, 0)].reversed()
+    }
+    :callees => {
+      onward = frames[try frames.find_where(function => function == wanted.function)..]
+      calls = if folds { without_loops(onward) } else { onward }
+      calls[min(1, calls.size)..]
+    }
+  }
 }
 
 pub fn Tree.new(take profile: Profile, folds: Bool = false) -> Tree {
   // **Folding.** Folded or not, the paths have every sample of the profile, so the root does.
   claim profile.total.is_total_of(result.paths.value)
-  claim identical(result.profile.value, profile) and result.folds == folds and result.callee is none
+  claim identical(result.profile.value, profile) and result.folds == folds and result.focus is none
 
   paths = if folds { Frozen.of(folded_paths(profile.stacks.value)) } else { profile.stacks }
   Tree { paths, profile: Frozen.of(profile), folds }
@@ -81,40 +95,52 @@ fn folded_paths(stacks: [Stack]) -> List<Stack> {
   tally.sorted_stacks()
 }
 
-// Returns a tree of the same profile that leads outward from a function, to its callers and then
-// theirs. Each sample that has the function is followed once, from its innermost call.
-pub fn Tree.callers_of(self, callee: FunctionId) -> Tree {
+// Returns a tree of the same profile that leads from a function to its callers and then theirs, or
+// to its callees and then theirs.
+pub fn Tree.focused_on(self, focus: Focus) -> Tree {
+  spec function = focus.function
+
   // The root's total is the function's total, so recursion counts nothing twice here either.
-  claim run_samples(result.paths.value) == stacks.run_samples_with(@profile.stacks.value, callee)
+  claim run_samples(result.paths.value) == stacks.run_samples_with(@profile.stacks.value, function)
   claim baseline_samples(result.paths.value)
-    == stacks.baseline_samples_with(@profile.stacks.value, callee)
-  claim identical(result.profile, @profile) and result.folds == @folds and result.callee == callee
+    == stacks.baseline_samples_with(@profile.stacks.value, function)
+  claim identical(result.profile, @profile) and result.folds == @folds and result.focus == focus
 
   var tally = Tally()
   for done, stack in @profile.stacks.value {
-    invariant tally.run_samples() == stacks.run_samples_with(@profile.stacks[..done], callee)
+    invariant tally.run_samples() == stacks.run_samples_with(@profile.stacks[..done], function)
     invariant tally.baseline_samples()
-      == stacks.baseline_samples_with(@profile.stacks[..done], callee)
+      == stacks.baseline_samples_with(@profile.stacks[..done], function)
     invariant every side: Side {
       every path: List<FunctionId> {
         tally.samples_at(side, path) == samples_where(
           @profile.stacks[..done],
           side,
-          frames => path_of(frames, @folds, callee) == path,
+          frames => path_of(frames, @folds, focus) == path,
         )
       }
     }
 
-    innermost = stack.frames.find_last_where(function => function == callee) else continue
-    calls = stack.frames[..innermost + 1]
-    var callers = if @folds { fold_recursion(calls) } else { copy calls }
-    _ = callers.pop()
-    callers.reverse()
-    prove path_of(stack.frames, @folds, callee) == callers
-    tally.add(callers, stack.counts)
+    if focus.path_in(stack.frames, @folds) is some(path) { tally.add(path, stack.counts) }
   }
 
-  Tree { profile: @profile, paths: Frozen.of(tally.sorted_stacks()), folds: @folds, callee }
+  Tree { profile: @profile, paths: Frozen.of(tally.sorted_stacks()), folds: @folds, focus }
+}
+
+// Follows a stack once, outward from the function's innermost call or inward from its outermost.
+fn Focus.path_in(self, frames: [FunctionId], folds: Bool) -> List<FunctionId>? {
+  claim result == path_of(frames, folds, self)
+  claim (result is not none) == frames.has(@function)
+
+  calls = match @direction {
+    :callers => frames[..(try frames.find_last_where(function => function == @function)) + 1]
+    :callees => frames[try frames.find_where(function => function == @function)..]
+  }
+
+  var path = if folds { fold_recursion(calls) } else { copy calls }
+  if @direction is :callers { path.reverse() }
+  _ = path.remove(0)
+  path
 }
 
 // The functions that lead from the root to a node.
@@ -256,10 +282,10 @@ pub fn Tree.children(self, parent: Node) -> List<Node> {
 
 pub fn Tree.paths_through(self, node: Node) -> [Stack] { @paths[node.start..node.end] }
 
-// The root has no function, except in a tree of callers.
+// The root has no function, unless the tree has a focus.
 pub fn Tree.function_name(self, node: Node) -> Str? {
-  function = if node.depth == 0 { try @callee } else { @paths[node.start].frames[node.depth - 1] }
-  @profile.names[function]
+  if node.depth == 0 { return @profile.names[(try @focus).function] }
+  @profile.names[@paths[node.start].frames[node.depth - 1]]
 }
 
 pub fn Node.has_children(self) -> Bool { @own != @total }

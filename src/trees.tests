@@ -56,9 +56,20 @@ test "a tree of callers follows each sample once, from its innermost call" {
   profile = Profile(run_of(["main walk walk walk 1", "main walk leaf 2", "walk 4", "main 8"]), [])
   walk = profile.find_function("walk") else panic("it's in the run")
 
-  callers = Tree(profile).callers_of(walk)
+  callers = Tree(profile).focused_on(Focus { function: walk, direction: :callers })
   expect callers.outline(callers.root()) == "walk 4/7 (main 2/2, walk 0/1 (walk 0/1 (main 1/1)))"
 
-  folded = Tree(profile, folds: true).callers_of(walk)
+  folded = Tree(profile, folds: true).focused_on(Focus { function: walk, direction: :callers })
   expect folded.outline(folded.root()) == "walk 4/7 (main 3/3)"
+}
+
+test "a tree of callees follows each sample once, from its outermost call" {
+  profile = Profile(run_of(["main walk walk leaf 1", "idle walk leaf 2", "walk 4", "main 8"]), [])
+  walk = profile.find_function("walk") else panic("it's in the run")
+
+  callees = Tree(profile).focused_on(Focus { function: walk, direction: :callees })
+  expect callees.outline(callees.root()) == "walk 4/7 (leaf 2/2, walk 0/1 (leaf 1/1))"
+
+  folded = Tree(profile, folds: true).focused_on(Focus { function: walk, direction: :callees })
+  expect folded.outline(folded.root()) == "walk 4/7 (leaf 3/3)"
 }

@@ -19,7 +19,7 @@ pub spec fn View.uploads(self, side: Side) -> [Frozen<Batch>] {
   if side is :run { @run } else { @baseline }
 }
 
-// This is true of the tree that it opens, and of every tree of callers that's made from that one.
+// This is true of the tree that it opens, and of every tree of callers or callees made from that.
 pub spec fn View.is_source_of(self, tree: Tree) -> Bool {
   tree.folds == @folds
     and are_visible(tree.profile.names, @run + @baseline, @hidden)
@@ -28,7 +28,7 @@ pub spec fn View.is_source_of(self, tree: Tree) -> Bool {
 }
 
 pub fn View.open(self) -> Tree {
-  claim @is_source_of(result) and result.callee is none
+  claim @is_source_of(result) and result.focus is none
 
   Tree(Profile(@run, @baseline, @hidden), @folds)
 }
@@ -42,11 +42,11 @@ pub proof fn nodes_count_uploads(view: View, tree: Tree, node: Node, side: Side)
   spec path = tree.path_to(node)
   claim node.total.on(side) == uploaded_where(
     view.uploads(side),
-    stack => passes(path_of(ids_of(stack, names), view.folds, tree.callee), path),
+    stack => passes(path_of(ids_of(stack, names), view.folds, tree.focus), path),
   )
   claim node.own.on(side) == uploaded_where(
     view.uploads(side),
-    stack => path_of(ids_of(stack, names), view.folds, tree.callee) == path,
+    stack => path_of(ids_of(stack, names), view.folds, tree.focus) == path,
   )
 
   node_counts_its_paths(tree, node, side)
@@ -55,13 +55,13 @@ pub proof fn nodes_count_uploads(view: View, tree: Tree, node: Node, side: Side)
     tree.profile.value,
     view.uploads(side),
     side,
-    frames => passes(path_of(frames, view.folds, tree.callee), path),
+    frames => passes(path_of(frames, view.folds, tree.focus), path),
   )
   stacks_count_uploads(
     tree.profile.value,
     view.uploads(side),
     side,
-    frames => path_of(frames, view.folds, tree.callee) == path,
+    frames => path_of(frames, view.folds, tree.focus) == path,
   )
 }
 

@@ -112,7 +112,7 @@ proof fn paths_count_stacks(tree: Tree, side: Side, prefix: [FunctionId]) {
     == samples_where(
       tree.profile.stacks.value,
       side,
-      frames => passes(path_of(frames, tree.folds, tree.callee), prefix),
+      frames => passes(path_of(frames, tree.folds, tree.focus), prefix),
     )
 
   weights_agree(
@@ -120,8 +120,8 @@ proof fn paths_count_stacks(tree: Tree, side: Side, prefix: [FunctionId]) {
     path => path.frames,
     path => path.counts.on(side),
     tree.profile.stacks.value,
-    stack => path_of(stack.frames, tree.folds, tree.callee) else [],
-    stack => if path_of(stack.frames, tree.folds, tree.callee) is none {
+    stack => path_of(stack.frames, tree.folds, tree.focus) else [],
+    stack => if path_of(stack.frames, tree.folds, tree.focus) is none {
       0
     } else {
       stack.counts.on(side)
