@@ -17,6 +17,10 @@ pub fn Counts.plus(self, other: Counts) -> Counts {
   Counts { run: @run + other.run, baseline: @baseline + other.baseline }
 }
 
+pub fn Counts.minus(self, other: Counts) -> Counts {
+  Counts { run: @run - other.run, baseline: @baseline - other.baseline }
+}
+
 // The share of the run minus the share of the baseline, from -1 to 1. `whole` is all their samples.
 pub fn Counts.growth(self, whole: Counts) -> F64 {
   F64(@scaled_growth(whole)) / (F64(whole.run) * F64(whole.baseline))
