@@ -48,12 +48,10 @@ pub fn start(id: Int, command: Command) -> Outcome {
     :callees(request) => :later(focus(request, :callees))
     :paths(request) => :later(:rank(resolve(request.handle), :samples, request.limit))
     :search(request) => {
-      below = resolve(request.handle)
-      if not below.tree.profile.has_baseline() {
-        fail Refusal(:no_baseline, "a search needs a tree that was opened with a baseline")
-      }
-
-      :later(:rank(below, :growth, request.limit))
+      :later(:rank(resolve_compared(request.handle, "a search"), :growth, request.limit))
+    }
+    :causes(request) => {
+      :later(:blame(resolve_compared(request.handle, "finding causes"), request.limit))
     }
     :close(request) => {
       Trees.close(request.tree)
@@ -106,4 +104,13 @@ fn resolve(text: Str) -> Place {
   unknown = Refusal(:unknown_handle, "no node has that handle")
   handle = Handle.parse(text) else fail unknown
   Place.find(Trees.get(handle.tree), handle) else fail unknown
+}
+
+fn resolve_compared(text: Str, purpose: Str) -> Place {
+  place = resolve(text)
+  if not place.tree.profile.has_baseline() {
+    fail Refusal(:no_baseline, "{purpose} needs a tree that was opened with a baseline")
+  }
+
+  place
 }

@@ -1,6 +1,7 @@
 // The work that runs in the background while a connection goes on reading. A job holds all that it
 // reads, so nothing that's uploaded, deleted or closed in the meantime changes its answer.
 import tasks
+import ./causes { find_causes }
 import ./effort { check_memory, compute, contained }
 import ./handles { Trees }
 import ./outbox { Replies }
@@ -19,6 +20,7 @@ pub type Work =
   | expand(parent: Place, page: Page)
   | functions(tree: Frozen<Tree>, page: Page)
   | rank(below: Place, measure: Measure, limit: Size)
+  | blame(below: Place, limit: Size)
 
 pub data Job { id: Int, work: Work }
 
@@ -52,6 +54,7 @@ fn perform(id: Int, work: Work) -> Text {
     :expand(parent, page) => compute(() => ok_line(id, reports.children(parent, page)))
     :functions(tree, page) => compute(() => ok_line(id, reports.functions(tree.value, page)))
     :rank(below, measure, limit) => stream_paths(id, below, measure, limit)
+    :blame(below, limit) => stream_causes(id, below, limit)
   }
 }
 
@@ -66,16 +69,25 @@ fn stream_paths(id: Int, below: Place, measure: Measure, limit: Size) -> Text {
     top_paths(below.tree.paths_through(below.node), measure, below.tree.profile.total, limit)
   })
 
+  stream(id, ranked, path => item_line(id, reports.path(below, path.at)))
+  ok_line(id, reports.Streamed { count: ranked.size })
+}
+
+fn stream_causes(id: Int, below: Place, limit: Size) -> Text {
+  blame = compute(() => find_causes(below.tree.value, below.node, limit))
+  stream(id, blame.causes, cause => item_line(id, reports.cause(below, cause)))
+  ok_line(id, reports.blamed(below.tree.value, blame))
+}
+
+fn stream<T>(id: Int, items: [T], line_of: fn(T) -> Text) {
   var chunk = ""
-  for index, path in ranked {
-    chunk.add(item_line(id, reports.path(below, path.at)))
-    if chunk.size >= chunk_size or index == ranked.size - 1 {
+  for index, item in items {
+    chunk.add(line_of(item))
+    if chunk.size >= chunk_size or index == items.size - 1 {
       send_chunk(id, chunk)
       chunk.clear()
     }
   }
-
-  ok_line(id, reports.Streamed { count: ranked.size })
 }
 
 // A stream has one chunk in the outbox at a time. So it goes no faster than its viewer reads, and

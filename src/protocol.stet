@@ -25,6 +25,7 @@ pub data Expand { handle: Text, offset: Size = 0, limit: PageSize = 100 }
 pub data Functions { tree: Size, offset: Size = 0, limit: PageSize = 100 }
 pub data Calls { tree: Size, function: Text }
 pub data Paths { handle: Text, limit: Size = 100 }
+pub data Causes { handle: Text, limit: PageSize = 100 }
 pub data Close { tree: Size }
 pub data Cancel { request: Int }
 
@@ -39,6 +40,7 @@ pub type Command =
   | callees(Calls)
   | paths(Paths)
   | search(Paths)
+  | causes(Causes)
   | close(Close)
   | cancel(Cancel)
 

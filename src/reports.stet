@@ -1,6 +1,7 @@
 // What a viewer is told about a tree.
 import format
 import json { Json }
+import ./causes { Blame, Cause }
 import ./functions { count_functions, FunctionCounts }
 import ./handles { Handle }
 import ./rankings { Measure }
@@ -198,3 +199,38 @@ pub fn path(below: Place, at: Size) -> PathReport {
 
 // The final reply of a stream.
 pub data Streamed is Json { count: Size }
+
+// Some of the samples in a comparison.
+data Portion { samples: Int, baseline: Int, growth: F64 }
+
+fn portion(counts: Counts, tree: Tree) -> Portion {
+  Portion {
+    samples: counts.run,
+    baseline: counts.baseline,
+    growth: counts.growth(tree.profile.total),
+  }
+}
+
+pub data CauseReport is Json { handle: Text, function: Text, taken: format.Flat<Portion> }
+
+// The handle is for the function's first node below this one, on the best path that it took.
+pub fn cause(below: Place, found: Cause) -> CauseReport {
+  tree = below.tree.value
+  frames = tree.paths_through(below.node)[found.best_path].frames
+  distance = frames[below.node.depth..].find(found.function)
+    else panic("a cause takes only the paths that have it")
+
+  path = frames[..below.node.depth + distance + 1]
+  CauseReport {
+    handle: Handle { tree: below.tree_id, start: tree.start_of(path), depth: path.size }.to_text(),
+    function: tree.profile.names[found.function],
+    taken: format.Flat(portion(found.counts, tree)),
+  }
+}
+
+// The final reply of a stream of causes.
+pub data Blamed is Json { count: Size, rest: Portion }
+
+pub fn blamed(tree: Tree, blame: Blame) -> Blamed {
+  Blamed { count: blame.causes.size, rest: portion(blame.rest, tree) }
+}

@@ -209,6 +209,11 @@ pub fn Tree.find_node(self, start: Size, depth: Size) -> Node? {
   node_of(@paths.value, start, start + size, depth)
 }
 
+// Returns the `start` of the node that a path leads to.
+pub fn Tree.start_of(self, path: [FunctionId]) -> Size {
+  @paths.partition_point(other => other.frames < path)
+}
+
 // Returns the children in order of name.
 pub fn Tree.children(self, parent: Node) -> List<Node> {
   proved require @has_node(parent)
