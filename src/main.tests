@@ -612,8 +612,8 @@ test "a viewer gets 100 causes unless she asks for 1 to 1,000" with scenarios {
 }
 
 // Starts a search of 100 long paths for viewer "a", which is far more than its socket holds, and
-// returns the little that the viewer read before it stopped.
-fn stall_long_search() -> List<u8> {
+// returns the little that the viewer read before it stopped. Each path has a cause as long.
+fn stall_long_search(op: Str = "search") -> List<u8> {
   upload("old", ["main 1"])
   upload(
     "new",
@@ -621,15 +621,15 @@ fn stall_long_search() -> List<u8> {
   )
   _ = open(`"run":"new","baseline":"old"`)
 
-  search = `{"id":9,"op":"search","handle":"1.0.0"}` + "\n"
+  search = "\{\"id\":9,\"op\":\"{op}\",\"handle\":\"1.0.0\"}\n"
   beginning = write_bytes_until("a", search, 0s, _ => true).bytes()
   wait(1s)
   beginning
 }
 
 // Sends more requests while that search is under way, and returns all the lines.
-fn during_long_search(requests: [Text]) -> List<Text> {
-  beginning = stall_long_search()
+fn during_long_search(requests: [Text], op: Str = "search") -> List<Text> {
+  beginning = stall_long_search(op)
   rest = write_bytes("a", requests.map(line => "{line}\n").join(""), 1s).bytes()
   (beginning + rest).utf8_lossy().lines().map(line => copy line)
 }
@@ -663,6 +663,32 @@ test "a canceled search sends no more items, and its id is taken until it ends" 
   })
 }
 
+test "a viewer browses while causes stream, which outlive their tree and their runs"
+    with scenarios {
+  with_server(() => {
+    requests: List<Text> = [
+      `{"id":1,"op":"expand","handle":"1.0.0"}`,
+      `{"id":2,"op":"close","tree":1}`,
+      `{"id":3,"op":"delete","run":"new"}`,
+    ]
+    lines = during_long_search(requests, "causes")
+    expect lines.last()
+      == `{"id":9,"ok":{"count":100,"rest":{"samples":0,"baseline":1,"growth":-1}}}`
+    expect [1, 2, 3, 9].map(id => lines.count(line => id_of(line) == id)) == [1, 1, 1, 101]
+  })
+}
+
+test "canceled causes send no more items" with scenarios {
+  with_server(() => {
+    lines = during_long_search([`{"id":1,"op":"cancel","request":9}`], "causes")
+    expect lines.size < 100
+      and lines.last_items(2) == [
+        `{"id":1,"ok":{}}`,
+        `{"id":9,"error":{"code":"canceled","message":"the request was canceled"}}`,
+      ]
+  })
+}
+
 test "a bad request that reuses a search's id isn't taken for that search's reply" with scenarios {
   with_server(() => {
     lines = during_long_search([`{"id":9,"op":"dance"}`])
@@ -675,13 +701,15 @@ test "a bad request that reuses a search's id isn't taken for that search's repl
 
 // With so few ids, they're often reused or canceled while they're unanswered.
 type FewIds = Int where 0 <= it <= 2
-type Hasty = search | open | upload | close | misspelled | cancel(FewIds)
+type Hasty = search | causes | open | callees | upload | close | misspelled | cancel(FewIds)
 type Burst = List<(FewIds, Hasty)> where it.size <= 10
 
 fn Hasty.fields(self) -> Text {
   match self {
     :search => `"op":"search","handle":"1.0.0","limit":12`
+    :causes => `"op":"causes","handle":"1.0.0"`
     :open => `"op":"open","run":"old"`
+    :callees => `"op":"callees","tree":1,"function":"main"`
     :upload => upload_of("old", ["main 1"])
     :close => `"op":"close","tree":1`
     :misspelled => `"op":"serch"`
@@ -692,7 +720,7 @@ fn Hasty.fields(self) -> Text {
 test "in a burst of requests, each gets one final reply, after all of its items" (burst: Burst)
     with scenarios {
   with_server(() => {
-    // A search of these takes three turns.
+    // A search of these takes three turns, and so do their causes.
     upload("old", ["main 1"])
     upload("new", List.filled_by(12, i => "{"f".repeat(4000)}{i} 1").map(stack => stack[..]))
     _ = open(`"run":"new","baseline":"old"`)

@@ -44,7 +44,7 @@ fn begins_with(stack: Names, path: Names) -> Bool { stack.first_items(path.size)
 // ## Trees
 
 // `whole` has the visible frames of every sample, and `paths` has what the tree shows of them.
-pub type Model { whole: Samples, paths: Samples, folds: Bool }
+pub type Model { whole: Samples, paths: Samples, folds: Bool, is_callers: Bool = false }
 
 pub fn Model.new(run: [Uploaded], baseline: [Uploaded], options: Options) -> Model {
   whole = Samples { run, baseline }.rewrite(stack => {
@@ -64,7 +64,7 @@ pub fn Model.callers_of(self, callee: Str) -> Model? {
     copy (if @folds { without_loops(calls) } else { calls }).reversed()[1..]
   })
 
-  if paths.distinct().is_empty() { none } else { Model { ..self, paths } }
+  if paths.distinct().is_empty() { none } else { Model { ..self, paths, is_callers: true } }
 }
 
 // Returns none if no sample shows the function.
@@ -74,7 +74,7 @@ pub fn Model.callees_of(self, caller: Str) -> Model? {
     copy (if @folds { without_loops(calls) } else { calls })[1..]
   })
 
-  if paths.distinct().is_empty() { none } else { Model { ..self, paths } }
+  if paths.distinct().is_empty() { none } else { Model { ..self, paths, is_callers: false } }
 }
 
 pub fn Model.has_baseline(self) -> Bool { not @whole.baseline.is_empty() }
@@ -119,6 +119,57 @@ pub fn Model.ranking(self, prefix: Names, by_growth: Bool) -> List<Names> {
     .sorted_by(stack => -@score(stack, by_growth))
 }
 
+// ## Causes
+
+// `path` leads to the node that its handle is for.
+pub data Cause { function: Text, counts: (Int, Int), path: Names }
+
+// This is lowest for the inner function.
+fn Model.outerness(self, prefix: Names, name: Str) -> Int {
+  var distances = List<Int>()
+  for stack in @paths.distinct().filter(stack => begins_with(stack, prefix)) {
+    for distance, other in stack[prefix.size..] {
+      if other == name { distances.push(distance) }
+    }
+  }
+
+  distances.map(distance => if @is_callers { distance } else { -distance }).sorted()[0]
+}
+
+// Returns the causes, and the samples that are left.
+pub fn Model.causes(self, prefix: Names, limit: Int) -> (List<Cause>, (Int, Int)) {
+  var left = @paths.rewrite(stack => if begins_with(stack, prefix) {
+    copy stack[prefix.size..]
+  } else {
+    none
+  })
+
+  var causes = List<Cause>()
+  while causes.size < limit {
+    names = Set.of(left.distinct().flat_map(stack => stack))
+      .keys()
+      .sorted()
+      .sorted_by(name => @outerness(prefix, name))
+      .sorted_by(name => -@gain(left.count(stack => stack.has(name))))
+    function = names.first() else break
+    counts = left.count(stack => stack.has(function))
+    if @gain(counts) <= 0 { break }
+
+    taken = left.distinct().filter(stack => stack.has(function)).map(stack => prefix + stack)
+    best = @ranking(prefix, by_growth: true).filter(stack => taken.has(stack))[0]
+    var path = copy prefix
+    for name in best[prefix.size..] {
+      path.push(name)
+      if name == function { break }
+    }
+
+    causes.push(Cause { function, counts, path })
+    left = left.rewrite(stack => if stack.has(function) { none } else { stack })
+  }
+
+  (causes, left.count(_ => true))
+}
+
 // ## The figures in a reply
 
 fn counts_at(report: json.Node, field: Str) -> (Int, Int) {
@@ -154,6 +205,11 @@ pub fn Model.check_path(self, report: json.Node, path: Names) {
   expect report.at("path").items().map(name => name.text()) == path
   expect (report.at("samples").int(), report.at("baseline").opt_int() else 0) == @own(path)
   @check_growth(report, @own(path))
+}
+
+pub fn Model.check_portion(self, report: json.Node, counts: (Int, Int)) {
+  expect (report.at("samples").int(), report.at("baseline").int()) == counts
+  @check_growth(report, counts)
 }
 
 // ## The inputs

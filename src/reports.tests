@@ -1,5 +1,6 @@
 // Compares the whole of each tree with the slow model.
 import ./batches { Batch, FunctionName, Sample, SampleCount }
+import ./causes { find_causes }
 import ./model { Drawn, Function, Model, Names, Options, Uploaded }
 import ./profiles { Hidden, Profile }
 import ./rankings { Measure, top_paths }
@@ -24,7 +25,10 @@ fn Subject.check_node(self, report: json.Node, path: Names) {
 
   place = @place_of(report)
   @check_ranking(place, path, :samples)
-  if @model.has_baseline() { @check_ranking(place, path, :growth) }
+  if @model.has_baseline() {
+    @check_ranking(place, path, :growth)
+    @check_causes(place, path)
+  }
 
   reply = json.parse(json.encode(children(place, everything)))
   expect reply.at("children").items().map(child => child.at("function").text())
@@ -47,6 +51,23 @@ fn Subject.check_ranking(self, place: Place, prefix: Names, measure: Measure) {
     node = @place_of(item.root()).node
     expect (node.own.run, node.own.baseline) == @model.own(report.path)
     expect node.depth == report.path.size
+  }
+}
+
+fn Subject.check_causes(self, place: Place, prefix: Names) {
+  blame = find_causes(@tree.value, place.node, 1000)
+  (causes, rest) = @model.causes(prefix, 1000)
+  @model.check_portion(json.parse(json.encode(blamed(@tree.value, blame))).at("rest"), rest)
+
+  expect blame.causes.size == causes.size
+  for at, expected in causes {
+    item = json.parse(json.encode(cause(place, blame.causes[at])))
+    expect item.at("function").text() == expected.function
+    @model.check_portion(item.root(), expected.counts)
+
+    node = @place_of(item.root()).node
+    path = @tree.paths[node.start].frames[..node.depth]
+    expect path.map(function => @tree.profile.names[function]) == expected.path
   }
 }
 

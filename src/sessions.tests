@@ -23,6 +23,7 @@ pub type Step =
   | callers(pick: u8, function: Function)
   | callees(pick: u8, function: Function)
   | rank(pick: u8, by_growth: Bool, limit: Few)
+  | causes(pick: u8, limit: Few)
   | close(pick: u8)
 
 data Held { viewer: Viewer, tree: Int, handle: Text, path: Names, model: Frozen<Model> }
@@ -52,6 +53,7 @@ pub fn Session.play(edit self, step: Step) {
     :callers(pick, function) => @focus(@pick(pick), function, is_outward: true)
     :callees(pick, function) => @focus(@pick(pick), function, is_outward: false)
     :rank(pick, by_growth, limit) => @rank(@pick(pick), by_growth, limit)
+    :causes(pick, limit) => @causes(@pick(pick), limit + 1)
     :close(pick) => {
       held = @pick(pick)
       reply = ask(held.viewer, "close", "\"tree\":{held.tree}")
@@ -198,6 +200,26 @@ fn Session.rank(edit self, below: Held, by_growth: Bool, limit: Few) {
     item = json.parse(reply.items[at])
     below.model.check_path(item.root(), path)
     @hold(Held { ..below, handle: item.at("handle").text(), path })
+  }
+}
+
+fn Session.causes(edit self, below: Held, limit: Int) {
+  reply = ask(below.viewer, "causes", "\"handle\":\"{below.handle}\",\"limit\":{limit}")
+  if not @is_open(below, reply) { return }
+  if not below.model.has_baseline() {
+    expect reply.code == "no_baseline"
+    return
+  }
+
+  (causes, rest) = below.model.causes(below.path, limit)
+  final = json.parse(reply.ok)
+  expect final.at("count").int() == causes.size and reply.items.size == causes.size
+  below.model.check_portion(final.at("rest"), rest)
+  for at, cause in causes {
+    item = json.parse(reply.items[at])
+    expect item.at("function").text() == cause.function
+    below.model.check_portion(item.root(), cause.counts)
+    @hold(Held { ..below, handle: item.at("handle").text(), path: cause.path })
   }
 }
 
