@@ -32,6 +32,12 @@ def longest_names():
     assert [item["path"] for item in paths] == [[name] for name in names]
     viewer.ask("close", tree=opened["tree"])
 
+    viewer.ask("upload", run="short", samples=[{"stack": ["main"]}])
+    opened = viewer.ask("open", run="long", baseline="short")
+    causes = viewer.timed("causes", handle=opened["root"]["handle"], limit=1000)["items"]
+    assert [item["function"] for item in causes] == names
+    viewer.ask("close", tree=opened["tree"])
+
 
 def line_larger_than_memory():
     viewer = Viewer()

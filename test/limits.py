@@ -30,6 +30,9 @@ def largest_runs():
     totals = {f["function"]: f["total"] for f in viewer.timed("functions", tree=tree)["functions"]}
     assert totals["loop"] == totals["step"] == 1_200_000
     assert viewer.timed("callers", tree=tree, function="f0")["root"]["total"] == 120_000
+    assert viewer.timed("callees", tree=tree, function="step")["root"]["total"] == 1_200_000
+    [cause] = viewer.timed("causes", handle=root["handle"], limit=1000)["items"]
+    assert (cause["function"], cause["samples"], cause["baseline"]) == ("a7", 300_000, 100_000)
     assert viewer.timed("paths", handle=root["handle"])["items"][0]["samples"] == 3
     grown = viewer.timed("search", handle=root["handle"], limit=1_000_000)["items"]
     assert len(grown) == 100_000 and all(item["path"][1] == "a7" for item in grown)
@@ -54,6 +57,11 @@ def deepest_stack():
         assert busiest["path"] == stack[:folded_depth]
         assert viewer.timed("functions", tree=opened["tree"])["functions"][0]["total"] == 1
         assert viewer.timed("callers", tree=opened["tree"], function=stack[-1])["root"]["total"] == 1
+        assert viewer.timed("callees", tree=opened["tree"], function=stack[0])["root"]["total"] == 1
+
+    root = viewer.ask("open", run="distinct", baseline="recursive")["root"]["handle"]
+    [cause] = viewer.timed("causes", handle=root)["items"]
+    assert cause["function"] == "469999" and viewer.ask("expand", handle=cause["handle"])["count"] == 0
 
 
 def flood_of_requests():

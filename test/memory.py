@@ -82,6 +82,8 @@ def heavy_requests(viewer):
             "expand": {"handle": handle, "limit": 1000},
             "functions": {"tree": tree, "limit": 1000},
             "callers": {"tree": tree, "function": "0"},
+            "callees": {"tree": tree, "function": "0"},
+            "causes": {"handle": handle, "limit": 1000},
             "paths": {"handle": handle},
             "search": {"handle": handle},
         }
