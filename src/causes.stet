@@ -1,6 +1,8 @@
 // Finds the functions that made a run slower. The one whose samples grew most takes them all, so
 // its callers and callees aren't blamed for them again, and the next is chosen from what's left.
-import ./stacks { Counts, FunctionId, Stack }
+part proofs/causes
+
+import ./stacks { Counts, FunctionId, samples_where, Side, Stack }
 import ./trees { Node, Tree }
 
 // `counts` are the samples that it took. `best_path` is the path of those that a search would rank
@@ -10,8 +12,80 @@ pub data Cause { function: FunctionId, counts: Counts, best_path: Size }
 // `rest` are the samples that no cause took.
 pub data Blame { causes: List<Cause>, rest: Counts }
 
+// Whether a path has a function below the node that's at `depth`.
+spec fn has_below(frames: [FunctionId], depth: Size, function: FunctionId) -> Bool {
+  frames[min(depth, frames.size)..].has(function)
+}
+
+spec fn is_left(frames: [FunctionId], depth: Size, causes: [Cause]) -> Bool {
+  every cause in causes { not has_below(frames, depth, cause.function) }
+}
+
+// The samples that have a function, and none of these causes.
+spec fn left_with(
+  paths: [Stack],
+  depth: Size,
+  causes: [Cause],
+  side: Side,
+  function: FunctionId,
+) -> Int {
+  samples_where(
+    paths,
+    side,
+    frames => is_left(frames, depth, causes) and has_below(frames, depth, function),
+  )
+}
+
+// The growth of those samples' share, without its denominator.
+spec fn growth_left(
+  paths: [Stack],
+  depth: Size,
+  causes: [Cause],
+  function: FunctionId,
+  whole: Counts,
+) -> Int {
+  left_with(paths, depth, causes, :run, function) * whole.baseline
+    - left_with(paths, depth, causes, :baseline, function) * whole.run
+}
+
+// Whether a cause is right to come after these earlier ones.
+spec fn Cause.is_next(self, paths: [Stack], depth: Size, earlier: [Cause], whole: Counts) -> Bool {
+  growth = growth_left(paths, depth, earlier, @function, whole)
+  @counts.run == left_with(paths, depth, earlier, :run, @function)
+    and @counts.baseline == left_with(paths, depth, earlier, :baseline, @function)
+    and growth > 0
+    and (every other: FunctionId { growth_left(paths, depth, earlier, other, whole) <= growth })
+}
+
 // Returns up to `limit` causes below a node, in the order that they're found.
 pub fn find_causes(tree: Tree, node: Node, limit: Size) -> Blame {
+  proved require tree.has_node(node)
+
+  spec through = tree.paths[node.start..node.end]
+
+  // **Causes.** They and the rest add up to the node's total, in both runs.
+  claim node.total.run == result.rest.run + result.causes.sum(cause => cause.counts.run)
+  claim node.total.baseline
+    == result.rest.baseline + result.causes.sum(cause => cause.counts.baseline)
+
+  // Each has just the samples with its function that no earlier one has. They grew, and those of no
+  // other function grew more.
+  claim every at, cause in result.causes {
+    cause.is_next(through, node.depth, result.causes[..at], tree.profile.total)
+  }
+
+  // The rest are those with none of the causes, and nothing in them grew unless the limit is
+  // filled.
+  claim every side: Side {
+    result.rest.on(side)
+      == samples_where(through, side, frames => is_left(frames, node.depth, result.causes))
+  }
+
+  claim result.causes.size <= limit
+  claim result.causes.size == limit or every function: FunctionId {
+    growth_left(through, node.depth, result.causes, function, tree.profile.total) <= 0
+  }
+
   paths = tree.paths_through(node)
   whole = tree.profile.total
   function_count = tree.profile.names.size
@@ -22,15 +96,32 @@ pub fn find_causes(tree: Tree, node: Node, limit: Size) -> Blame {
   var left = Left(paths, node.depth, function_count)
   var causes = List<Cause>(), rest = node.total
   while causes.size < limit {
+    invariant causes.size <= limit
+    invariant left.samples_with.size == function_count and left.is_right_for(paths, node.depth)
+    invariant every at, path in paths {
+      left.is_taken[at] != is_left(path.frames, node.depth, causes)
+    }
+
+    invariant node.total.run == rest.run + causes.sum(cause => cause.counts.run)
+    invariant node.total.baseline == rest.baseline + causes.sum(cause => cause.counts.baseline)
+    invariant every at, cause in causes { cause.is_next(paths, node.depth, causes[..at], whole) }
+    invariant every side: Side {
+      rest.on(side) == samples_where(paths, side, frames => is_left(frames, node.depth, causes))
+    }
+
+    proof left_has_no_causes(left, paths, node.depth, causes)
     function = most_grown(left.samples_with, innerness, whole) else break
     taken = paths_with[function].filter(at => not left.is_taken[at])
     best_path = taken.min_by(at => -paths[at].counts.scaled_growth(whole))
       else panic("a function that grew has samples left")
 
     counts = left.samples_with[function]
-    causes.push(Cause { function, counts, best_path })
+    cause = Cause { function, counts, best_path }
+    prove cause.is_next(paths, node.depth, causes, whole)
+    proof cause_leaves_the_rest(paths, node.depth, causes, cause)
+    causes.push(cause)
     rest = rest.minus(counts)
-    for at in taken { left.take_path(paths, node.depth, at) }
+    left.take_paths(paths, node.depth, paths_with[function])
   }
 
   Blame { causes, rest }
@@ -39,8 +130,25 @@ pub fn find_causes(tree: Tree, node: Node, limit: Size) -> Blame {
 // Returns the function that grew most, if any grew. Ties go to the inner one, and then by name.
 // Taking samples that shrank makes a function's growth rise, so each round looks at them all.
 fn most_grown(samples_with: [Counts], innerness: [Int], whole: Counts) -> FunctionId? {
+  claim if result is some(id) {
+    id < samples_with.size
+      and growth_of(samples_with[id], whole) > 0
+      and every other in samples_with {
+        growth_of(other, whole) <= growth_of(samples_with[id], whole)
+      }
+  } else {
+    every counts in samples_with { growth_of(counts, whole) <= 0 }
+  }
+
   var best: Size? = none, best_growth = i128(0)
   for function, counts in samples_with {
+    invariant every other in samples_with[..function] { growth_of(other, whole) <= best_growth }
+    invariant if best is some(id) {
+      id < function and best_growth == growth_of(samples_with[id], whole) and best_growth > 0
+    } else {
+      best_growth == 0
+    }
+
     growth = counts.scaled_growth(whole)
     if growth > best_growth
         or (growth == best_growth
@@ -74,6 +182,23 @@ fn innerness_of(
 
 // Lists for each function the positions of the paths that have it below the node, once each.
 fn index_paths(paths: [Stack], depth: Size, function_count: Size) -> List<List<u32>> {
+  claim result.size == function_count
+  claim every function: FunctionId {
+    if function < function_count {
+      every at in result[function] {
+        at < paths.size and has_below(paths[at].frames, depth, function)
+      }
+    }
+  }
+
+  claim every at, path in paths {
+    every function: FunctionId {
+      if has_below(path.frames, depth, function) {
+        function < function_count and result[function].any(listed => listed == at)
+      }
+    }
+  }
+
   var paths_with = List.filled(function_count, List<u32>())
   for at, path in paths {
     for function in path.frames[depth..] {
@@ -87,21 +212,78 @@ fn index_paths(paths: [Stack], depth: Size, function_count: Size) -> List<List<u
 // Which paths have been taken, and the samples of the others that have each function.
 type Left { is_taken: List<Bool>, samples_with: List<Counts> }
 
+spec fn Left.is_right_for(self, paths: [Stack], depth: Size) -> Bool {
+  @is_taken.size == paths.size and every function: FunctionId {
+    every side: Side {
+      counted(@samples_with, side, function)
+        == untaken_with(paths, @is_taken, depth, side, function)
+    }
+  }
+}
+
 fn Left.new(paths: [Stack], depth: Size, function_count: Size) -> Left {
+  claim result.is_right_for(paths, depth) and result.samples_with.size == function_count
+  claim every is_taken in result.is_taken { not is_taken }
+
+  is_taken = List.filled(paths.size, false)
   var samples_with = List.filled(function_count, Counts {})
-  for path in paths {
+  for at, path in paths {
+    invariant every function: FunctionId {
+      every side: Side {
+        counted(samples_with, side, function)
+          == untaken_with(paths[..at], is_taken, depth, side, function)
+      }
+    }
+
     add_once(edit samples_with, path.frames[depth..], path.counts)
   }
 
-  Left { is_taken: List.filled(paths.size, false), samples_with }
+  Left { is_taken, samples_with }
 }
 
-fn Left.take_path(edit self, paths: [Stack], depth: Size, at: Size) {
-  @is_taken[at] = true
-  add_once(edit @samples_with, paths[at].frames[depth..], Counts {}.minus(paths[at].counts))
+// Takes those of the paths at these positions that are still left.
+fn Left.take_paths(edit self, paths: [Stack], depth: Size, positions: [u32]) {
+  proved require @is_right_for(paths, depth)
+  claim @is_right_for(paths, depth) and @samples_with.size == (old @samples_with).size
+  claim every at in 0..paths.size {
+    @is_taken[at] == ((old @is_taken)[at] or positions.any(listed => listed == at))
+  }
+
+  for done, position in positions {
+    invariant @is_right_for(paths, depth) and @samples_with.size == (old @samples_with).size
+    invariant every at in 0..paths.size {
+      @is_taken[at] == ((old @is_taken)[at] or positions[..done].any(listed => listed == at))
+    }
+
+    if @is_taken[position] { continue }
+
+    path = paths[position]
+    proof taking_subtracts(paths, @is_taken, depth, position)
+    @is_taken[position] = true
+    add_once(edit @samples_with, path.frames[depth..], Counts {}.minus(path.counts))
+  }
 }
 
 // A recursive function is in several frames, but gets the counts only once.
 fn add_once(edit samples_with: [Counts], frames: [FunctionId], counts: Counts) {
-  for function in Set.of(frames) { samples_with[function] = samples_with[function].plus(counts) }
+  claim every function: FunctionId {
+    every side: Side {
+      counted(samples_with, side, function)
+        == counted(old samples_with, side, function)
+          + if frames.has(function) { counts.on(side) } else { 0 }
+    }
+  }
+
+  distinct = Set.of(frames)
+  for id in distinct {
+    invariant every function: FunctionId {
+      every side: Side {
+        counted(samples_with, side, function)
+          == counted(old samples_with, side, function)
+            + if distinct.has(function) and not _rest.has(function) { counts.on(side) } else { 0 }
+      }
+    }
+
+    samples_with[id] = samples_with[id].plus(counts)
+  }
 }

@@ -215,6 +215,18 @@ pub data CauseReport is Json { handle: Text, function: Text, taken: format.Flat<
 
 // The handle is for the function's first node below this one, on the best path that it took.
 pub fn cause(below: Place, found: Cause) -> CauseReport {
+  spec best = below.tree.paths[below.node.start + found.best_path].frames
+
+  claim Handle.parse(result.handle) is some(handle)
+    and handle.tree == below.tree_id
+    and below.tree.find_node(handle.start, handle.depth) is some(node)
+    and node.depth > below.node.depth
+    and below.tree.path_to(node).is_prefix_of(best)
+    and below.tree.path_to(node).last() == found.function
+  claim result.function == below.tree.profile.names[found.function]
+  claim result.taken.value.samples == found.counts.run
+  claim result.taken.value.baseline == found.counts.baseline
+
   tree = below.tree.value
   frames = tree.paths_through(below.node)[found.best_path].frames
   distance = frames[below.node.depth..].find(found.function)

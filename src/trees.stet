@@ -197,6 +197,13 @@ pub fn Tree.find_node(self, start: Size, depth: Size) -> Node? {
   // So is the node where each path ends.
   claim if @paths.get(start) is some(path) and depth == path.frames.size { result is not none }
 
+  // And each one on a path, if no earlier path leads through it.
+  claim if @paths.get(start) is some(path)
+      and depth <= path.frames.size
+      and (start == 0 or not @paths[start - 1].begins_with(path.frames[..depth])) {
+    result is not none
+  }
+
   if start == 0 and depth == 0 { return @root() }
 
   frames = (try @paths.get(start)).frames
@@ -211,6 +218,10 @@ pub fn Tree.find_node(self, start: Size, depth: Size) -> Node? {
 
 // Returns the `start` of the node that a path leads to.
 pub fn Tree.start_of(self, path: [FunctionId]) -> Size {
+  claim if @paths.any(other => other.begins_with(path)) {
+    @find_node(result, path.size) is some(node) and @path_to(node) == path
+  }
+
   @paths.partition_point(other => other.frames < path)
 }
 
