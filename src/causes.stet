@@ -109,7 +109,7 @@ pub fn find_causes(tree: Tree, node: Node, limit: Size) -> Blame {
       rest.on(side) == samples_where(paths, side, frames => is_left(frames, node.depth, causes))
     }
 
-    proof left_has_no_causes(left, paths, node.depth, causes)
+    proof counts_are_what_is_left(left, paths, node.depth, causes)
     function = most_grown(left.samples_with, innerness, whole) else break
     taken = paths_with[function].filter(at => not left.is_taken[at])
     best_path = taken.min_by(at => -paths[at].counts.scaled_growth(whole))
@@ -249,12 +249,7 @@ fn Left.take_paths(edit self, paths: [Stack], depth: Size, positions: [u32]) {
     @is_taken[at] == ((old @is_taken)[at] or positions.any(listed => listed == at))
   }
 
-  for done, position in positions {
-    invariant @is_right_for(paths, depth) and @samples_with.size == (old @samples_with).size
-    invariant every at in 0..paths.size {
-      @is_taken[at] == ((old @is_taken)[at] or positions[..done].any(listed => listed == at))
-    }
-
+  for position in positions {
     if @is_taken[position] { continue }
 
     path = paths[position]

@@ -148,6 +148,8 @@ fn add_run(edit tally: Tally, run: [Frozen<Batch>], ids: Ids, side: Side) {
     invariant tally.run_samples()
       == (old tally).run_samples()
         + if side is :run { run[..at].sum(done => done.total) } else { 0 }
+
+    // The same holds for the baseline.
     invariant tally.baseline_samples()
       == (old tally).baseline_samples()
         + if side is :baseline { run[..at].sum(done => done.total) } else { 0 }

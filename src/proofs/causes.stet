@@ -42,23 +42,7 @@ proof fn taking_subtracts(paths: [Stack], is_taken: [Bool], depth: Size, at: Int
   }
 }
 
-proof fn untaken_are_left(paths: [Stack], is_taken: [Bool], depth: Size, causes: [Cause]) {
-  require paths.size <= is_taken.size
-  require every at, path in paths { is_taken[at] != is_left(path.frames, depth, causes) }
-  decreases paths.size
-  claim every function: FunctionId {
-    every side: Side {
-      untaken_with(paths, is_taken, depth, side, function)
-        == left_with(paths, depth, causes, side, function)
-    }
-  }
-
-  if not paths.is_empty() {
-    untaken_are_left(paths[..paths.size - 1], is_taken, depth, causes)
-  }
-}
-
-proof fn left_has_no_causes(left: Left, paths: [Stack], depth: Size, causes: [Cause]) {
+proof fn counts_are_what_is_left(left: Left, paths: [Stack], depth: Size, causes: [Cause]) {
   require left.is_right_for(paths, depth)
   require every at, path in paths { left.is_taken[at] != is_left(path.frames, depth, causes) }
   claim every function: FunctionId {
@@ -66,8 +50,6 @@ proof fn left_has_no_causes(left: Left, paths: [Stack], depth: Size, causes: [Ca
       counted(left.samples_with, side, function) == left_with(paths, depth, causes, side, function)
     }
   }
-
-  untaken_are_left(paths, left.is_taken, depth, causes)
 }
 
 proof fn cause_leaves_the_rest(paths: [Stack], depth: Size, causes: [Cause], cause: Cause) {

@@ -38,8 +38,8 @@ proof fn weights_agree<A: Exact, B: Exact>(
       weight_where(a_rest, a_path, a_weight, other => other == path)
         == weight_where(b_rest, b_path, b_weight, other => other == path)
     } by {
-      set_aside(a, a_path, a_weight, other => other == path, first)
-      set_aside(b, b_path, b_weight, other => other == path, first)  // Both lose the same weight.
+      set_aside(a, a_path, a_weight, other => other == path, first)  // What one list loses,
+      set_aside(b, b_path, b_weight, other => other == path, first)  // the other loses too.
     }
 
     weights_agree(a_rest, a_path, a_weight, b_rest, b_path, b_weight, test)
