@@ -2,7 +2,8 @@
 
 A profile server. A viewer uploads stack samples over TCP, and browses them as call trees whose
 branches are worked out only when they're opened. It can hide functions, fold recursion, follow a
-function's callers, compare two runs, and search for the paths whose share of the time grew most.
+function's callers or callees, compare two runs, search for the paths whose share of the time grew
+most, and find the functions that caused it.
 
     stet build
     tmp/main --port 7070
@@ -27,6 +28,33 @@ Connect with a tool such as `nc 127.0.0.1 7070`, and send the lines after `>`, o
     {"id":5,"item":{"handle":"1.2.2","path":["step","split"],"samples":8,"baseline":0,"growth":0.5}}
     {"id":5,"ok":{"count":1}}
 
+## From a slow run to its causes
+
+On a new connection, open the slow run with a good one as its baseline, and ask for the `causes` at
+its root.
+
+    > {"id":1,"op":"upload","run":"old","samples":[{"stack":["main","near"],"count":4},{"stack":["main","far"],"count":4},{"stack":["main","write"],"count":2}]}
+    {"id":1,"ok":{"run":"old","samples":10,"stacks":3,"frames":6}}
+    > {"id":2,"op":"upload","run":"new","samples":[{"stack":["main","near"],"count":4},{"stack":["main","far"],"count":4},{"stack":["main","write"],"count":5},{"stack":["main","near","soft","pow"],"count":3},{"stack":["main","far","soft","pow"],"count":2},{"stack":["main","far","soft","exp"],"count":2}]}
+    {"id":2,"ok":{"run":"new","samples":20,"stacks":6,"frames":18}}
+    > {"id":3,"op":"open","run":"new","baseline":"old"}
+    {"id":3,"ok":{"tree":1,"root":{"handle":"1.0.0","total":20,"own":0,"baseline":{"total":10,"own":0},"growth":0,"has_children":true}}}
+    > {"id":4,"op":"causes","handle":"1.0.0"}
+    {"id":4,"item":{"handle":"1.4.3","function":"soft","samples":7,"baseline":0,"growth":0.35}}
+    {"id":4,"item":{"handle":"1.5.2","function":"write","samples":5,"baseline":2,"growth":0.05}}
+    {"id":4,"ok":{"count":2,"rest":{"samples":8,"baseline":8,"growth":-0.4}}}
+
+`soft` gained 35 points over all its call sites, and `write` gained 5. `far` and `near` aren't
+blamed for calling `soft`, nor `pow` for being called by it. A cause's handle is for just one of its
+places, so to look inside all of them at once, open its `callees`.
+
+    > {"id":5,"op":"callees","tree":1,"function":"soft"}
+    {"id":5,"ok":{"tree":2,"root":{"handle":"2.0.0","function":"soft","total":7,"own":0,"baseline":{"total":0,"own":0},"growth":0.35,"has_children":true}}}
+    > {"id":6,"op":"expand","handle":"2.0.0"}
+    {"id":6,"ok":{"count":2,"children":[{"handle":"2.1.1","function":"pow","total":5,"own":5,"baseline":{"total":0,"own":0},"growth":0.25,"has_children":false},{"handle":"2.0.1","function":"exp","total":2,"own":2,"baseline":{"total":0,"own":0},"growth":0.1,"has_children":false}]}}
+
+That's a tree like any other, so `causes` at its root says what grew inside `soft`.
+
 ## The protocol
 
 Each line is a JSON object. A request has an integer `id` and an `op`. It gets one final reply with
@@ -42,8 +70,10 @@ start in the order they're sent, but run at the same time, so replies can come i
 | `expand` | `handle`, `offset?`, `limit?` | a page of `children`, and the `count` of all of them |
 | `functions` | `tree`, `offset?`, `limit?` | a page of `functions`, and the `count` of all of them |
 | `callers` | `tree`, `function` | a new `tree`, whose `root` is the function and whose children are its callers |
+| `callees` | `tree`, `function` | a new `tree`, whose `root` is the function and whose children are what it calls, from all its call sites |
 | `paths` | `handle`, `limit?` | streams the busiest paths through that node, then their `count` |
 | `search` | `handle`, `limit?` | streams the paths through it whose share grew most, then their `count` |
+| `causes` | `handle`, `limit?` | streams the functions below it that made the run slower, then their `count` and the `rest` |
 | `cancel` | `request`: an id | |
 | `close` | `tree` | |
 
@@ -54,6 +84,10 @@ start in the order they're sent, but run at the same time, so replies can come i
 - **With a baseline,** each of those also has the `baseline`'s counts, and `growth`: its share of
   the run minus its share of the baseline. Pages then list what grew most first, and otherwise the
   busiest. Ties go by name.
+- **A cause** is the function whose samples grew most, of those that pass through the node and that
+  no earlier cause took. It takes them, in both runs, and the `rest` is what nothing took. Causes come
+  in the order found, so a later one may have grown more. They end when nothing left grew. Ties go to
+  the inner function, and then by name. `search` and `causes` need a baseline.
 - **A hidden function's** own samples go to its nearest visible caller, or else to the root.
 - **Folding** cuts out each loop, so `a a b` becomes `a b`, and `a b a c` becomes `a c`.
 - **An error** has a `message` and a `code`: `bad_request`, `unknown_run`, `unknown_tree`,
@@ -76,17 +110,24 @@ These hold in both runs of a comparison, for the functions that work out the ans
 return. Each item ends with where its proof stops, and that part is only tested.
 
 - **Nodes.** A node's total is the uploaded samples whose paths lead through it, and its own are
-  those whose paths end there, in a tree of callers too. Its samples equal its own plus its
-  children's. It has one child for each function that comes next, and no others. *Only tested:* its
-  function's name in a reply, and `has_children`.
+  those whose paths end there, in a tree of callers or callees too. Its samples equal its own plus
+  its children's. It has one child for each function that comes next, and no others. *Only tested:*
+  its function's name in a reply, and `has_children`.
 - **Hiding and folding.** A stack's path is the stack without its hidden functions, and if the tree
   is folded, without its loops. So the root has every sample. A folded stack has no function twice,
   shows no call that wasn't in it, and begins and ends as it did. *Only tested:* that an `open`
   passes on the runs and the options that it names.
 - **Functions.** A function's total counts once each uploaded sample that has it, and so does the
-  root of its tree of callers. Its own samples are those in which it's the innermost that isn't
-  hidden. *Only tested:* that a `callers` passes on the function that it names, and copying those
-  figures and its name into a reply.
+  root of its tree of callers or callees. Its own samples are those in which it's the innermost that
+  isn't hidden. *Only tested:* that a `callers` or a `callees` passes on its function and its
+  direction, and copying those figures and the name into a reply.
+- **Causes.** The causes and the rest add up to the node's total. A cause has just the samples that
+  have its function below the node and have no earlier cause, so none is blamed twice. Those grew,
+  and no function's grew more among the samples then left. Unless the limit is filled, no function's
+  samples grew in the rest. A cause's report has its name and its counts, and its handle leads to a
+  node of that function. *Only tested:* who wins a tie, which of its nodes the handle is for, that a
+  request passes on its node and its limit and streams each cause, and copying the rest into the
+  reply.
 - **Handles.** The handle in the report of a node or a path leads back to that very node in its
   tree. A tree's id stands for the same unchanging tree until it's closed, and is never given to
   another on that connection. *Only tested:* that a request looks up, and a reply names, the right
@@ -128,6 +169,9 @@ them all.
   scripts in test/ try on the built server. One has 16 viewers send lines of nearly 4 MiB to a full
   server of 1 GB. Comparing two runs of a million distinct stacks takes
   about 2 s to open.
+- That 1,000 causes in two such runs, over 3,000 functions, take under 10 s. They take about 1.3 s.
+  Each cause costs a pass over the functions, so by hand, 2 million functions took 3.5 s, and the 20
+  million that two runs can hold took 37 s.
 
 Overflow and indexes are checked at run time. A failed check ends its request or its connection.
 
@@ -137,7 +181,7 @@ Overflow and indexes are checked at run time. A failed check ends its request or
 |-|-|
 | batches, runs | uploads, and the runs that connections share |
 | stacks, profiles, trees, views | a snapshot without its hidden functions, and its call tree |
-| functions, rankings, reports | the answers |
+| functions, rankings, causes, reports | the answers |
 | protocol, refusal, commands | the requests, and the first step of each |
 | talk, lines | a connection, and reading its lines |
 | jobs, effort, outbox, handles | a connection's background work and its state |
