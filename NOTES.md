@@ -1,7 +1,11 @@
 # Notes
 
 ## Open questions about the spec
-None.
+- **What's the `total` of functions that get one name, if one calls another?** The ticket for
+  `rename` adds their totals together, which would count such a sample twice, against rule 2. Rule 2
+  is kept. With `sort<int>` and `sort<long>` both renamed to `sort`, 5 samples of
+  `sort<int> sort<long>` give `sort` a total of 5, and not 10. If no stack has two of them, it's the
+  sum. `own` is always the sum.
 
 ## Rules that must always hold
 1. A node's samples are exactly its own plus its children's.
@@ -16,6 +20,8 @@ None.
 10. The causes and the rest add up exactly to the node's total, in both runs. No sample is blamed twice.
 11. Each cause grew, and no function grew more among the samples then left.
 12. A tree of callees counts each of its function's samples once, and its nodes add up as in any tree.
+13. Renaming loses no samples, in either run.
+14. Renaming changes no stored run, and no other tree.
 
 ## Other rules
 - Runs are kept in memory, so the viewer uploads them again after a restart. The server listens only
@@ -24,6 +30,11 @@ None.
   that grew by 40 points over 1,000 leaves comes after one leaf that grew by 1.
 - Folding cuts out the whole loop, so `a b a c` becomes `a c`. The tree doesn't show `b` for those
   samples, but `b`'s total still counts them.
+- A tree renames, then hides, then folds. So a call between two functions that get one name is
+  recursion, and folding cuts it out.
+- `rename` looks up each uploaded name once, so two names can be swapped, and the order of the pairs
+  doesn't matter. A name may be renamed to itself. Only the size of a line limits the number of pairs.
+- A `from` that's given twice is a `bad_request`, even if both pairs agree or neither run has it.
 - A line holds 4 MiB, apart from its LF or CR LF, so a viewer sends a large run as several uploads.
 - The server holds 1,000 runs. A run holds 10^15 samples, 1,000,000 stacks and 10,000,000 frames,
   and a stack counts again each time it's uploaded.
