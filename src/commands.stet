@@ -76,8 +76,8 @@ fn upload(request: Upload) -> Summary {
   shared_state.change(Runs, (state, _) => state.add(request.run, batch))
 }
 
-// A view can be large, since it lists every upload and hidden name. In a Frozen, it reaches its job
-// without being copied.
+// A view can be large, since it lists every upload, and each name that's changed or hidden. In a
+// Frozen, it reaches its job without being copied.
 fn open(request: Open) -> Work { :open(contained(() => Frozen.of(view_for(request)))) }
 
 fn view_for(request: Open) -> View {
@@ -90,7 +90,7 @@ fn view_for(request: Open) -> View {
   )
 
   hidden = Hidden { names: request.hide, prefixes: request.hide_prefixes }
-  View { run, baseline, hidden, folds: request.fold }
+  View { run, baseline, renames: request.rename, hidden, folds: request.fold }
 }
 
 fn focus(request: Calls, direction: Direction) -> Work {

@@ -2,9 +2,11 @@
 part proofs/profiles
 
 import ./batches { Batch, uploaded_where }
+import ./renames { Rename, renamed, Renames }
 import ./stacks { Counts, FunctionId, is_ordered, samples_at, Side, Stack, Tally, total_of }
 
-// The functions to leave out. Their own samples go to the nearest caller that's left in.
+// The functions to leave out, by their new names. Their own samples go to the nearest caller that's
+// left in.
 pub data Hidden { names: List<Text> = [], prefixes: List<Text> = [] }
 
 pub spec fn Hidden.hides(self, name: Str) -> Bool {
@@ -33,16 +35,16 @@ pub spec fn id_of(name: Str, names: [Text]) -> FunctionId? {
   FunctionId.of(try names.find_where(other => other == name))
 }
 
-// A stack's frames, without those whose functions aren't among the names.
-pub spec fn ids_of(stack: [Text], names: [Text]) -> [FunctionId] {
-  stack.filter_map(name => id_of(name, names))
+// An uploaded stack's frames, without those whose new names aren't among `names`.
+pub spec fn ids_of(stack: [Text], renames: [Rename], names: [Text]) -> [FunctionId] {
+  stack.filter_map(name => id_of(renamed(name, renames), names))
 }
 
 // Whether each stack has the samples of just those uploaded stacks that come to the same frames.
-pub spec fn Profile.has_uploads(self, side: Side, run: [Frozen<Batch>]) -> Bool {
+pub spec fn Profile.has_uploads(self, side: Side, run: [Frozen<Batch>], renames: [Rename]) -> Bool {
   every path: List<FunctionId> {
     samples_at(@stacks.value, side, path)
-      == uploaded_where(run, stack => ids_of(stack, @names) == path)
+      == uploaded_where(run, stack => ids_of(stack, renames, @names) == path)
   }
 }
 
@@ -51,17 +53,19 @@ pub fn Profile.new(
   run: [Frozen<Batch>],
   baseline: [Frozen<Batch>],
   hidden: Hidden = Hidden {},
+  renames: Renames = [],
 ) -> Profile {
-  // **Hiding.** Whatever is hidden, the profile has every sample of both runs.
+  // **Hiding and renaming.** Whatever is hidden or renamed, the profile has every sample of both
+  // runs.
   claim result.total.run == run.sum(batch => batch.total)
   claim result.total.baseline == baseline.sum(batch => batch.total)
 
-  // Each sample keeps its stack, apart from the functions that are hidden.
-  claim are_visible(result.names, run + baseline, hidden)
-  claim result.has_uploads(:run, run) and result.has_uploads(:baseline, baseline)
+  // Each sample keeps its stack under the new names, apart from the functions that are hidden.
+  claim are_visible(result.names, run + baseline, hidden, renames)
+  claim result.has_uploads(:run, run, renames) and result.has_uploads(:baseline, baseline, renames)
 
-  names = visible_names(run + baseline, hidden)
-  ids = Ids(names)
+  names = visible_names(run + baseline, hidden, renames)
+  ids = Ids(names, renames)
   var tally = Tally()
   add_run(edit tally, run, ids, :run)
   add_run(edit tally, baseline, ids, :baseline)
@@ -80,14 +84,21 @@ pub fn Profile.find_function(self, wanted: Str) -> FunctionId? {
   if @names.get(at) == wanted { FunctionId(at) } else { none }
 }
 
-pub spec fn are_visible(names: [Text], batches: [Frozen<Batch>], hidden: Hidden) -> Bool {
+pub spec fn are_visible(
+  names: [Text],
+  batches: [Frozen<Batch>],
+  hidden: Hidden,
+  renames: [Rename],
+) -> Bool {
   every name: Text {
-    names.has(name) == (batches.any(batch => batch.names.has(name)) and not hidden.hides(name))
+    names.has(name)
+      == (batches.any(batch => batch.names.any(uploaded => renamed(uploaded, renames) == name))
+        and not hidden.hides(name))
   }
 }
 
-fn visible_names(batches: [Frozen<Batch>], hidden: Hidden) -> List<Text> {
-  claim is_ascending(result) and are_visible(result, batches, hidden)
+fn visible_names(batches: [Frozen<Batch>], hidden: Hidden, renames: Renames) -> List<Text> {
+  claim is_ascending(result) and are_visible(result, batches, hidden, renames)
 
   var names = Set<Text>()
   for at, batch in batches {
@@ -98,10 +109,12 @@ fn visible_names(batches: [Frozen<Batch>], hidden: Hidden) -> List<Text> {
     names.extend(batch.names)
   }
 
-  spec uploaded = names
+  rename_all(edit names, renames)
+
+  spec all = names
   for at, name in hidden.names {
     invariant every other: Text {
-      names.has(other) == (uploaded.has(other) and not hidden.names[..at].has(other))
+      names.has(other) == (all.has(other) and not hidden.names[..at].has(other))
     }
 
     names.swap_remove(name)
@@ -112,18 +125,35 @@ fn visible_names(batches: [Frozen<Batch>], hidden: Hidden) -> List<Text> {
   names.keys().sorted()
 }
 
-// Finds the ids of many names, faster than a search of the list would.
-type Ids { by_name: Map<Text, FunctionId>, names: ProofOnly<List<Text>> }
-  claim every name: Text { @by_name.get(name) == id_of(name, @names) }
+// All the old names go before any new one comes, since a name may be both.
+fn rename_all(edit names: Set<Text>, renames: Renames) {
+  used = renames.filter(pair => names.has(pair.from))
+  for pair in used { names.swap_remove(pair.from) }
+  for pair in used { names.add(pair.to) }
+}
 
-fn Ids.new(names: [Text]) -> Ids {
+// Finds the ids of many uploaded names, faster than a search of the lists would. A new name may be
+// far longer than the uploaded one, so it's looked up once here, and not for each batch.
+type Ids {
+  by_name: Map<Text, FunctionId>,
+  names: ProofOnly<List<Text>>,
+  renames: ProofOnly<List<Rename>>,
+}
+  claim every name: Text { @by_name.get(name) == id_of(renamed(name, @renames), @names) }
+
+fn Ids.new(names: [Text], renames: Renames) -> Ids {
   proved require is_ascending(names)
-  claim result.names == names
+  claim result.names == names and result.renames == renames
 
   var by_name = Map<Text, FunctionId>()
   for at, name in names { by_name[name] = FunctionId(at) }
 
-  Ids { by_name, names: proof_only(names) }
+  new_ids: List<FunctionId?> = renames.map(pair => by_name.get(pair.to))
+  for at, pair in renames {
+    if new_ids[at] is some(id) { by_name[pair.from] = id } else { by_name.swap_remove(pair.from) }
+  }
+
+  Ids { by_name, names: proof_only(names), renames: proof_only(renames) }
 }
 
 fn add_run(edit tally: Tally, run: [Frozen<Batch>], ids: Ids, side: Side) {
@@ -137,7 +167,7 @@ fn add_run(edit tally: Tally, run: [Frozen<Batch>], ids: Ids, side: Side) {
       tally.samples_at(of, path)
         == (old tally).samples_at(of, path)
           + if of == side {
-            uploaded_where(run, stack => ids_of(stack, ids.names) == path)
+            uploaded_where(run, stack => ids_of(stack, ids.renames, ids.names) == path)
           } else {
             0
           }
@@ -169,7 +199,7 @@ fn add_batch(edit tally: Tally, batch: Batch, ids: Ids, side: Side) {
       tally.samples_at(of, path)
         == (old tally).samples_at(of, path)
           + if of == side {
-            batch.samples_where(stack => ids_of(stack, ids.names) == path)
+            batch.samples_where(stack => ids_of(stack, ids.renames, ids.names) == path)
           } else {
             0
           }
@@ -189,11 +219,13 @@ fn add_batch(edit tally: Tally, batch: Batch, ids: Ids, side: Side) {
         tally.samples_at(of, path)
           == (old tally).samples_at(of, path)
             + if of == side {
-              batch.samples[..at].sum(done => if ids_of(batch.stack_of(done), ids.names) == path {
-                done.count
-              } else {
-                0
-              })
+              batch.samples[..at].sum(
+                done => if ids_of(batch.stack_of(done), ids.renames, ids.names) == path {
+                  done.count
+                } else {
+                  0
+                }
+              )
             } else {
               0
             }
@@ -206,7 +238,7 @@ fn add_batch(edit tally: Tally, batch: Batch, ids: Ids, side: Side) {
     }
 
     frames = sample.frames.filter_map(frame => batch_ids[frame])
-    proof frames_have_ids(sample.frames, batch.names, batch_ids, ids.names)
+    proof frames_have_ids(sample.frames, batch.names, batch_ids, ids.renames, ids.names)
     tally.add(frames, counts)
   }
 }

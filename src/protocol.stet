@@ -4,6 +4,7 @@ import format
 import json { Json }
 import ./batches { Sample }
 import ./refusal { Refusal }
+import ./renames { Renames }
 import ./runs { RunName }
 
 pub type Samples = List<Sample> where not it.is_empty(), "can't be empty"
@@ -16,6 +17,7 @@ pub data Delete { run: RunName }
 pub data Open {
   run: RunName,
   baseline: RunName? = none,
+  rename: Renames = [],
   hide: List<Text> = [],
   hide_prefixes: Prefixes = [],
   fold: Bool = false,

@@ -4,6 +4,7 @@ part proofs/views
 import ./batches { Batch, uploaded_where }
 import ./functions { count_functions, FunctionCounts }
 import ./profiles { are_visible, Hidden, id_of, ids_of, Profile }
+import ./renames { Rename, renamed, Renames }
 import ./stacks { FunctionId, samples_at, samples_where, Side, Stack }
 import ./trees { Node, path_of, Tree }
 
@@ -11,6 +12,7 @@ import ./trees { Node, path_of, Tree }
 pub data View {
   run: List<Frozen<Batch>>,
   baseline: List<Frozen<Batch>>,
+  renames: Renames,
   hidden: Hidden,
   folds: Bool,
 }
@@ -22,19 +24,19 @@ pub spec fn View.uploads(self, side: Side) -> [Frozen<Batch>] {
 // This is true of the tree that it opens, and of every tree of callers or callees made from that.
 pub spec fn View.is_source_of(self, tree: Tree) -> Bool {
   tree.folds == @folds
-    and are_visible(tree.profile.names, @run + @baseline, @hidden)
-    and tree.profile.has_uploads(:run, @run)
-    and tree.profile.has_uploads(:baseline, @baseline)
+    and are_visible(tree.profile.names, @run + @baseline, @hidden, @renames)
+    and tree.profile.has_uploads(:run, @run, @renames)
+    and tree.profile.has_uploads(:baseline, @baseline, @renames)
 }
 
 pub fn View.open(self) -> Tree {
   claim @is_source_of(result) and result.focus is none
 
-  Tree(Profile(@run, @baseline, @hidden), @folds)
+  Tree(Profile(@run, @baseline, @hidden, @renames), @folds)
 }
 
 // A node's total counts the uploaded samples whose paths lead through it, and its own those whose
-// paths end there. A stack's path is what's left of it after hiding and folding.
+// paths end there. A stack's path is what's left of it after renaming, hiding and folding.
 pub proof fn nodes_count_uploads(view: View, tree: Tree, node: Node, side: Side) {
   require view.is_source_of(tree), tree.has_node(node)
 
@@ -42,11 +44,11 @@ pub proof fn nodes_count_uploads(view: View, tree: Tree, node: Node, side: Side)
   spec path = tree.path_to(node)
   claim node.total.on(side) == uploaded_where(
     view.uploads(side),
-    stack => passes(path_of(ids_of(stack, names), view.folds, tree.focus), path),
+    stack => passes(path_of(ids_of(stack, view.renames, names), view.folds, tree.focus), path),
   )
   claim node.own.on(side) == uploaded_where(
     view.uploads(side),
-    stack => path_of(ids_of(stack, names), view.folds, tree.focus) == path,
+    stack => path_of(ids_of(stack, view.renames, names), view.folds, tree.focus) == path,
   )
 
   node_counts_its_paths(tree, node, side)
@@ -54,12 +56,14 @@ pub proof fn nodes_count_uploads(view: View, tree: Tree, node: Node, side: Side)
   stacks_count_uploads(
     tree.profile.value,
     view.uploads(side),
+    view.renames,
     side,
     frames => passes(path_of(frames, view.folds, tree.focus), path),
   )
   stacks_count_uploads(
     tree.profile.value,
     view.uploads(side),
+    view.renames,
     side,
     frames => path_of(frames, view.folds, tree.focus) == path,
   )
@@ -69,8 +73,13 @@ pub spec fn passes(path: [FunctionId]?, prefix: [FunctionId]) -> Bool {
   path is some(frames) and prefix.is_prefix_of(frames)
 }
 
-// A function's total counts once each uploaded sample whose stack has its name, whatever else is
-// hidden or folded. Its own samples are those in which it's the innermost that isn't hidden.
+pub spec fn shows(stack: [Text], renames: [Rename], name: Str) -> Bool {
+  stack.any(uploaded => renamed(uploaded, renames) == name)
+}
+
+// A function's total counts once each uploaded sample whose stack has its name, however many
+// functions were given that name, and whatever else is hidden or folded. Its own samples are those
+// in which it's the innermost that isn't hidden.
 pub proof fn functions_count_uploads(
   view: View,
   tree: Tree,
@@ -84,12 +93,21 @@ pub proof fn functions_count_uploads(
   require count_functions(profile) returns _, count_functions(profile).has(counts)
 
   spec id = counts.function
-  claim counts.total.on(side) == uploaded_where(view.uploads(side), stack => stack.has(name))
-  claim counts.own.on(side)
-    == uploaded_where(view.uploads(side), stack => ids_of(stack, profile.names).last() == id)
+  claim counts.total.on(side)
+    == uploaded_where(view.uploads(side), stack => shows(stack, view.renames, name))
+  claim counts.own.on(side) == uploaded_where(
+    view.uploads(side),
+    stack => ids_of(stack, view.renames, profile.names).last() == id,
+  )
 
   function_counts_its_stacks(counts, profile.stacks.value, side)
-  stacks_count_uploads(profile, view.uploads(side), side, frames => frames.has(id))
-  stacks_count_uploads(profile, view.uploads(side), side, frames => frames.last() == id)
-  id_stands_for_name(view.uploads(side), profile, id, name)
+  stacks_count_uploads(profile, view.uploads(side), view.renames, side, frames => frames.has(id))
+  stacks_count_uploads(
+    profile,
+    view.uploads(side),
+    view.renames,
+    side,
+    frames => frames.last() == id,
+  )
+  id_stands_for_name(view.uploads(side), view.renames, profile, id, name)
 }

@@ -5,15 +5,16 @@ proof fn frames_have_ids(
   frames: [u32],
   batch_names: [Text],
   batch_ids: [FunctionId?],
+  renames: [Rename],
   names: [Text],
 ) {
   require batch_ids.size == batch_names.size
-  require every at, name in batch_names { batch_ids[at] == id_of(name, names) }
+  require every at, name in batch_names { batch_ids[at] == id_of(renamed(name, renames), names) }
   require every frame in frames { frame < batch_names.size }
   claim frames.filter_map(frame => batch_ids[frame])
-    == ids_of(frames.map(frame => batch_names.get(frame) else ""), names)
+    == ids_of(frames.map(frame => batch_names.get(frame) else ""), renames, names)
 
   if not frames.is_empty() {
-    frames_have_ids(frames[..frames.size - 1], batch_names, batch_ids, names)
+    frames_have_ids(frames[..frames.size - 1], batch_names, batch_ids, renames, names)
   }
 }

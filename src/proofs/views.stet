@@ -149,22 +149,23 @@ proof fn flattening_keeps_counts(run: [Frozen<Batch>], test: fn([Text]) -> Bool)
 proof fn stacks_count_uploads(
   profile: Profile,
   run: [Frozen<Batch>],
+  renames: [Rename],
   side: Side,
   test: fn([FunctionId]) -> Bool,
 ) {
-  require profile.has_uploads(side, run)
+  require profile.has_uploads(side, run, renames)
   claim samples_where(profile.stacks.value, side, test)
-    == uploaded_where(run, stack => test(ids_of(stack, profile.names)))
+    == uploaded_where(run, stack => test(ids_of(stack, renames, profile.names)))
 
   prove every path: List<FunctionId> {
     samples_at(profile.stacks.value, side, path) == weight_where(
       flattened(run),
-      upload => ids_of(upload.stack, profile.names),
+      upload => ids_of(upload.stack, renames, profile.names),
       upload => upload.count,
       other => other == path,
     )
   } by {
-    flattening_keeps_counts(run, stack => ids_of(stack, profile.names) == path)
+    flattening_keeps_counts(run, stack => ids_of(stack, renames, profile.names) == path)
   }
 
   weights_agree(
@@ -172,21 +173,27 @@ proof fn stacks_count_uploads(
     stack => stack.frames,
     stack => stack.counts.on(side),
     flattened(run),
-    upload => ids_of(upload.stack, profile.names),
+    upload => ids_of(upload.stack, renames, profile.names),
     upload => upload.count,
     test,
   )
-  flattening_keeps_counts(run, stack => test(ids_of(stack, profile.names)))
+  flattening_keeps_counts(run, stack => test(ids_of(stack, renames, profile.names)))
 }
 
-proof fn id_stands_for_name(run: [Frozen<Batch>], profile: Profile, id: FunctionId, name: Str) {
+proof fn id_stands_for_name(
+  run: [Frozen<Batch>],
+  renames: [Rename],
+  profile: Profile,
+  id: FunctionId,
+  name: Str,
+) {
   require profile.names.get(id) == name
-  claim uploaded_where(run, stack => ids_of(stack, profile.names).has(id))
-    == uploaded_where(run, stack => stack.has(name))
+  claim uploaded_where(run, stack => ids_of(stack, renames, profile.names).has(id))
+    == uploaded_where(run, stack => shows(stack, renames, name))
 
-  flattening_keeps_counts(run, stack => ids_of(stack, profile.names).has(id))
-  flattening_keeps_counts(run, stack => stack.has(name))
+  flattening_keeps_counts(run, stack => ids_of(stack, renames, profile.names).has(id))
+  flattening_keeps_counts(run, stack => shows(stack, renames, name))
   prove every upload in flattened(run) {
-    ids_of(upload.stack, profile.names).has(id) == upload.stack.has(name)
+    ids_of(upload.stack, renames, profile.names).has(id) == shows(upload.stack, renames, name)
   }
 }
