@@ -48,7 +48,7 @@ pub type Model { whole: Samples, paths: Samples, folds: Bool, is_callers: Bool =
 
 pub fn Model.new(run: [Uploaded], baseline: [Uploaded], options: Options) -> Model {
   whole = Samples { run, baseline }.rewrite(stack => {
-    stack.filter(name => {
+    stack.map(name => options.new_name(name)).filter(name => {
       name != options.hide?.name and not (options.hides_library and name.starts_with("lib_"))
     })
   })
@@ -216,7 +216,27 @@ pub fn Model.check_portion(self, report: json.Node, counts: (Int, Int)) {
 
 // With so few functions, stacks often overlap and recurse.
 pub type Function = main | step | lib_sort | lib_copy
-pub data Options { hide: Function?, hides_library: Bool, folds: Bool }
+
+pub data Options {
+  renames: Map<Function, Function>?,
+  hide: Function?,
+  hides_library: Bool,
+  folds: Bool,
+}
+
+// Each `from` with its `to`.
+pub fn Options.pairs(self) -> List<(Text, Text)> {
+  renames = @renames else return []
+  renames.map((from, to) => (copy from.name, copy to.name))
+}
+
+fn Options.new_name(self, name: Str) -> Text {
+  for (from, to) in @pairs() {
+    if from == name { return to }
+  }
+
+  name
+}
 
 // Small counts often tie, and those with the same bulk differ by less than a float can tell.
 // A dozen of the largest nearly fill a run.

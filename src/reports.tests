@@ -4,6 +4,7 @@ import ./causes { find_causes }
 import ./model { Drawn, Function, Model, Names, Options, Uploaded }
 import ./profiles { Hidden, Profile }
 import ./rankings { Measure, top_paths }
+import ./renames { Rename, Renames }
 import ./trees { Direction, Focus }
 
 data Subject { tree: Frozen<Tree>, model: Model }
@@ -103,7 +104,10 @@ test "every answer agrees with the model" (
     prefixes: if options.hides_library { ["lib_"] } else { [] },
   }
 
-  tree = Frozen.of(Tree(Profile(batches_of(run), batches_of(baseline), hidden), options.folds))
+  renames =
+    options.pairs().map(((from, to)) => Rename { from: FunctionName(from), to: FunctionName(to) })
+  profile = Profile(batches_of(run), batches_of(baseline), hidden, Renames(renames))
+  tree = Frozen.of(Tree(profile, options.folds))
   subject = Subject { tree, model: Model(run, baseline, options) }
   subject.check_tree()
   subject.check_functions()

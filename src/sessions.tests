@@ -104,6 +104,10 @@ fn Session.open(edit self, viewer: Viewer, run: RunName, baseline: RunName?, opt
   if baseline is some(other) { fields.add(",\"baseline\":\"{other.name}\"") }
   if options.hide is some(function) { fields.add(",\"hide\":[\"{function.name}\"]") }
   if options.hides_library { fields.add(`,"hide_prefixes":["lib_"]`) }
+  if options.renames is not none {
+    pairs = options.pairs().map(((from, to)) => "\{\"from\":\"{from}\",\"to\":\"{to}\"}")
+    fields.add(",\"rename\":[{pairs.join(",")}]")
+  }
 
   reply = ask(viewer, "open", fields)
   if @runs.has(run) and @runs.has(baseline else run) {
