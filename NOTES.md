@@ -35,6 +35,9 @@
 - `rename` looks up each uploaded name once, so two names can be swapped, and the order of the pairs
   doesn't matter. A name may be renamed to itself. Only the size of a line limits the number of pairs.
 - A `from` that's given twice is a `bad_request`, even if both pairs agree or neither run has it.
+- A path is sent whole, though under long new names it may be far larger than its upload. If there's
+  no memory for it, its stream ends with `over_limit`. Queuing it holds up other requests for about
+  1 s per GB.
 - A line holds 4 MiB, apart from its LF or CR LF, so a viewer sends a large run as several uploads.
 - The server holds 1,000 runs. A run holds 10^15 samples, 1,000,000 stacks and 10,000,000 frames,
   and a stack counts again each time it's uploaded.

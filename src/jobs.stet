@@ -7,12 +7,13 @@ import ./handles { Trees }
 import ./outbox { Replies }
 import ./protocol { error_line, item_line, ok_line }
 import ./rankings { Measure, top_paths }
-import ./refusal { canceled }
+import ./refusal { canceled, Refusal }
 import ./reports { Page, Place }
 import ./trees { Focus, Tree }
 import ./views { View }
 
-const chunk_size = 16 << 10  // About how much a stream sends in one turn.
+const chunk_size = 16 << 10          // About how much a stream sends in one turn.
+const max_quick_path_size = 4 << 20  // A path whose names take more is written on a helper thread.
 
 pub type Work =
   | open(Frozen<View>)
@@ -69,8 +70,18 @@ fn stream_paths(id: Int, below: Place, measure: Measure, limit: Size) -> Text {
     top_paths(below.tree.paths_through(below.node), measure, below.tree.profile.total, limit)
   })
 
-  stream(id, ranked, path => item_line(id, reports.path(below, path.at)))
+  stream(id, ranked, path => path_line(id, below, path.at))
   ok_line(id, reports.Streamed { count: ranked.size })
+}
+
+// An uploaded stack fits in a line, but under its new names it may take gigabytes.
+fn path_line(id: Int, below: Place, at: Size) -> Text {
+  frames = below.tree.paths_through(below.node)[at].frames
+  if frames.sum(function => below.tree.profile.names[function].size) <= max_quick_path_size {
+    return item_line(id, reports.path(below, at))
+  }
+
+  compute(() => item_line(id, reports.path(below, at)))
 }
 
 fn stream_causes(id: Int, below: Place, limit: Size) -> Text {
@@ -79,7 +90,7 @@ fn stream_causes(id: Int, below: Place, limit: Size) -> Text {
   ok_line(id, reports.blamed(below.tree.value, blame))
 }
 
-fn stream<T>(id: Int, items: [T], line_of: fn(T) -> Text) {
+fn stream<T>(id: Int, items: [T], line_of: fn(T) -> Text fails Refusal) {
   var chunk = ""
   for index, item in items {
     chunk.add(line_of(item))
