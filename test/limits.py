@@ -44,6 +44,32 @@ def largest_runs():
     assert viewer.receive()["error"]["code"] == "canceled"
 
 
+def largest_renames():
+    """Renames in the largest runs, and with a line full of pairs, and in a run of many uploads."""
+    viewer = Viewer()
+    pairs = [{"from": f"{level}{i}", "to": "work"} for level in "bcdef" for i in range(10)]
+    opened = viewer.timed("open", run="new", baseline="old", rename=pairs)
+    assert (opened["root"]["total"], opened["root"]["baseline"]["total"]) == (1_200_000, 1_000_000)
+    functions = {f["function"]: f for f in viewer.ask("functions", tree=opened["tree"])["functions"]}
+    assert len(functions) == 14 and functions["work"]["total"] == functions["work"]["own"] == 1_200_000
+
+    # Each function gets the name of the next.
+    count = 135_000
+    viewer.ask("upload", run="ring", samples=[{"stack": [str(i)], "count": i + 1} for i in range(100_000)])
+    pairs = [{"from": str(i), "to": str((i + 1) % count)} for i in range(count)]
+    assert len(json.dumps(pairs, separators=(",", ":"))) > 0.9 * MAX_LINE
+    page = viewer.ask("functions", tree=viewer.timed("open", run="ring", rename=pairs)["tree"])
+    assert page["count"] == 100_000 and all(f["function"] == str(f["total"]) for f in page["functions"])
+    assert viewer.timed("open", run="ring", rename=pairs + pairs[:1]) == "bad_request"
+
+    # Copying the new name for each frame of each upload would take 65 GB.
+    for _ in range(100):
+        viewer.ask_at_once(1000, "upload", run="live", samples=[{"stack": list("abcdefghij")}])
+    start = time.monotonic()
+    opened = viewer.timed("open", run="live", rename=[{"from": f, "to": "x" * 65_536} for f in "abcdefghij"])
+    assert opened["root"]["total"] == 100_000 and time.monotonic() - start < 3
+
+
 def deepest_stack():
     """One stack fills a whole line, first with recursion and then with distinct functions."""
     viewer = Viewer()
@@ -149,6 +175,7 @@ def ends_of_connections():
 
 with server():
     largest_runs()
+    largest_renames()
     deepest_stack()
     flood_of_requests()
     most_unanswered_requests()

@@ -78,7 +78,7 @@ def heavy_requests(viewer):
         tree, handle = opened["tree"], opened["root"]["handle"]
         roots.append(handle)
         browsing = {
-            "open": {"run": run, "baseline": run, "hide": [], "hide_prefixes": []},
+            "open": {"run": run, "baseline": run, "rename": [], "hide": [], "hide_prefixes": []},
             "expand": {"handle": handle, "limit": 1000},
             "functions": {"tree": tree, "limit": 1000},
             "callers": {"tree": tree, "function": "0"},
@@ -97,6 +97,8 @@ def heavy_requests(viewer):
         [str(i) for i in range(size // 10)],
         [{"stack": ["a"] * (size // 4)}],
         [{"stack": []}] * (size // 13),
+        [{"from": str(i), "to": str(i + 1)} for i in range(size // 32)],
+        [{"from": str(i), "to": f"{i:65536}"} for i in range(63)],
     ]
     changes = {"upload": {"run": "new", "samples": [{"stack": []}]}, "delete": {"run": "new"}}
     for op, fields in (browsing | changes).items():
