@@ -2,7 +2,7 @@
 part proofs/profiles
 
 import ./batches { Batch, uploaded_where }
-import ./renames { Rename, renamed, Renames }
+import ./renames { pairs_apply, Rename, renamed, Renames }
 import ./stacks { Counts, FunctionId, is_ordered, samples_at, Side, Stack, Tally, total_of }
 
 // The functions to leave out, by their new names. Their own samples go to the nearest caller that's
@@ -91,10 +91,13 @@ pub spec fn are_visible(
   renames: [Rename],
 ) -> Bool {
   every name: Text {
-    names.has(name)
-      == (batches.any(batch => batch.names.any(uploaded => renamed(uploaded, renames) == name))
-        and not hidden.hides(name))
+    names.has(name) == (is_in_use(name, batches, renames) and not hidden.hides(name))
   }
+}
+
+// Whether it's the new name of some function that was uploaded.
+pub spec fn is_in_use(name: Text, batches: [Frozen<Batch>], renames: [Rename]) -> Bool {
+  batches.any(batch => batch.names.any(uploaded => renamed(uploaded, renames) == name))
 }
 
 fn visible_names(batches: [Frozen<Batch>], hidden: Hidden, renames: Renames) -> List<Text> {
@@ -109,7 +112,9 @@ fn visible_names(batches: [Frozen<Batch>], hidden: Hidden, renames: Renames) -> 
     names.extend(batch.names)
   }
 
+  spec uploaded = names
   rename_all(edit names, renames)
+  proof renaming_once_is_enough(batches, uploaded.keys(), renames)
 
   spec all = names
   for at, name in hidden.names {
@@ -127,9 +132,35 @@ fn visible_names(batches: [Frozen<Batch>], hidden: Hidden, renames: Renames) -> 
 
 // All the old names go before any new one comes, since a name may be both.
 fn rename_all(edit names: Set<Text>, renames: Renames) {
+  claim every name: Text {
+    names.has(name) == (old names).keys().any(uploaded => renamed(uploaded, renames) == name)
+  }
+
+  proof pairs_apply(renames)
   used = renames.filter(pair => names.has(pair.from))
-  for pair in used { names.swap_remove(pair.from) }
-  for pair in used { names.add(pair.to) }
+  for at, pair in used {
+    invariant every name: Text {
+      names.has(name) == ((old names).has(name) and not used[..at].any(done => done.from == name))
+    }
+
+    names.swap_remove(pair.from)
+  }
+
+  spec kept = names
+  for at, pair in used {
+    invariant every name: Text {
+      names.has(name) == (kept.has(name) or used[..at].any(done => done.to == name))
+    }
+
+    names.add(pair.to)
+  }
+
+  prove every uploaded in (old names).keys() { names.has(renamed(uploaded, renames)) }
+  prove every pair in used {
+    (old names).keys().any(uploaded => renamed(uploaded, renames) == pair.to)
+  }
+
+  prove every name in kept.keys() { (old names).has(name) and renamed(name, renames) == name }
 }
 
 // Finds the ids of many uploaded names, faster than a search of the lists would. A new name may be
@@ -148,8 +179,19 @@ fn Ids.new(names: [Text], renames: Renames) -> Ids {
   var by_name = Map<Text, FunctionId>()
   for at, name in names { by_name[name] = FunctionId(at) }
 
+  prove every name: Text { by_name.get(name) == id_of(name, names) }
+  proof pairs_apply(renames)
   new_ids: List<FunctionId?> = renames.map(pair => by_name.get(pair.to))
   for at, pair in renames {
+    invariant every name: Text {
+      by_name.get(name)
+        == if renames[..at].any(done => done.from == name) {
+          id_of(renamed(name, renames), names)
+        } else {
+          id_of(name, names)
+        }
+    }
+
     if new_ids[at] is some(id) { by_name[pair.from] = id } else { by_name.swap_remove(pair.from) }
   }
 

@@ -20,3 +20,11 @@ fn has_no_conflict(pairs: [Rename]) -> Bool {
 pub spec fn renamed(name: Text, renames: [Rename]) -> Text {
   if renames.first_where(pair => pair.from == name) is some(pair) { pair.to } else { name }
 }
+
+// Each pair has its effect, whatever the others say, and no other name changes.
+pub proof fn pairs_apply(renames: Renames) {
+  claim every pair in renames { renamed(pair.from, renames) == pair.to }
+  claim every name: Text {
+    renames.any(pair => pair.from == name) or renamed(name, renames) == name
+  }
+}

@@ -18,3 +18,19 @@ proof fn frames_have_ids(
     frames_have_ids(frames[..frames.size - 1], batch_names, batch_ids, renames, names)
   }
 }
+
+proof fn renaming_once_is_enough(batches: [Frozen<Batch>], distinct: [Text], renames: [Rename]) {
+  require every name: Text {
+    distinct.has(name) == batches.any(batch => batch.names.has(name))
+  }
+
+  claim every name: Text {
+    distinct.any(uploaded => renamed(uploaded, renames) == name)
+      == is_in_use(name, batches, renames)
+  }
+
+  prove every name in distinct { is_in_use(renamed(name, renames), batches, renames) }
+  prove every batch in batches {
+    every name in batch.names { distinct.has(name) }
+  }
+}
