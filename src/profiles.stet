@@ -217,6 +217,7 @@ fn add_run(edit tally: Tally, run: [Frozen<Batch>], ids: Ids, side: Side) {
   }
 
   for at, batch in run {
+    // The tally has gained the samples of the batches so far, on their side alone.
     invariant tally.run_samples()
       == (old tally).run_samples()
         + if side is :run { run[..at].sum(done => done.total) } else { 0 }

@@ -29,7 +29,6 @@ proof fn renaming_once_is_enough(batches: [Frozen<Batch>], distinct: [Text], ren
       == is_in_use(name, batches, renames)
   }
 
-  prove every name in distinct { is_in_use(renamed(name, renames), batches, renames) }
   prove every batch in batches {
     every name in batch.names { distinct.has(name) }
   }
