@@ -1,9 +1,9 @@
 # Where the Time Went
 
 A profile server. A viewer uploads stack samples over TCP, and browses them as call trees whose
-branches are worked out only when they're opened. It can hide functions, fold recursion, follow a
-function's callers or callees, compare two runs, search for the paths whose share of the time grew
-most, and find the functions that caused it.
+branches are worked out only when they're opened. It can rename or hide functions, fold
+recursion, follow a function's callers or callees, compare two runs, search for the paths whose share
+of the time grew most, and find the functions that caused it.
 
     stet build
     tmp/main --port 7070
@@ -55,6 +55,23 @@ places, so to look inside all of them at once, open its `callees`.
 
 That's a tree like any other, so `causes` at its root says what grew inside `soft`.
 
+## Giving functions another name
+
+If a function's name changed between two runs, it looks new and gets the blame. `rename` gives it one
+name in both, for that tree alone. On a new connection:
+
+    > {"id":1,"op":"upload","run":"single","samples":[{"stack":["kernel<float>"],"count":4},{"stack":["save"],"count":6}]}
+    {"id":1,"ok":{"run":"single","samples":10,"stacks":2,"frames":2}}
+    > {"id":2,"op":"upload","run":"double","samples":[{"stack":["kernel<double>"],"count":4},{"stack":["save"],"count":5},{"stack":["soft"]}]}
+    {"id":2,"ok":{"run":"double","samples":10,"stacks":3,"frames":3}}
+    > {"id":3,"op":"open","run":"double","baseline":"single","rename":[{"from":"kernel<float>","to":"kernel"},{"from":"kernel<double>","to":"kernel"}]}
+    {"id":3,"ok":{"tree":1,"root":{"handle":"1.0.0","total":10,"own":0,"baseline":{"total":10,"own":0},"growth":0,"has_children":true}}}
+    > {"id":4,"op":"causes","handle":"1.0.0"}
+    {"id":4,"item":{"handle":"1.2.1","function":"soft","samples":1,"baseline":0,"growth":0.1}}
+    {"id":4,"ok":{"count":1,"rest":{"samples":9,"baseline":10,"growth":-0.1}}}
+
+Without `rename`, the first cause would be `kernel<double>`, with 40 points.
+
 ## The protocol
 
 Each line is a JSON object. A request has an integer `id` and an `op`. It gets one final reply with
@@ -66,7 +83,7 @@ start in the order they're sent, but run at the same time, so replies can come i
 | `upload` | `run`, `samples`: a list of `{stack, count?}`, outermost function first | the run's `samples`, `stacks` and `frames` so far |
 | `runs` | | `runs`: the same for every run |
 | `delete` | `run` | |
-| `open` | `run`, `baseline?`, `hide?` (names), `hide_prefixes?`, `fold?` | a new `tree`, and its `root` node |
+| `open` | `run`, `baseline?`, `rename?` (a list of `{from, to}`), `hide?` (names), `hide_prefixes?`, `fold?` | a new `tree`, and its `root` node |
 | `expand` | `handle`, `offset?`, `limit?` | a page of `children`, and the `count` of all of them |
 | `functions` | `tree`, `offset?`, `limit?` | a page of `functions`, and the `count` of all of them |
 | `callers` | `tree`, `function` | a new `tree`, whose `root` is the function and whose children are its callers |
@@ -88,6 +105,12 @@ start in the order they're sent, but run at the same time, so replies can come i
   no earlier cause took. It takes them, in both runs, and the `rest` is what nothing took. Causes come
   in the order found, so a later one may have grown more. They end when nothing left grew. Ties go to
   the inner function, and then by name. `search` and `causes` need a baseline.
+- **Renaming** applies to both runs, and to the trees of callers and callees made from that tree.
+  `from` is a whole uploaded name, and is ignored if neither run has it. Each name is looked up once,
+  so with `a` to `b` and `b` to `c`, `a` shows as `b`. Functions that get one name are one function,
+  whose `total` counts a sample once even if several of them were in it. Replies, ties, hiding,
+  folding and a request's `function` all go by the new names. Each name has 1 to 65,536 bytes, and no
+  two pairs may have the same `from`.
 - **A hidden function's** own samples go to its nearest visible caller, or else to the root.
 - **Folding** cuts out each loop, so `a a b` becomes `a b`, and `a b a c` becomes `a c`.
 - **An error** has a `message` and a `code`: `bad_request`, `unknown_run`, `unknown_tree`,
@@ -113,14 +136,19 @@ return. Each item ends with where its proof stops, and that part is only tested.
   those whose paths end there, in a tree of callers or callees too. Its samples equal its own plus
   its children's. It has one child for each function that comes next, and no others. *Only tested:*
   its function's name in a reply, and `has_children`.
-- **Hiding and folding.** A stack's path is the stack without its hidden functions, and if the tree
-  is folded, without its loops. So the root has every sample. A folded stack has no function twice,
-  shows no call that wasn't in it, and begins and ends as it did. *Only tested:* that an `open`
-  passes on the runs and the options that it names.
-- **Functions.** A function's total counts once each uploaded sample that has it, and so does the
-  root of its tree of callers or callees. Its own samples are those in which it's the innermost that
-  isn't hidden. *Only tested:* that a `callers` or a `callees` passes on its function and its
-  direction, and copying those figures and the name into a reply.
+- **Renaming.** An uploaded name that's a pair's `from` becomes that pair's `to`, and any other stays
+  as it is. A tree's functions are just the resulting names that aren't hidden, each once. *Only
+  tested:* refusing a bad `rename`. That it changes no run and no other tree comes from their being
+  immutable, and is tested too.
+- **Hiding and folding.** A stack's path is the stack under its new names, without those that are
+  hidden, and if the tree is folded, without its loops. So the root has every sample, whatever is
+  renamed or hidden. A folded stack has no function twice, shows no call that wasn't in it, and begins
+  and ends as it did. *Only tested:* that an `open` passes on the runs and the options that it names.
+- **Functions.** A function's total counts once each uploaded sample that has it, however many
+  functions were given its name, and so does the root of its tree of callers or callees. Its own
+  samples are those in which it's the innermost that isn't hidden. *Only tested:* that a `callers` or
+  a `callees` passes on its function and its direction, and copying those figures and the name into a
+  reply.
 - **Causes.** The causes and the rest add up to the node's total. A cause has just the samples that
   have its function below the node and have no earlier cause, so none is blamed twice. Those grew,
   and no function's grew more among the samples then left. Unless the limit is filled, no function's
@@ -172,6 +200,8 @@ them all.
 - That 1,000 causes in two such runs, over 3,000 functions, take under 10 s. They take about 1.3 s.
   Each cause costs a pass over the functions, so by hand, 2 million functions took 3.5 s, and the 20
   million that two runs can hold took 37 s.
+- A `rename` that fills a line, which takes about 0.3 s, and one that makes a path too large for
+  memory, which costs only that request.
 
 Overflow and indexes are checked at run time. A failed check ends its request or its connection.
 
@@ -180,7 +210,7 @@ Overflow and indexes are checked at run time. A failed check ends its request or
 | In src/ | |
 |-|-|
 | batches, runs | uploads, and the runs that connections share |
-| stacks, profiles, trees, views | a snapshot without its hidden functions, and its call tree |
+| stacks, renames, profiles, trees, views | a snapshot under its new names and without its hidden functions, and its call tree |
 | functions, rankings, causes, reports | the answers |
 | protocol, refusal, commands | the requests, and the first step of each |
 | talk, lines | a connection, and reading its lines |
