@@ -129,68 +129,64 @@ start in the order they're sent, but run at the same time, so replies can come i
 
 ## What's proved
 
-These hold in both runs of a comparison, for the functions that work out the answers, whenever those
-return. Each item ends with where its proof stops, and that part is only tested.
+The proofs cover the functions that work out the answers, in both runs of a comparison, whenever
+those functions finish. Three things are only tested for all of the rules below:
 
-- **Nodes.** A node's total is the uploaded samples whose paths lead through it, and its own are
-  those whose paths end there, in a tree of callers or callees too. Its samples equal its own plus
-  its children's. It has one child for each function that comes next, and no others. *Only tested:*
-  its function's name in a reply, and `has_children`.
+- **From a request to its answer:** reading its JSON, and passing on the runs, options, tree,
+  function, node and limit that it names.
+- **From an answer to its reply:** the JSON that the viewer gets, with its ids, names, figures,
+  `growth` and `has_children`, and that pages and streams have the answer's items in order.
+- **No empty extras:** that a tree lists no node or function that has no samples in either run.
+
+A rule that has another gap ends with it.
+
+- **Nodes.** A node's `total` counts the uploaded samples whose paths lead through it, and its `own`
+  those whose paths end there, in a tree of callers or callees too. Its total equals its own plus its
+  children's totals. It has one child for each function that comes next.
 - **Renaming.** An uploaded name that's a pair's `from` becomes that pair's `to`, and any other stays
-  as it is. A tree's functions are just the resulting names that aren't hidden, each once. *Only
-  tested:* refusing a bad `rename`. That it changes no run and no other tree comes from their being
-  immutable, and is tested too.
-- **Hiding and folding.** A stack's path is the stack under its new names, without those that are
-  hidden, and if the tree is folded, without its loops. So the root has every sample, whatever is
-  renamed or hidden. A folded stack has no function twice, shows no call that wasn't in it, and begins
-  and ends as it did. *Only tested:* that an `open` passes on the runs and the options that it names.
-- **Functions.** A function's total counts once each uploaded sample that has it, however many
-  functions were given its name, and so does the root of its tree of callers or callees. Its own
-  samples are those in which it's the innermost that isn't hidden. *Only tested:* that a `callers` or
-  a `callees` passes on its function and its direction, and copying those figures and the name into a
-  reply.
-- **Causes.** The causes and the rest add up to the node's total. A cause has just the samples that
-  have its function below the node and have no earlier cause, so none is blamed twice. Those grew,
-  and no function's grew more among the samples then left. Unless the limit is filled, no function's
-  samples grew in the rest. A cause's report has its name and its counts, and its handle leads to a
-  node of that function. *Only tested:* who wins a tie, which of its nodes the handle is for, that a
-  request passes on its node and its limit and streams each cause, and copying the rest into the
-  reply.
-- **Handles.** The handle in the report of a node or a path leads back to that very node in its
-  tree. A tree's id stands for the same unchanging tree until it's closed, and is never given to
-  another on that connection. *Only tested:* that a request looks up, and a reply names, the right
-  tree id.
-- **Order.** Children and functions are sorted by their samples or their exact growth, with ties by
-  name. So are the busiest paths and the search, which have no path twice. The search has only paths
-  whose share grew, and leaves one out only when its limit is filled with others that come before
-  it. *Only tested:* that a request ranks the right paths, and that its pages or items follow that
-  order.
-- **Uploads.** An upload's stacks and counts are added to its run as they were sent, in one change.
-  A request makes that change at most once, and gets an error exactly when it isn't committed. The
-  change is refused only at a quota, and then alters nothing. No other run changes, and a snapshot
-  has all of a run's uploads. *Only tested:* reading the JSON, and the list of `runs`. That a change
-  is committed whole and once, and that a push makes a queue longer, is taken from std's
-  `shared_state`.
-- **Replies.** Each line that's read, unless it's blank, gets exactly one of an error, a final reply
-  and a background job. A job gives its own request one final reply, after any items. A request's id is taken until
-  that reply, and the outbox accepts no item or final reply for an id that isn't taken, and no item
-  after a cancel. *Only tested:* that the reading loop passes on every line and every job, that a
-  job comes to an end, and that what's in the outbox has the right id in its text and reaches the
-  viewer.
-- **Bad lines.** A line that's skipped starts no command, and gets one error, with the number that
-  the reading loop gives it. A blank one gets nothing. The reader counts each line that it returns
-  once. After a request, the loop returns only when the reader says that the viewer has stopped
-  sending. *Only tested:* finding where lines end and which are bad or blank, that the loop passes
-  on the reader's count, and that no line makes the connection fail instead.
+  as it is. A tree has each resulting name once, unless it's hidden. *Only tested:* refusing a bad
+  `rename`, and that it changes no run and no other tree, which are immutable.
+- **Hiding and folding.** A sample's path is its stack under the new names, without the hidden
+  functions, and in a folded tree, without its loops. The root has every sample, whatever is renamed,
+  hidden or folded. Folding leaves no function on a path twice, makes up no call, and keeps the
+  path's first and last functions.
+- **Functions.** A function's `total` counts each sample that has it once, even if it's recursive or
+  several functions were given its name. So does the root of its tree of callers or callees. Its
+  `own` samples are those in which it's the innermost function that isn't hidden.
+- **Causes.** The causes and the rest add up to the node's total, and no sample is blamed twice. A
+  cause takes the samples that no earlier one took, and whose paths have its function below the node.
+  So a call that folding cut out isn't blamed. Each cause's share grew, and no function's grew more
+  among the samples then left. Unless the limit is filled, no function's share grew in the rest. A
+  cause's handle leads to a node of its function. *Only tested:* who wins a tie, and which of the
+  function's nodes the handle is for.
+- **Handles.** The handle that's given for a node or a path leads back to that very node. A tree's
+  id stands for the same unchanging tree until it's closed, and is never given to another on that
+  connection.
+- **Order.** Children, functions, the busiest paths and the search are sorted by their samples or
+  their exact growth, with ties by name. No path is listed twice. The search has only paths whose
+  share grew, and leaves one out only when its limit is filled with others that come before it.
+- **Uploads.** An upload's stacks and counts are added to its run as they were sent, whole and once,
+  or else it gets an error and adds nothing. No other run changes, and a snapshot has all of a run's
+  uploads so far. This trusts std's `shared_state` to commit a change whole and once, and to make a
+  queue longer at each push. *Only tested:* the list of `runs`, and that a valid upload is refused
+  only at a quota or when memory is short.
+- **Replies.** Each request is either answered at once or handed to one background job. That job
+  gives it one final reply, after any items. Its id is taken until that reply, and nothing more can
+  be queued for it afterward. *Only tested:* that every line is handled, that every job starts and
+  ends, that a `cancel` stops a stream's items, and that queued replies reach the viewer.
+- **Bad lines.** A skipped line starts no command and gets one error, and a blank one gets nothing.
+  Each line is counted once. After a first request, reading goes on until the viewer stops sending
+  or the connection fails. *Only tested:* that no line makes the connection fail, finding where lines
+  end and which are bad or blank, and that the error has the right line's number.
 
 src/views.stet has the claims that tie the figures to the uploads. `stet prove --list-claims` lists
 them all.
 
 ## What's only tested
 
-- The parts named above, and the replies' JSON, with its baselines and `growth`. A slow model checks
-  whole trees of generated runs, with counts that nearly fill a run. It also checks generated sessions
-  of two viewers over the protocol, who page and reuse handles between uploads and deletions.
+- The parts named above. A slow model checks whole trees of generated runs, with counts that nearly
+  fill a run. It also checks generated sessions of two viewers over the protocol, who page and reuse
+  handles between uploads and deletions.
 - That a slow request doesn't hold up browsing, concurrent viewers, streaming, canceling and shutdown,
   on a simulated network. So are the sizes of names, pages and `hide_prefixes`, and the 60 s limits.
 - The largest runs and lines, 32 unanswered requests, and running short of memory, which the
