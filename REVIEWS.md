@@ -51,3 +51,46 @@ right in each. In a scratch copy, each of these slips left the changed function'
 - `Batch.new` adds a name that no stack has, or `folded_paths` adds a path with no samples, so a tree
   would list a function or a child that was never uploaded.
 - `upload` refuses any request with more than two stacks.
+
+## 2027-01-09, of c64c6e9
+
+**No bug was found.** This review looked where the one above didn't, again on the built server.
+
+- **Leaving and coming back.** 186 viewers reset their connections with up to 40 requests sent, some
+  in the middle of a line or of their cancels. Their work stopped at once, and 99% of the room for
+  uploads came back. Viewers that closed their sending side behind an unread stream got every reply.
+  I also tried a shutdown while busy, a restart, and a pause of the server.
+- **One viewer's load on another.** Behind 90 large `causes`, `functions` or `search` requests, a
+  small `expand` took 0.12 s at most. At 1 GB, viewers uploaded and streamed while another's opens ran
+  out of memory, and none lost a connection. Nor did one whose paths or pages took up to 590 MB.
+- **Reading slowly.** A viewer that took 1,000 items a second waited 2 s to cancel a stream.
+- **Shapes.** Runs of every depth of recursion up to 4,400, of every order of nine functions, and of
+  stacks or names that differ only at their ends. No request on them took a second.
+- **Lines.** About 60 more odd ones, with `op` last, escaped field names, a byte-order mark, 300,000
+  unknown fields, lists 100,000 deep and numbers of 4 million digits. Each got one fitting reply.
+
+### For the owner to decide
+
+1. **Looking at `runs` doesn't make it safe to send an upload again,** though NOTES.md advises it. A
+   viewer sent one upload of 5,000 stacks (130 KB), closed its socket, and connected again at once.
+   `runs` didn't show the upload, so it sent it again, and the run had 10,000 samples in 19 tries of
+   20. With 100,000 stacks it was 20 of 20, even after a wait of 20 ms. It never happened after a
+   wait of 0.1 s, or with a line of 52 KB. Each upload was counted once, as the rules say, but nothing
+   tells a viewer when the first can no longer count. A key for each upload would settle this too.
+2. **Each page of `functions` takes as long as counting the whole run,** even an empty page. I
+   compared two runs of a million stacks, each `main` and nine of 50,000 functions. Listing all the
+   functions took 166 s at the default `limit`, and 24 s at 1,000, though one page takes 0.5 s at
+   most. With 5,000 stacks over 2,000 functions it took 0.1 s. Should a tree keep its list of
+   functions, at some cost in memory?
+3. **A handle from an earlier connection can name another node, with no error.** Upload `main io` and
+   `main step kernel`, and open the run, where `1.1.2` is `main step`. Connect again, add
+   `main save write`, and open it again. Expanding the old handle now gives `write`. README.md does
+   say that handles belong to their connection. Should an old one get an error?
+4. **Deleting runs can free much less memory than they held.** Four runs that took turns to upload one
+   sample at a time filled a 1 GB server. Deleting three gave back 22% of its room, against 73% when
+   they were uploaded in long stretches. With 16 runs, deleting 15 gave back 25%. It all came back
+   once the last run was deleted. Uploads of 100 samples didn't have this effect.
+5. **A pause of the server counts against a line's 60 s.** Five viewers each sent a line in two parts,
+   0.3 s apart, and the server was stopped between them for 65 s, as by Ctrl-Z. When it went on, all
+   five lost their connections and handles, and their uploads weren't counted. Viewers that were
+   silent or reading a stream during such a pause were kept.
