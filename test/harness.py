@@ -38,6 +38,10 @@ class Viewer:
         self.socket.sendall(json.dumps(request, separators=(",", ":")).encode() + b"\n")
         return request["id"]
 
+    def leave(self):
+        self.lines.close()
+        self.socket.close()
+
     def receive(self):
         return json.loads(self.lines.readline())
 

@@ -25,8 +25,7 @@ def short_of_memory():
         leaver = Viewer()
         leaver.send("paths", handle=leaver.ask("open", run="wide")["root"]["handle"], limit=100_000)
         assert "item" in leaver.receive()
-        leaver.lines.close()
-        leaver.socket.close()
+        leaver.leave()
 
     uploads = 0
     while isinstance(summary := viewer.ask("upload", run=str(uploads), samples=samples), dict):
