@@ -72,8 +72,8 @@ test "two viewers' sessions agree with the model" (
   with_server(() => {
     // Each viewer starts with a tree, so that every step has something to work on.
     var session = Session()
-    session.play(:upload(:ann, :friday, friday))
-    session.play(:upload(:bo, :monday, monday))
+    session.play(:upload(:ann, :friday, friday, :first))
+    session.play(:upload(:bo, :monday, monday, none))
     session.play(:open(:bo, :monday, none, options))
     session.play(:open(:ann, :friday, :monday, options))
 

@@ -8,14 +8,15 @@ const max_samples = 1_000_000_000_000_000
 
 pub type Viewer = ann | bo
 pub type RunName = friday | monday
+pub type Key = first | second
 pub type Upload = List<Drawn> where 1 <= it.size <= 5
 pub type Few = Int where 0 <= it <= 3
 pub data Page { offset: Few, limit: Few } where limit > 0
 
 // A `pick` chooses one of the handles that have been given out, counting back from the latest.
 pub type Step =
-  | upload(Viewer, RunName, Upload)
-  | fill(Viewer, RunName, overflows: Bool)
+  | upload(Viewer, RunName, Upload, key: Key?)
+  | fill(Viewer, RunName, overflows: Bool, key: Key?)
   | delete(Viewer, RunName)
   | open(Viewer, RunName, baseline: RunName?, options: Options)
   | expand(pick: u8, page: Page)
@@ -30,6 +31,7 @@ data Held { viewer: Viewer, tree: Int, handle: Text, path: Names, model: Frozen<
 
 pub type Session {
   runs: Map<RunName, List<Uploaded>> = Map(),
+  used_keys: Set<(RunName, Key)> = Set(),
   held: List<Held> = [],
   closed: Set<(Viewer, Int)> = Set(),
 }
@@ -38,14 +40,19 @@ pub fn Session.new() -> Session { Session {} }
 
 pub fn Session.play(edit self, step: Step) {
   match step {
-    :upload(viewer, run, drawn) => @upload(viewer, run, drawn.map(sample => sample.uploaded()))
-    :fill(viewer, run, overflows) => {
+    :upload(viewer, run, drawn, key) => {
+      @upload(viewer, run, drawn.map(sample => sample.uploaded()), key)
+    }
+    :fill(viewer, run, overflows, key) => {
       count = max_samples - @samples_of(run).sum(sample => sample.count) + Int(overflows)
-      if 0 < count <= max_samples { @upload(viewer, run, [Uploaded { stack: ["step"], count }]) }
+      if 0 < count <= max_samples {
+        @upload(viewer, run, [Uploaded { stack: ["step"], count }], key)
+      }
     }
     :delete(viewer, run) => {
       reply = ask(viewer, "delete", "\"run\":\"{run.name}\"")
       expect reply.code == if @runs.swap_remove(run) is none { "unknown_run" } else { "ok" }
+      @used_keys.retain(used => used.0 != run)
     }
     :open(viewer, run, baseline, options) => @open(viewer, run, baseline, options)
     :expand(pick, page) => @expand(@pick(pick), page)
@@ -84,15 +91,20 @@ fn Session.summary_of(self, run: RunName) -> Text {
     .finish()
 }
 
-fn Session.upload(edit self, viewer: Viewer, run: RunName, samples: List<Uploaded>) {
+fn Session.upload(edit self, viewer: Viewer, run: RunName, samples: List<Uploaded>, key: Key?) {
   items = samples.map(sample => "\{\"stack\":{json.encode(sample.stack)},\"count\":{sample.count}}")
-  reply = ask(viewer, "upload", "\"run\":\"{run.name}\",\"samples\":[{items.join(",")}]")
+  var fields = "\"run\":\"{run.name}\",\"samples\":[{items.join(",")}]"
+  if key is some(given) { fields.add(",\"key\":\"{given.name}\"") }
+  reply = ask(viewer, "upload", fields)
 
   all = @samples_of(run) + samples
-  if all.sum(sample => sample.count) > max_samples {
+  if key is some(given) and @used_keys.has((run, given)) {
+    expect reply.code == "duplicate_key"
+  } else if all.sum(sample => sample.count) > max_samples {
     expect reply.code == "over_limit"
   } else {
     @runs[run] = all
+    if key is some(given) { _ = @used_keys.add((run, given)) }
     expect reply.ok == @summary_of(run)
   }
 }
