@@ -22,6 +22,7 @@
 12. A tree of callees counts each of its function's samples once, and its nodes add up as in any tree.
 13. Renaming loses no samples, in either run.
 14. Renaming changes no stored run, and no other tree.
+15. However often I send an upload with a key, its run counts it at most once.
 
 ## Other rules
 - Runs are kept in memory, so the viewer uploads them again after a restart. The server listens only
@@ -41,7 +42,7 @@
 - A line holds 4 MiB, apart from its LF or CR LF, so a viewer sends a large run as several uploads.
 - The server holds 1,000 runs. A run holds 10^15 samples, 1,000,000 stacks and 10,000,000 frames,
   and a stack counts again each time it's uploaded.
-- An upload that's sent again counts again, so a viewer that lost the reply looks at `runs` first.
+- A `key` of null is a `bad_request`, and doesn't stand for no key.
 - A run's name has 1 to 256 bytes, and a function's 1 to 65,536. Names are compared byte for byte.
 - An upload needs at least one stack, and each count is at least 1. An empty stack is the root's own.
 - A connection holds 64 open trees, a page or a list of causes 1,000 items, and `hide_prefixes` 256

@@ -28,6 +28,19 @@ Connect with a tool such as `nc 127.0.0.1 7070`, and send the lines after `>`, o
     {"id":5,"item":{"handle":"1.2.2","path":["step","split"],"samples":8,"baseline":0,"growth":0.5}}
     {"id":5,"ok":{"count":1}}
 
+## Sending an upload again
+
+If a connection ends before an upload's reply comes, the upload may have counted, or may count a
+moment later. So give each upload a `key` of its own, and send again those that got no reply. A run
+counts one upload with each key, from whatever connections.
+
+    > {"id":1,"op":"upload","run":"sunday","key":"part 1","samples":[{"stack":["main","step"],"count":6}]}
+    {"id":1,"ok":{"run":"sunday","samples":6,"stacks":1,"frames":2}}
+    > {"id":2,"op":"upload","run":"sunday","key":"part 1","samples":[{"stack":["main","step"],"count":6}]}
+    {"id":2,"error":{"code":"duplicate_key","message":"the run has counted an upload with this key"}}
+
+After either reply, the run has those samples once.
+
 ## From a slow run to its causes
 
 On a new connection, open the slow run with a good one as its baseline, and ask for the `causes` at
@@ -80,7 +93,7 @@ start in the order they're sent, but run at the same time, so replies can come i
 
 | `op` | Fields (`?` is optional) | `ok` |
 |-|-|-|
-| `upload` | `run`, `samples`: a list of `{stack, count?}`, outermost function first | the run's `samples`, `stacks` and `frames` so far |
+| `upload` | `run`, `samples`: a list of `{stack, count?}`, outermost function first, `key?` | the run's `samples`, `stacks` and `frames` so far |
 | `runs` | | `runs`: the same for every run |
 | `delete` | `run` | |
 | `open` | `run`, `baseline?`, `rename?` (a list of `{from, to}`), `hide?` (names), `hide_prefixes?`, `fold?` | a new `tree`, and its `root` node |
@@ -94,6 +107,11 @@ start in the order they're sent, but run at the same time, so replies can come i
 | `cancel` | `request`: an id | |
 | `close` | `tree` | |
 
+- **A key** is text of 1 to 256 bytes, compared byte for byte. Once a run has counted an upload with
+  it, a later well-formed one adds nothing, whatever its samples, and gets `duplicate_key`, even if the
+  run is full. When memory is short, it may get `over_limit` instead. A refused upload doesn't use up
+  its key. Each run has its own keys, and deleting it forgets them. An upload with no key counts every
+  time.
 - **A tree is a snapshot.** Later uploads and deletions don't change it, so open another to see
   them. Trees and handles belong to their connection. Treat a handle as an opaque string.
 - **A node** has the samples that passed through it (`total`) and those that ended there (`own`).
@@ -114,9 +132,9 @@ start in the order they're sent, but run at the same time, so replies can come i
 - **A hidden function's** own samples go to its nearest visible caller, or else to the root.
 - **Folding** cuts out each loop, so `a a b` becomes `a b`, and `a b a c` becomes `a c`.
 - **An error** has a `message` and a `code`: `bad_request`, `unknown_run`, `unknown_tree`,
-  `unknown_handle`, `unknown_function`, `no_baseline`, `over_limit`, `duplicate_id`, `canceled`, or
-  `failed` for a bug. If its `id` is null and it has no `line`, the server reads no more from the
-  connection.
+  `unknown_handle`, `unknown_function`, `no_baseline`, `over_limit`, `duplicate_id`, `duplicate_key`,
+  `canceled`, or `failed` for a bug. If its `id` is null and it has no `line`, the server reads no more
+  from the connection.
 - **A bad line** is one that's over 4 MiB, or is neither blank nor a UTF-8 JSON object with an
   integer id. After a connection's first object with an id, it's skipped, and gets one error such as
   `{"id":null,"line":4,"error":{"code":"bad_request","message":"the line isn't UTF-8"}}`. `line`
@@ -169,7 +187,10 @@ A rule that has another gap ends with it.
   or else it gets an error and adds nothing. No other run changes, and a snapshot has all of a run's
   uploads so far. This trusts std's `shared_state` to commit a change whole and once, and to make a
   queue longer at each push. *Only tested:* the list of `runs`, and that a valid upload is refused
-  only at a quota or when memory is short.
+  only for its key, at a quota or when memory is short.
+- **Keys.** A run counts at most one upload with each key, until it's deleted. Only an upload that it
+  counts uses up a key, and only in that run. This trusts `shared_state` in the same way. *Only
+  tested:* which keys are allowed, and that a repeat's error is `duplicate_key`.
 - **Replies.** Each request is either answered at once or handed to one background job. That job
   gives it one final reply, after any items. Its id is taken until that reply, and nothing more can
   be queued for it afterward. *Only tested:* that every line is handled, that every job starts and

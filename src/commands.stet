@@ -68,12 +68,18 @@ fn upload(request: Upload) -> Summary {
   // **Uploads.** It's reported as counted exactly when its one change was committed.
   claim shared_state.change.calls.size <= 1
   claim succeeds == (shared_state.change returned _)
-  claim before State.add(_, name, added) { name == request.run and added.holds(request.samples) }
+  claim before State.add(_, name, added, key) {
+    name == request.run and added.holds(request.samples) and key == request.key
+  }
+
   claim if succeeds { State.add returned _ }
 
+  // A repeat is told so even if its samples are too many for a batch. `add` checks again, since
+  // another connection may use the key in the meantime.
+  shared_state.read(Runs, state => state.check_key(request.run, request.key))
   batch = contained(() => compute(() => Frozen.of(Batch(request.samples))))
   check_memory()
-  shared_state.change(Runs, (state, _) => state.add(request.run, batch))
+  shared_state.change(Runs, (state, _) => state.add(request.run, batch, request.key))
 }
 
 // A view can be large, since it lists every upload, and each name that's changed or hidden. In a

@@ -5,13 +5,17 @@ import json { Json }
 import ./batches { Sample }
 import ./refusal { Refusal }
 import ./renames { Renames }
-import ./runs { RunName }
+import ./runs { RunName, UploadKey }
 
 pub type Samples = List<Sample> where not it.is_empty(), "can't be empty"
 pub type Prefixes = List<Text> where it.size <= 256, "can have at most 256 items"
 pub type PageSize = Int where 1 <= it <= 1000
 
-pub data Upload { run: RunName, samples: Samples }
+pub data Upload { run: RunName, samples: Samples, key: UploadKey? = none }
+
+// A viewer whose key came out as null would otherwise think that its upload is safe to repeat.
+pub Upload is Json { null_is_none = false }
+
 pub data Delete { run: RunName }
 
 pub data Open {

@@ -10,6 +10,7 @@ pub type Code =
   | no_baseline
   | over_limit
   | duplicate_id
+  | duplicate_key
   | canceled
   | failed
 

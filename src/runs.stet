@@ -10,16 +10,24 @@ const max_stacks = 1_000_000   // in one run
 const max_frames = 10_000_000  // in all of a run's stacks
 
 pub type RunName = Text where 1 <= it.size <= 256
+pub type UploadKey = Text where 1 <= it.size <= 256
 
 pub data Summary is Json { run: Text, samples: Int = 0, stacks: Int = 0, frames: Int = 0 }
 
-type Run { summary: Summary, batches: Queue<Frozen<Batch>> = Queue() }
+type Run {
+  summary: Summary,
+  batches: Queue<Frozen<Batch>> = Queue(),
+  keys: Table<Text, ()> = Table(),  // of the uploads that it has counted
+}
 
 pub type State { runs: Table<Text, Run> = Table() }
 
 pub shared port Runs = SharedState<State>
 
-fn Run.visit_tables(edit self, edit visitor: Visitor) { @batches.visit(edit visitor) }
+fn Run.visit_tables(edit self, edit visitor: Visitor) {
+  @batches.visit(edit visitor)
+  @keys.visit(edit visitor)
+}
 
 fn State.visit_tables(edit self, edit visitor: Visitor) {
   @runs.visit_with_rows(edit visitor, Run.visit_tables)
@@ -66,8 +74,21 @@ spec fn Run.is_after_adding(self, before: Run?, batch: Frozen<Batch>) -> Bool {
     and every at in 0..count { identical(@batches.get(at), before?.batches.get(at)) }
 }
 
+spec fn State.has_counted(self, name: Str, key: Str?) -> Bool {
+  key is some(given) and @runs.get(name) is some(run) and run.keys.has(given)
+}
+
+// Fails if the run has counted an upload with this key.
+pub fn State.check_key(self, name: Str, key: Str?) {
+  claim if @has_counted(name, key) { fails Refusal { code: :duplicate_key, .. } } else { succeeds }
+
+  if key is some(given) and @runs.get(name) is some(run) and run.keys.has(given) {
+    fail Refusal(:duplicate_key, "the run has counted an upload with this key")
+  }
+}
+
 // Adds a batch to a run, which is created if it's new.
-pub fn State.add(edit self, name: Str, batch: Frozen<Batch>) -> Summary {
+pub fn State.add(edit self, name: Str, batch: Frozen<Batch>, key: Str? = none) -> Summary {
   // **Uploads.** The run gets the whole batch once, after those that it had, or nothing changes.
   claim if fails { identical(self, old self) }
   claim if succeeds {
@@ -80,13 +101,23 @@ pub fn State.add(edit self, name: Str, batch: Frozen<Batch>) -> Summary {
     other == name or identical(@runs.get(other), (old self).runs.get(other))
   }
 
-  // It's refused only at a limit.
+  // **Keys.** A run counts no key twice. It remembers each key that it has counted, and no other.
+  claim if (old self).has_counted(name, key) { fails Refusal { code: :duplicate_key, .. } }
+  claim if succeeds {
+    every other: Text {
+      @has_counted(name, other) == (key == other or (old self).has_counted(name, other))
+    }
+  }
+
+  // It's refused only for its key, or at a limit.
   spec before = (old self).runs.get(name)?.summary else Summary { run: name }
   claim succeeds
-    == (((old self).runs.has(name) or (old self).runs.size() < max_runs)
+    == (not (old self).has_counted(name, key)
+      and ((old self).runs.has(name) or (old self).runs.size() < max_runs)
       and before.has_room_for(batch.value))
   claim if succeeds { result.is_after_adding(before, batch.value) }
 
+  @check_key(name, key)
   if @runs.size() >= max_runs and not @runs.has(name) {
     fail Refusal(:over_limit, "the server holds {max_runs} runs")
   }
@@ -95,6 +126,7 @@ pub fn State.add(edit self, name: Str, batch: Frozen<Batch>) -> Summary {
   edit run = @runs.get_or_insert(name, Run { summary })
   run.summary = summary
   run.batches.push_back(batch)
+  if key is some(given) { run.keys.put(given, ()) }
   summary
 }
 

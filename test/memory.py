@@ -99,7 +99,8 @@ def heavy_requests(viewer):
         [{"from": str(i), "to": str(i + 1)} for i in range(size // 32)],
         [{"from": str(i), "to": f"{i:65536}"} for i in range(63)],
     ]
-    changes = {"upload": {"run": "new", "samples": [{"stack": []}]}, "delete": {"run": "new"}}
+    upload = {"run": "new", "samples": [{"stack": []}], "key": "k"}
+    changes = {"upload": upload, "delete": {"run": "new"}}
     for op, fields in (browsing | changes).items():
         for (field, value), form in itertools.product(fields.items(), forms):
             if type(form) is type(value):

@@ -1,5 +1,6 @@
 #!/usr/bin/env python3
 """Sends uploads again over real sockets, while the first ones may still be on their way."""
+import itertools
 import time
 
 from harness import Viewer, server
@@ -35,6 +36,29 @@ def at_the_same_moment(run):
         viewer.send("upload", run=run, key="k", samples=STACKS)
     assert sorted(outcome(viewer.receive()) for viewer in viewers) == ["duplicate_key", "ok"]
 
+
+def most_keys():
+    """Fills a run, or else the server, with the longest keys. Returns how many were counted."""
+    viewer = Viewer()
+    line = b'{"id":1,"op":"upload","run":"live","key":"%256d","samples":[{"stack":[]}]}\n'
+    for start in itertools.count(0, 500):
+        viewer.socket.sendall(b"".join(line % key for key in range(start, start + 500)))
+        outcomes = {outcome(viewer.receive()) for _ in range(500)}
+        if outcomes != {"ok"}:
+            assert outcomes - {"ok"} == {"over_limit"}, outcomes
+            break
+
+    for key in (0, start - 1):
+        viewer.socket.sendall(line % key)
+        assert outcome(viewer.receive()) == "duplicate_key"
+    return samples_by_run()["live"]
+
+
+with server(STET_MEMORY="256M"):
+    assert most_keys() < 1_000_000
+
+with server():
+    assert most_keys() == 1_000_000
 
 with server():
     expected = {}
