@@ -477,6 +477,35 @@ test "a handle keeps its meaning through uploads and a deletion, until it's clos
   })
 }
 
+test "a handle or a tree's number works only on the connection that was given it" with scenarios {
+  with_server(() => {
+    _ = ask("a", upload_of("h", ["main io 1", "main step kernel 1"]))
+    first = json.parse(ask("a", `"op":"open","run":"h"`))
+    step = descend(first.at("root").at("handle").text(), "main step")
+    close("a")
+
+    _ = ask("a", upload_of("h", ["main save write 1"]))
+    second = json.parse(ask("a", `"op":"open","run":"h"`))
+    root = second.at("root").at("handle").text()
+    expect ask("b", `"op":"open","run":"h"`).contains(`"total":3,`)
+
+    for (viewer, opened, handle) in [("a", first, step), ("b", second, root)] {
+      tree = opened.at("tree").int()
+      for request in [
+        "\"op\":\"expand\",\"handle\":\"{handle}\"",
+        "\"op\":\"paths\",\"handle\":\"{handle}\"",
+        "\"op\":\"functions\",\"tree\":{tree}",
+        "\"op\":\"callers\",\"tree\":{tree},\"function\":\"main\"",
+        "\"op\":\"close\",\"tree\":{tree}",
+      ] {
+        expect ask(viewer, request) == "unknown_tree"
+      }
+    }
+
+    expect second.at("root").at("total").int() == 3 and brief(expand(root)) == ["main 0/3"]
+  })
+}
+
 test "a made-up handle is refused" with scenarios {
   with_server(() => {
     upload("new", ["main a 1", "main b 1"])
