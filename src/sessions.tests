@@ -1,7 +1,8 @@
 // Plays drawn requests from two viewers against the running server, and compares each reply with
-// the slow model. A viewer keeps every handle that it's given, and may use any of them later.
+// the slow model. A viewer keeps every handle that it's given, and may use any of them later,
+// even on a new connection, or lend it to the other viewer.
 import json
-import server/scenarios { write_bytes }
+import server/scenarios { close, write_bytes }
 import ./model { Drawn, Function, Model, Names, Options, Uploaded }
 
 const max_samples = 1_000_000_000_000_000
@@ -26,6 +27,8 @@ pub type Step =
   | rank(pick: u8, by_growth: Bool, limit: Few)
   | causes(pick: u8, limit: Few)
   | close(pick: u8)
+  | reconnect(Viewer)
+  | lend(pick: u8)
 
 data Held { viewer: Viewer, tree: Int, handle: Text, path: Names, model: Frozen<Model> }
 
@@ -33,7 +36,7 @@ pub type Session {
   runs: Map<RunName, List<Uploaded>> = Map(),
   used_keys: Set<(RunName, Key)> = Set(),
   held: List<Held> = [],
-  closed: Set<(Viewer, Int)> = Set(),
+  open_trees: Set<(Viewer, Int)> = Set(),
 }
 
 pub fn Session.new() -> Session { Session {} }
@@ -64,7 +67,15 @@ pub fn Session.play(edit self, step: Step) {
     :close(pick) => {
       held = @pick(pick)
       reply = ask(held.viewer, "close", "\"tree\":{held.tree}")
-      if @is_open(held, reply) { _ = @closed.add((held.viewer, held.tree)) }
+      if @is_open(held, reply) { @open_trees.swap_remove((held.viewer, held.tree)) }
+    }
+    :reconnect(viewer) => {
+      close(viewer.name)
+      @open_trees.retain(open => open.0 != viewer)
+    }
+    :lend(pick) => {
+      held = @pick(pick)
+      @held.push(Held { ..held, viewer: if held.viewer is :ann { :bo } else { :ann } })
     }
   }
 }
@@ -151,7 +162,8 @@ fn Session.hold_root(edit self, viewer: Viewer, reply: Reply, model: Model, focu
   expect reply.code == "ok"
   opened = json.parse(reply.ok)
   tree = opened.at("tree").int()
-  expect not @held.any(held => held.viewer == viewer and held.tree == tree)
+  expect not @held.any(held => held.tree == tree)
+  _ = @open_trees.add((viewer, tree))
 
   root = opened.at("root")
   expect root.at("function").opt_text() == focus?.name
@@ -162,11 +174,12 @@ fn Session.hold_root(edit self, viewer: Viewer, reply: Reply, model: Model, focu
 
 fn Session.pick(self, pick: u8) -> Held { @held[@held.size - 1 - Int(pick) % @held.size] }
 
-// Returns whether a request's tree is open, and checks that it was refused if not.
+// Returns whether a request's tree is open on its connection, and checks that it was refused if
+// not.
 fn Session.is_open(self, held: Held, reply: Reply) -> Bool {
-  is_closed = @closed.has((held.viewer, held.tree))
-  expect (reply.code == "unknown_tree") == is_closed
-  not is_closed
+  is_open = @open_trees.has((held.viewer, held.tree))
+  expect (reply.code != "unknown_tree") == is_open
+  is_open
 }
 
 // ## Questions about a tree
@@ -242,7 +255,6 @@ fn Session.causes(edit self, below: Held, limit: Int) {
 // A node has one handle, however it's reached, and no other node has that one.
 fn Session.hold(edit self, new: Held) {
   for held in @held {
-    if held.viewer != new.viewer { continue }
     expect (held.handle == new.handle) == (held.tree == new.tree and held.path == new.path)
     if held.handle == new.handle { return }
   }
