@@ -23,6 +23,7 @@
 13. Renaming loses no samples, in either run.
 14. Renaming changes no stored run, and no other tree.
 15. However often I send an upload with a key, its run counts it at most once.
+16. While the server runs, a handle leads to the node it was given for, or gets an error.
 
 ## Other rules
 - Runs are kept in memory, so the viewer uploads them again after a restart. The server listens only

@@ -14,7 +14,9 @@ memory limit of at least 1 GB, or a full server drops viewers that send long lin
 
 ## A first session
 
-Connect with a tool such as `nc 127.0.0.1 7070`, and send the lines after `>`, one at a time.
+Connect with a tool such as `nc 127.0.0.1 7070`, and send the lines after `>`, one at a time. The
+server numbers the trees of all its connections together, so the sessions on this page show the
+numbers that they get when they're run in order on a new server.
 
     > {"id":1,"op":"upload","run":"monday","samples":[{"stack":["main","step"],"count":6},{"stack":["main","save"],"count":2}]}
     {"id":1,"ok":{"run":"monday","samples":8,"stacks":2,"frames":4}}
@@ -51,20 +53,20 @@ its root.
     > {"id":2,"op":"upload","run":"new","samples":[{"stack":["main","near"],"count":4},{"stack":["main","far"],"count":4},{"stack":["main","write"],"count":5},{"stack":["main","near","soft","pow"],"count":3},{"stack":["main","far","soft","pow"],"count":2},{"stack":["main","far","soft","exp"],"count":2}]}
     {"id":2,"ok":{"run":"new","samples":20,"stacks":6,"frames":18}}
     > {"id":3,"op":"open","run":"new","baseline":"old"}
-    {"id":3,"ok":{"tree":1,"root":{"handle":"1.0.0","total":20,"own":0,"baseline":{"total":10,"own":0},"growth":0,"has_children":true}}}
-    > {"id":4,"op":"causes","handle":"1.0.0"}
-    {"id":4,"item":{"handle":"1.4.3","function":"soft","samples":7,"baseline":0,"growth":0.35}}
-    {"id":4,"item":{"handle":"1.5.2","function":"write","samples":5,"baseline":2,"growth":0.05}}
+    {"id":3,"ok":{"tree":2,"root":{"handle":"2.0.0","total":20,"own":0,"baseline":{"total":10,"own":0},"growth":0,"has_children":true}}}
+    > {"id":4,"op":"causes","handle":"2.0.0"}
+    {"id":4,"item":{"handle":"2.4.3","function":"soft","samples":7,"baseline":0,"growth":0.35}}
+    {"id":4,"item":{"handle":"2.5.2","function":"write","samples":5,"baseline":2,"growth":0.05}}
     {"id":4,"ok":{"count":2,"rest":{"samples":8,"baseline":8,"growth":-0.4}}}
 
 `soft` gained 35 points over all its call sites, and `write` gained 5. `far` and `near` aren't
 blamed for calling `soft`, nor `pow` for being called by it. A cause's handle is for just one of its
 places, so to look inside all of them at once, open its `callees`.
 
-    > {"id":5,"op":"callees","tree":1,"function":"soft"}
-    {"id":5,"ok":{"tree":2,"root":{"handle":"2.0.0","function":"soft","total":7,"own":0,"baseline":{"total":0,"own":0},"growth":0.35,"has_children":true}}}
-    > {"id":6,"op":"expand","handle":"2.0.0"}
-    {"id":6,"ok":{"count":2,"children":[{"handle":"2.1.1","function":"pow","total":5,"own":5,"baseline":{"total":0,"own":0},"growth":0.25,"has_children":false},{"handle":"2.0.1","function":"exp","total":2,"own":2,"baseline":{"total":0,"own":0},"growth":0.1,"has_children":false}]}}
+    > {"id":5,"op":"callees","tree":2,"function":"soft"}
+    {"id":5,"ok":{"tree":3,"root":{"handle":"3.0.0","function":"soft","total":7,"own":0,"baseline":{"total":0,"own":0},"growth":0.35,"has_children":true}}}
+    > {"id":6,"op":"expand","handle":"3.0.0"}
+    {"id":6,"ok":{"count":2,"children":[{"handle":"3.1.1","function":"pow","total":5,"own":5,"baseline":{"total":0,"own":0},"growth":0.25,"has_children":false},{"handle":"3.0.1","function":"exp","total":2,"own":2,"baseline":{"total":0,"own":0},"growth":0.1,"has_children":false}]}}
 
 That's a tree like any other, so `causes` at its root says what grew inside `soft`.
 
@@ -78,9 +80,9 @@ name in both, for that tree alone. On a new connection:
     > {"id":2,"op":"upload","run":"double","samples":[{"stack":["kernel<double>"],"count":4},{"stack":["save"],"count":5},{"stack":["soft"]}]}
     {"id":2,"ok":{"run":"double","samples":10,"stacks":3,"frames":3}}
     > {"id":3,"op":"open","run":"double","baseline":"single","rename":[{"from":"kernel<float>","to":"kernel"},{"from":"kernel<double>","to":"kernel"}]}
-    {"id":3,"ok":{"tree":1,"root":{"handle":"1.0.0","total":10,"own":0,"baseline":{"total":10,"own":0},"growth":0,"has_children":true}}}
-    > {"id":4,"op":"causes","handle":"1.0.0"}
-    {"id":4,"item":{"handle":"1.2.1","function":"soft","samples":1,"baseline":0,"growth":0.1}}
+    {"id":3,"ok":{"tree":4,"root":{"handle":"4.0.0","total":10,"own":0,"baseline":{"total":10,"own":0},"growth":0,"has_children":true}}}
+    > {"id":4,"op":"causes","handle":"4.0.0"}
+    {"id":4,"item":{"handle":"4.2.1","function":"soft","samples":1,"baseline":0,"growth":0.1}}
     {"id":4,"ok":{"count":1,"rest":{"samples":9,"baseline":10,"growth":-0.1}}}
 
 Without `rename`, the first cause would be `kernel<double>`, with 40 points.
@@ -113,7 +115,10 @@ start in the order they're sent, but run at the same time, so replies can come i
   its key. Each run has its own keys, and deleting it forgets them. An upload with no key counts every
   time.
 - **A tree is a snapshot.** Later uploads and deletions don't change it, so open another to see
-  them. Trees and handles belong to their connection. Treat a handle as an opaque string.
+  them. Treat a handle as an opaque string.
+- **Trees and handles belong to their connection,** and get `unknown_tree` on any other. That holds
+  only while the server runs. After a restart it numbers trees from 1 again, so an old handle or
+  number may name another tree's node with no error. Throw them away when a connection ends.
 - **A node** has the samples that passed through it (`total`) and those that ended there (`own`).
   **A function** has the same, over the whole run. **A path** has the `samples` that ended there.
 - **With a baseline,** each of those also has the `baseline`'s counts, and `growth`: its share of
@@ -178,8 +183,9 @@ A rule that has another gap ends with it.
   cause's handle leads to a node of its function. *Only tested:* who wins a tie, and which of the
   function's nodes the handle is for.
 - **Handles.** The handle that's given for a node or a path leads back to that very node. A tree's
-  id stands for the same unchanging tree until it's closed, and is never given to another on that
-  connection.
+  id stands for the same unchanging tree until it's closed. The server's counter gives out no id
+  twice, and a connection has only the ids that it took from there. *Only tested:* that all
+  connections share one counter, and that each has its own trees.
 - **Order.** Children, functions, the busiest paths and the search are sorted by their samples or
   their exact growth, with ties by name. No path is listed twice. The search has only paths whose
   share grew, and leaves one out only when its limit is filled with others that come before it.

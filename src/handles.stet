@@ -30,6 +30,22 @@ pub fn Handle.parse(text: Str) -> Handle? {
 
 fn parse_size(text: Str) -> Size? { Size.of(try text.parse_digits(10)) }
 
+// All connections take their trees' ids from here, so one's handle means nothing on another.
+pub type IdCounter { last_id: Size }
+  claim every method { @last_id >= old @last_id }
+
+pub shared port TreeIds = IdCounter { next }
+
+pub fn IdCounter.new() -> IdCounter { IdCounter { last_id: 0 } }
+
+pub fn IdCounter.next(edit self) -> Size fails Refusal {
+  // **Handles.** No id is given out twice.
+  claim if succeeds { old @last_id < result <= @last_id }
+
+  @last_id = Size.of(@last_id + 1) else fail Refusal(:over_limit, "the tree ids are used up")
+  @last_id
+}
+
 pub type OpenTrees { trees: Map<Int, Frozen<Tree>>, last_id: Size }
   claim every id, _ in @trees { id <= @last_id }
 
@@ -44,18 +60,24 @@ pub shared port Trees = OpenTrees { add, get, close, is_empty }
 
 pub fn OpenTrees.new() -> OpenTrees { OpenTrees { trees: Map(), last_id: 0 } }
 
-// Returns the tree's id, which no other tree of this connection has ever had.
+// Returns the tree's id, which no other tree on this server has ever had.
 pub fn OpenTrees.add(edit self, tree: Frozen<Tree>) -> Size fails Refusal {
   claim every id, _ in old @trees { @trees.has(id) }
   claim if succeeds { result > old @last_id and identical(@trees[result], tree) }
+
+  // **Handles.** The connection gains no id but the one that the server has just given out.
+  claim every id, _ in @trees { (old @trees).has(id) or (succeeds and id == result) }
+  claim if succeeds { last TreeIds.next returned id and id == result }
 
   if @trees.size >= max_open_trees {
     fail Refusal(:over_limit, "a connection holds {max_open_trees} open trees")
   }
 
-  @last_id = Size.of(@last_id + 1) else fail Refusal(:over_limit, "the tree ids are used up")
-  @trees[@last_id] = tree
-  @last_id
+  id = TreeIds.next()
+  if id <= @last_id { panic("the server's ids only go up") }
+  @last_id = id
+  @trees[id] = tree
+  id
 }
 
 pub fn OpenTrees.get(self, id: Int) -> Frozen<Tree> fails Refusal {

@@ -6,6 +6,7 @@ import cli
 import net
 import tasks
 import server/listener
+import ./handles { IdCounter, TreeIds }
 import ./jobs
 import ./outbox
 import ./runs { Runs }
@@ -26,7 +27,7 @@ data Options is cli.Cli {
 // The exit code is 2 for a bad option, and 1 for any other failure.
 fn main() {
   Options { port } = cli.read<Options>("time-went")
-  with Runs = runs.new() {
+  with Runs = runs.new(), TreeIds = IdCounter() {
     has_listened = listener.serve(
       "127.0.0.1",
       port,

@@ -82,6 +82,20 @@ test "two viewers' sessions agree with the model" (
   })
 }
 
+const readme: [u8] = embed "../README.md"
+
+test "README.md's sessions run as shown, each on a new connection" with scenarios {
+  with_server(() => {
+    for section in readme.utf8_lossy().split_text("\n## ") {
+      shown = section.lines().filter_map(line => line.strip_prefix("    "))
+      requests = shown.filter_map(line => line.strip_prefix("> "))
+      expect requests.flat_map(request => send("a", [copy request]))
+        == shown.filter(line => line.starts_with("\{")).map(line => copy line)
+      if not requests.is_empty() { close("a") }
+    }
+  })
+}
+
 test "uploads add up in a run, which every viewer sees until it's deleted" with scenarios {
   with_server(() => {
     expect ask("a", upload_of("new", ["main step 3", "main 1"]))

@@ -71,6 +71,7 @@ pub fn Session.play(edit self, step: Step) {
     }
     :reconnect(viewer) => {
       close(viewer.name)
+      expect ask(viewer, "runs", "").code == "ok"
       @open_trees.retain(open => open.0 != viewer)
     }
     :lend(pick) => {
