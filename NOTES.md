@@ -6,6 +6,10 @@
   is kept. With `sort<int>` and `sort<long>` both renamed to `sort`, 5 samples of
   `sort<int> sort<long>` give `sort` a total of 5, and not 10. If no stack has two of them, it's the
   sum. `own` is always the sum.
+- **May a tree keep a wide node's children, as it does its functions?** Each page of `expand` goes
+  over all the paths through its node. In two runs of a million stacks that takes 0.03 s, so 50,000
+  children take 15 s at the default `limit`. They aren't kept, because a tree whose functions are
+  never asked for mustn't take more memory.
 
 ## Rules that must always hold
 1. A node's samples are exactly its own plus its children's.
@@ -61,6 +65,9 @@
   made from it.
 - `functions`, `callers` and `callees` cover all of a snapshot's samples, whatever kind of tree
   they're given. Folding changes no function's total.
+- A tree keeps its list of functions, at about 40 bytes each, from the first `functions` until it's
+  closed. A page that's asked for before the list is ready, or when there's no memory to keep it,
+  takes as long as the first.
 - A tree of callers follows each sample from its innermost call of the function. Its paths lead
   outward and leave out that function, and a node's `own` samples are those with no further caller.
 - A tree of callees follows each sample from its outermost call of the function. Its paths lead

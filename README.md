@@ -156,7 +156,8 @@ The proofs cover the functions that work out the answers, in both runs of a comp
 those functions finish. Three things are only tested for all of the rules below:
 
 - **From a request to its answer:** reading its JSON, and passing on the runs, options, tree,
-  function, node and limit that it names.
+  function, node and limit that it names. That includes finding a tree's list of functions again for
+  its later pages.
 - **From an answer to its reply:** the JSON that the viewer gets, with its ids, names, figures,
   `growth` and `has_children`, and that pages and streams have the answer's items in order.
 - **No empty extras:** that a tree lists no node or function that has no samples in either run.
@@ -223,6 +224,8 @@ them all.
 - That 1,000 causes in two such runs, over 3,000 functions, take under 10 s. They take about 1.3 s.
   Each cause costs a pass over the functions, so by hand, 2 million functions took 3.5 s, and the 20
   million that two runs can hold took 37 s.
+- That listing all 50,001 functions of two such runs, 100 to a page, takes under 10 s. It takes about
+  0.4 s, most of it for the first page.
 - A `rename` that fills a line, which takes about 0.3 s, and one that makes a path too large for
   memory, which costs only that request.
 

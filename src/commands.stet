@@ -42,7 +42,7 @@ pub fn start(id: Int, command: Command) -> Outcome {
     }
     :functions(request) => {
       page = Page { offset: request.offset, limit: request.limit }
-      :later(:functions(Trees.get(request.tree), page))
+      :later(:functions(request.tree, Trees.get(request.tree), page))
     }
     :callers(request) => :later(focus(request, :callers))
     :callees(request) => :later(focus(request, :callees))

@@ -2,6 +2,7 @@
 // is in a tree that never changes, so the server keeps nothing for it, and it can't go stale.
 must only panic explicitly
 
+import ./functions { FunctionCounts }
 import ./refusal { Refusal }
 import ./trees { Tree }
 
@@ -46,8 +47,18 @@ pub fn IdCounter.next(edit self) -> Size fails Refusal {
   @last_id
 }
 
-pub type OpenTrees { trees: Map<Int, Frozen<Tree>>, last_id: Size }
+// All of a tree's functions, in the order that its pages list them.
+pub type FunctionList = Frozen<List<FunctionCounts>>
+
+pub type OpenTrees {
+  trees: Map<Int, Frozen<Tree>>,
+  function_lists: Map<Int, FunctionList>,  // of the trees that have been asked for theirs
+  last_id: Size,
+}
   claim every id, _ in @trees { id <= @last_id }
+
+  // A list takes no memory once its tree is closed.
+  claim every id, _ in @function_lists { @trees.has(id) }
 
   // **Handles.** An id that's been given out keeps its tree until it's closed, and gets no other.
   claim every method {
@@ -56,9 +67,11 @@ pub type OpenTrees { trees: Map<Int, Frozen<Tree>>, last_id: Size }
     }
   }
 
-pub shared port Trees = OpenTrees { add, get, close, is_empty }
+pub shared port Trees = OpenTrees { add, get, function_list, keep_function_list, close, is_empty }
 
-pub fn OpenTrees.new() -> OpenTrees { OpenTrees { trees: Map(), last_id: 0 } }
+pub fn OpenTrees.new() -> OpenTrees {
+  OpenTrees { trees: Map(), function_lists: Map(), last_id: 0 }
+}
 
 // Returns the tree's id, which no other tree on this server has ever had.
 pub fn OpenTrees.add(edit self, tree: Frozen<Tree>) -> Size fails Refusal {
@@ -87,12 +100,20 @@ pub fn OpenTrees.get(self, id: Int) -> Frozen<Tree> fails Refusal {
   @trees.get(id) else fail unknown_tree(id)
 }
 
+pub fn OpenTrees.function_list(self, id: Int) -> FunctionList? { @function_lists.get(id) }
+
+// Does nothing if the tree was closed while its list was being made.
+pub fn OpenTrees.keep_function_list(edit self, id: Int, list: FunctionList) {
+  if @trees.has(id) { @function_lists[id] = list }
+}
+
 pub fn OpenTrees.close(edit self, id: Int) fails Refusal {
   claim every other: Int {
     @trees.has(other) == (other != id and (old @trees).has(other))
   }
 
   if @trees.swap_remove(id) is none { fail unknown_tree(id) }
+  @function_lists.swap_remove(id)
 }
 
 pub fn OpenTrees.is_empty(self) -> Bool { @trees.is_empty() }

@@ -1,25 +1,27 @@
 // The work that runs in the background while a connection goes on reading. A job holds all that it
 // reads, so nothing that's uploaded, deleted or closed in the meantime changes its answer.
 import tasks
+import server/config
 import ./causes { find_causes }
 import ./effort { check_memory, compute, contained }
-import ./handles { Trees }
+import ./handles { FunctionList, Trees }
 import ./outbox { Replies }
 import ./protocol { error_line, item_line, ok_line }
 import ./rankings { Measure, top_paths }
 import ./refusal { canceled, Refusal }
-import ./reports { Page, Place }
+import ./reports { Page, Place, ranked_functions }
 import ./trees { Focus, Tree }
 import ./views { View }
 
 const chunk_size = 16 << 10          // About how much a stream sends in one turn.
 const max_quick_path_size = 4 << 20  // A path whose names take more is written on a helper thread.
+const listed_function_size = 40      // The bytes that a function takes in a FunctionList.
 
 pub type Work =
   | open(Frozen<View>)
   | focus(source: Frozen<Tree>, focus: Focus)
   | expand(parent: Place, page: Page)
-  | functions(tree: Frozen<Tree>, page: Page)
+  | functions(tree_id: Size, tree: Frozen<Tree>, page: Page)
   | rank(below: Place, measure: Measure, limit: Size)
   | blame(below: Place, limit: Size)
 
@@ -53,7 +55,7 @@ fn perform(id: Int, work: Work) -> Text {
     :open(view) => open_tree(id, () => view.open())
     :focus(source, focus) => open_tree(id, () => source.focused_on(focus))
     :expand(parent, page) => compute(() => ok_line(id, reports.children(parent, page)))
-    :functions(tree, page) => compute(() => ok_line(id, reports.functions(tree.value, page)))
+    :functions(tree_id, tree, page) => functions_page(id, tree_id, tree, page)
     :rank(below, measure, limit) => stream_paths(id, below, measure, limit)
     :blame(below, limit) => stream_causes(id, below, limit)
   }
@@ -63,6 +65,29 @@ fn open_tree(id: Int, build: pure fn() -> Tree) -> Text {
   tree = compute(() => Frozen.of(build()))
   check_memory()
   ok_line(id, reports.opened(Trees.add(tree), tree.value))
+}
+
+fn functions_page(id: Int, tree_id: Size, tree: Frozen<Tree>, page: Page) -> Text {
+  if function_list(tree_id, tree) is some(list) {
+    return compute(() => ok_line(id, reports.functions(tree.value, list.value, page)))
+  }
+
+  compute(() => ok_line(id, reports.functions(tree.value, ranked_functions(tree.value), page)))
+}
+
+// Making the list takes a pass over all the stacks, so it's kept for the tree's other pages.
+// Returns none if there's no room for that. A full server can refuse a Frozen even for a moment.
+fn function_list(tree_id: Size, tree: Frozen<Tree>) -> FunctionList? {
+  if Trees.function_list(tree_id) is some(kept) { return kept }
+  if not config.has_memory_for_growth(tree.profile.names.size * listed_function_size) {
+    return none
+  }
+
+  list = compute(() => Frozen.of(ranked_functions(tree.value)))
+
+  // Other requests may have taken the room since.
+  if config.has_memory_for_growth() { Trees.keep_function_list(tree_id, list) }
+  list
 }
 
 fn stream_paths(id: Int, below: Place, measure: Measure, limit: Size) -> Text {

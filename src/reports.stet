@@ -132,7 +132,7 @@ data FunctionReport { function: Text, figures: format.Flat<Figures> }
 
 pub data Functions is Json { count: Size, functions: List<FunctionReport> }
 
-fn ranked_functions(tree: Tree) -> List<FunctionCounts> {
+pub fn ranked_functions(tree: Tree) -> List<FunctionCounts> {
   claim is_permutation(result, count_functions(tree.profile.value))
   claim every j in 0..result.size {
     every i in 0..j {
@@ -149,8 +149,8 @@ fn ranked_functions(tree: Tree) -> List<FunctionCounts> {
   count_functions(tree.profile.value).sorted_by(counts => rank(counts.total, tree))
 }
 
-pub fn functions(tree: Tree, page: Page) -> Functions {
-  all = ranked_functions(tree)
+// `all` is the tree's `ranked_functions`.
+pub fn functions(tree: Tree, all: [FunctionCounts], page: Page) -> Functions {
   Functions {
     count: all.size,
     functions: page.select(all).map(counts => FunctionReport {

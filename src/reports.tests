@@ -73,7 +73,7 @@ fn Subject.check_causes(self, place: Place, prefix: Names) {
 }
 
 fn Subject.check_functions(self) {
-  reply = json.parse(json.encode(functions(@tree.value, everything)))
+  reply = json.parse(json.encode(functions(@tree.value, ranked_functions(@tree.value), everything)))
   expect reply.at("functions").items().map(report => report.at("function").text())
     == @model.functions()
   for report in reply.at("functions").items() { @model.check_function(report) }

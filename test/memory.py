@@ -60,6 +60,40 @@ def opening_a_live_run_short_of_memory():
     assert viewer.ask("paths", handle=root["handle"])["items"][0]["samples"] == 200_000
 
 
+def function_lists_short_of_memory():
+    """These lists don't all fit. Each tree still answers, and closing the trees makes room."""
+    viewer = Viewer()
+    samples = [{"stack": [str(i)]} for i in range(100_000)]
+    viewer.ask("upload", run="wide", samples=samples)
+    source = viewer.ask("open", run="wide")["tree"]
+    trees = [viewer.ask("callers", tree=source, function="0")["tree"] for _ in range(63)]
+    assert viewer.ask("upload", run="more", samples=samples) != "over_limit"
+
+    page = viewer.ask("functions", tree=source)
+    assert page["count"] == 100_000
+    for tree in trees:
+        assert viewer.ask("functions", tree=tree) == page
+
+    fill_memory(viewer)
+    for tree in trees:
+        viewer.ask("close", tree=tree)
+    for _ in range(3):
+        assert viewer.ask("upload", run="more", samples=samples) != "over_limit"
+
+
+def longest_function_list_when_full():
+    """A list that's far too large to keep is still made for each page."""
+    viewer = Viewer()
+    for start in range(0, 1_000_000, 100_000):
+        viewer.ask("upload", run="wide", samples=[{"stack": [str(start + i)]} for i in range(100_000)])
+    tree = viewer.ask("open", run="wide")["tree"]
+
+    samples = [{"stack": [f"{i:1000}"]} for i in range(2000)]
+    while viewer.ask("upload", run="filler", samples=samples) != "over_limit":
+        pass
+    assert viewer.ask("functions", tree=tree)["count"] == 1_000_000
+
+
 def heavy_requests(viewer):
     """Opens a tree of each shape. Returns their roots, and requests with how many to send at once.
 
@@ -151,5 +185,11 @@ with server(STET_MEMORY="256M"):
 
 with server(STET_MEMORY="256M"):
     opening_a_live_run_short_of_memory()
+
+with server(STET_MEMORY="256M"):
+    function_lists_short_of_memory()
+
+with server(STET_MEMORY="1G"):
+    longest_function_list_when_full()
 
 any_request_short_of_memory()
