@@ -1139,6 +1139,30 @@ test "a line that stops partway ends the connection after 60 s, though it has a 
   })
 }
 
+// Stops the server, as Ctrl-Z does, and returns at once.
+fn pause_server(time: Duration) { scenarios.main_host().pause(time) }
+
+// Sends what the connection will take of these bytes, and doesn't read.
+fn send_unread(connection: Str, bytes: [u8]) {
+  expect write_bytes_until(connection, bytes, 0s, _ => true).bytes().is_empty()
+}
+
+test "a line whose rest arrives while the server is paused is carried out" with scenarios {
+  with_server(() => {
+    upload("new", ["main 1"])
+    root = open(`"run":"new"`)
+    line = "\{\"id\":1,{upload_of("new", ["main 1"])}}\n"
+    send_unread("a", line[..20])
+    wait(300ms)
+
+    pause_server(65s)
+    expect write_bytes("a", line[20..], 66s).bytes().utf8_lossy()
+      == "\{\"id\":1,\"ok\":{summary_of("new", 2, 2, 2)}}\n"
+    expect brief(expand(root)) == ["main 1/1"]
+    expect ask("a", `"op":"runs"`) == "\{\"runs\":[{summary_of("new", 2, 2, 2)}]}"
+  })
+}
+
 test "a viewer is dropped once it has read nothing for 60 s" with scenarios {
   with_server(() => {
     beginning = stall_long_search()
