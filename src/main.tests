@@ -904,7 +904,8 @@ test "a bad rename opens no tree, and the longest names are allowed" with scenar
 
 // Starts a search of 100 long paths for viewer "a", which is far more than its socket holds, and
 // returns the little that the viewer read before it stopped. Each path has a cause as long.
-fn stall_long_search(op: Str = "search") -> List<u8> {
+// `then` is sent right behind the request.
+fn stall_long_search(op: Str = "search", then: Str = "") -> List<u8> {
   upload("old", ["main 1"])
   upload(
     "new",
@@ -912,7 +913,7 @@ fn stall_long_search(op: Str = "search") -> List<u8> {
   )
   _ = open(`"run":"new","baseline":"old"`)
 
-  search = "\{\"id\":9,\"op\":\"{op}\",\"handle\":\"1.0.0\"}\n"
+  search = "\{\"id\":9,\"op\":\"{op}\",\"handle\":\"1.0.0\"}\n{then}"
   beginning = write_bytes_until("a", search, 0s, _ => true).bytes()
   wait(1s)
   beginning
@@ -1142,17 +1143,15 @@ test "a line that stops partway ends the connection after 60 s, though it has a 
 // Stops the server, as Ctrl-Z does, and returns at once.
 fn pause_server(time: Duration) { scenarios.main_host().pause(time) }
 
-// Sends what the connection will take of these bytes, and doesn't read.
-fn send_unread(connection: Str, bytes: [u8]) {
-  expect write_bytes_until(connection, bytes, 0s, _ => true).bytes().is_empty()
-}
+// Sends these bytes for viewer "a" without waiting, and returns what had already come for her.
+fn send_part(bytes: [u8]) -> List<u8> { write_bytes_until("a", bytes, 0s, _ => true).bytes() }
 
 test "a line whose rest arrives while the server is paused is carried out" with scenarios {
   with_server(() => {
     upload("new", ["main 1"])
     root = open(`"run":"new"`)
     line = "\{\"id\":1,{upload_of("new", ["main 1"])}}\n"
-    send_unread("a", line[..20])
+    _ = send_part(line[..20])
     wait(300ms)
 
     pause_server(65s)
@@ -1160,6 +1159,81 @@ test "a line whose rest arrives while the server is paused is carried out" with 
       == "\{\"id\":1,\"ok\":{summary_of("new", 2, 2, 2)}}\n"
     expect brief(expand(root)) == ["main 1/1"]
     expect ask("a", `"op":"runs"`) == "\{\"runs\":[{summary_of("new", 2, 2, 2)}]}"
+  })
+}
+
+type Situation = newly_connected | nothing_open | tree_open | behind_on_a_stream
+
+// Has viewer "a" begin a line in this situation, and returns what she has read of a stream.
+fn Situation.begin_line(self, head: Str) -> List<u8> {
+  match self {
+    :newly_connected => {}
+    :nothing_open => _ = ask("a", `"op":"runs"`)
+    :tree_open => {
+      upload("new", ["main 1"])
+      _ = open(`"run":"new"`)
+    }
+    :behind_on_a_stream => return stall_long_search(then: head)
+  }
+
+  send_part(head)
+}
+
+// How long the server has waited when it's paused, and for how long. These end well before the 60
+// s, just before, just after, and long after.
+const pauses: List<(Duration, Duration)> = [
+  (1s, 10s),
+  (1s, 58950ms),
+  (1s, 59050ms),
+  (58500ms, 1700ms),
+  (300ms, 65s),
+  (50s, 5m),
+]
+
+test "no pause costs a viewer a line that she sends during it" with scenarios {
+  with_server(() => {
+    situation = each(Situation.all)
+    (before, pause) = each(pauses)
+
+    // A large line is more than her socket holds, so she can't finish it or read until the pause
+    // ends.
+    line = "\{\"id\":1,{upload_of("r", ["main 1"])}{" ".repeat(each(0, 300_000))}}\n"
+    cut = each(0, 20)
+    var received = situation.begin_line(line[..cut])
+    wait(before)
+
+    // A simulated write gives up after 30 s, so hers starts at most 20 s before the server goes on.
+    pause_server(pause)
+    wait(max(pause - 20s, 0s))
+    reply = "\{\"id\":1,\"ok\":{summary_of("r", 1, 1, 1)}}"
+    received.extend(
+      write_bytes_until("a", line[cut..], 30s, so_far => so_far.bytes().contains(reply)).bytes()
+    )
+    received.extend(write_bytes("a", "", 1s).bytes())
+
+    var expected: List<Text> = [reply]
+    if situation is :behind_on_a_stream { expected.push(`{"id":9,"ok":{"count":100}}`) }
+    replies: List<Text> = received.utf8_lossy().lines().map(text => copy text)
+    expect replies.filter(text => not text.contains(`"item":`)).sorted() == expected
+    expect ask("a", `"op":"runs"`).contains(summary_of("r", 1, 1, 1))
+  })
+}
+
+test "no pause saves a viewer that leaves a line unfinished" with scenarios {
+  with_server(() => {
+    situation = each(Situation.all)
+    (before, pause) = each(pauses)
+    _ = situation.begin_line(`{"id":1,`)
+    wait(before)
+    pause_server(pause)
+
+    // A simulated viewer reads whenever she writes, and reading a stream would give her 60 s again.
+    sends_more = situation is not :behind_on_a_stream and each(false, true)
+    if sends_more { _ = send_part(`"op":`) }
+
+    // If more was waiting, the server takes up to 5 s to see whether that's all.
+    wait(max(60s - before, if sends_more { pause + 5s } else { pause }) + 100ms)
+    expect write_bytes("a", "", 10ms).is_closed()
   })
 }
 
