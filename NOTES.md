@@ -93,6 +93,8 @@
   being skipped. The 60 s start again at each write to the viewer.
 - It's also dropped if the viewer reads too little for more to be sent for 60 s, which happens at
   about 1 KB a second. A shutdown gives it up to 4 s.
+- If a viewer's input is waiting after the server was paused, as by Ctrl-Z, the viewer has at least 5 s
+  more to finish its line or to read. Otherwise the pause counts toward its 60 s.
 - While a viewer leaves its replies unread, the server still takes in 4 MiB of its lines, and skips
   any that are too long unless they come after some 256 KiB of others. A viewer that sends more than
   that has to read as it writes.

@@ -216,7 +216,9 @@ them all.
   fill a run. It also checks generated sessions of two viewers over the protocol, who page and reuse
   handles between uploads and deletions.
 - That a slow request doesn't hold up browsing, concurrent viewers, streaming, canceling and shutdown,
-  on a simulated network. So are the sizes of names, pages and `hide_prefixes`, and the 60 s limits.
+  on a simulated network. So are the sizes of names, pages and `hide_prefixes`, and the 60 s limits,
+  with and without a pause of the server. slow/pause.py stops the built server for 65 s, and is run by
+  hand.
 - The largest runs and lines, 32 unanswered requests, and running short of memory, which the
   scripts in test/ try on the built server. One has 16 viewers send lines of nearly 4 MiB to a full
   server of 1 GB. Comparing two runs of a million distinct stacks takes
@@ -239,7 +241,7 @@ Overflow and indexes are checked at run time. A failed check ends its request or
 | stacks, renames, profiles, trees, views | a snapshot under its new names and without its hidden functions, and its call tree |
 | functions, rankings, causes, reports | the answers |
 | protocol, refusal, commands | the requests, and the first step of each |
-| talk, lines | a connection, and reading its lines |
+| talk, lines, deadlines | a connection, reading its lines, and its time limits |
 | jobs, effort, outbox, handles | a connection's background work and its state |
 | proofs/ | the lemmas that the claims rest on |
 | model.tests, sessions.tests | the slow model, and the sessions that are compared with it |

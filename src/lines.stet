@@ -3,6 +3,7 @@ import runtime
 import tasks
 import server/config
 import server/listener
+import ./deadlines { Deadline, has_input }
 import ./effort { compute, contained, short_of_memory }
 import ./outbox { Replies }
 import ./protocol { Line }
@@ -66,27 +67,30 @@ pub fn Reader.next(edit self, edit connection: listener.Connection) -> Line? {
 
 // Returns where the line ends in the connection's buffer, or none if there are replies to send.
 fn Reader.wait_for_line(edit self, edit connection: listener.Connection) -> Size? {
+  socket = connection.socket
+
   // In this wait, a full listener can evict a client that has sent nothing.
-  if not @has_sent_request { _ = connection.peek(1) }
+  if not @has_sent_request {
+    _ = connection.peek(1) catch :idle {
+      if not has_input(socket) { fail listener.EndReason.idle }
+    }
+  }
 
   line_added = Replies.signals().line_added
   var waited =
     connection.wait_for_input_or(line_added, connection.idle_timeout, () => Replies.has_text())
+  if waited is :timed_out and not has_input(socket) { fail listener.EndReason.idle }
 
   // The listener's limits would start again with each piece that's dropped, and not with a write.
   connection.read_timeout = forever
-  tasks.limit_waits(
-    line_timeout,
-    () => loop {
-      match waited {
-        :input => if @find_line(edit connection) is some(end) { return end }
-        :condition_met => return none
-        :timed_out => fail listener.EndReason.idle
-      }
+  var deadline = Deadline(line_timeout)
+  loop {
+    if waited is :condition_met { return none }
+    if waited is :input and @find_line(edit connection) is some(end) { return end }
 
-      waited = connection.wait_for_more_input_or(line_added, forever, () => Replies.has_text())
-    },
-  )
+    time = deadline.next_wait(socket, has_read: waited is :input) else fail listener.EndReason.idle
+    waited = connection.wait_for_more_input_or(line_added, time, () => Replies.has_text())
+  }
 }
 
 // Returns where the buffer's first line ends, if it has all arrived. Of a line that's too long, it

@@ -5,6 +5,7 @@ import queue
 import tasks
 import server/listener
 import ./commands
+import ./deadlines { Deadline, has_input }
 import ./handles { OpenTrees, Trees }
 import ./jobs { answer, Job }
 import ./lines { line_timeout, max_line_size, Reader }
@@ -160,21 +161,21 @@ fn send_until_fewer_pending(edit connection: listener.Connection, edit reader: R
 // listener's `send_while_reading` would stop reading partway through a line that's too long.
 fn send(edit connection: listener.Connection, edit reader: Reader, bytes: [u8]) {
   socket = connection.socket
-  var sent = 0, last_progress = Clock.monotonic(), can_read = true
+  var sent = 0, deadline = Deadline(options.write_timeout), can_read = true, has_read = false
   loop {
     :sent(count) = Net.write_some(socket, bytes[sent..]) else fail listener.EndReason.aborted
     sent += count
     if sent == bytes.size { return }
 
-    if count > 0 { last_progress = Clock.monotonic() }
-    if Clock.monotonic() - last_progress >= options.write_timeout or tasks.is_canceled() {
-      fail listener.EndReason.aborted
-    }
+    if count > 0 { deadline = Deadline(options.write_timeout) }
+    time = deadline.next_wait(socket, has_read) else fail listener.EndReason.aborted
+    if tasks.is_canceled() { fail listener.EndReason.aborted }
 
-    // A slow reader makes too little room to end the wait, so try again each second.
+    // A slow reader makes too little room to end the wait, so try again after it.
     to_read: List<net.ConnId> = if can_read { [socket] } else { [] }
-    _ = tasks.limit_waits(1s, () => Net.wait_for_any(to_read, [socket]))
-    if can_read and Net.peek(socket) is :has_input { can_read = reader.read_ahead(edit connection) }
+    _ = tasks.limit_waits(time, () => Net.wait_for_any(to_read, [socket]))
+    has_read = can_read and has_input(socket)
+    if has_read { can_read = reader.read_ahead(edit connection) }
   }
 }
 

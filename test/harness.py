@@ -20,7 +20,7 @@ def server(**settings):
     process = subprocess.Popen(command, stdout=subprocess.PIPE, env={**os.environ, **settings})
     try:
         assert process.stdout.readline().startswith(b"listening")
-        yield
+        yield process
         process.terminate()
         assert process.wait(20) == 0
     finally:
