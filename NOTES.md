@@ -54,6 +54,13 @@
   prefixes.
 - When memory runs short, a request that needs more is refused with `over_limit`, and its viewer
   keeps its handles. A large upload then gets `over_limit` even if its samples are malformed.
+- The server takes one connection for each 8 MB of its memory limit, so 128 at 1 GB, and at most three
+  quarters of its limit on open files. The next is told `over_limit`, that the server is full, unless
+  it can take the place of one that hasn't sent a request. A viewer with an open tree keeps its place
+  however long it's silent.
+- Deleting a run may free little memory if it was uploaded a sample at a time, in turns with other
+  runs. When four such runs had filled 1 GB, deleting three left large uploads 15% of a fresh server's
+  room. It all comes back when the last is deleted, and uploads of 100 samples don't have this effect.
 - A connection ends if there's no room even to read its line. The server needs a memory limit of at
   least 1 GB, at which 16 viewers can send lines of nearly 4 MiB while it's full.
 - With 32 requests unanswered, a connection's next one waits, even if it's a `cancel`.
@@ -91,8 +98,8 @@
   is `over_limit` if it's too long.
 - A connection is dropped, with whatever it's owed, if a line takes 60 s to arrive, even one that's
   being skipped. The 60 s start again at each write to the viewer.
-- It's also dropped if the viewer reads too little for more to be sent for 60 s, which happens at
-  about 1 KB a second. A shutdown gives it up to 4 s.
+- It's also dropped if the viewer reads too little for more to be sent for 60 s. One that reads 2 KB
+  a second is dropped, and one that reads 3 KB is kept. A shutdown gives it up to 4 s.
 - If a viewer's input is waiting after the server was paused, as by Ctrl-Z, the viewer has at least 5 s
   more to finish its line or to read. Otherwise the pause counts toward its 60 s.
 - While a viewer leaves its replies unread, the server still takes in 4 MiB of its lines, and skips
