@@ -1,11 +1,6 @@
 # Notes
 
 ## Open questions about the spec
-- **What's the `total` of functions that get one name, if one calls another?** The ticket for
-  `rename` adds their totals together, which would count such a sample twice, against rule 2. Rule 2
-  is kept. With `sort<int>` and `sort<long>` both renamed to `sort`, 5 samples of
-  `sort<int> sort<long>` give `sort` a total of 5, and not 10. If no stack has two of them, it's the
-  sum. `own` is always the sum.
 - **May a tree keep a wide node's children, as it does its functions?** Each page of `expand` goes
   over all the paths through its node. In two runs of a million stacks that takes 0.03 s, so 50,000
   children take 15 s at the default `limit`. They aren't kept, because a tree whose functions are
@@ -38,6 +33,9 @@
   samples, but `b`'s total still counts them.
 - A tree renames, then hides, then folds. So a call between two functions that get one name is
   recursion, and folding cuts it out.
+- Functions that get one name have a `total` that counts a sample once, so it may be less than the sum
+  of theirs. With both renamed to `sort`, 5 samples of `sort<int> sort<long>` give it 5. Their `own` is
+  always the sum.
 - `rename` looks up each uploaded name once, so two names can be swapped, and the order of the pairs
   doesn't matter. A name may be renamed to itself. Only the size of a line limits the number of pairs.
 - A `from` that's given twice is a `bad_request`, even if both pairs agree or neither run has it.

@@ -70,6 +70,9 @@ places, so to look inside all of them at once, open its `callees`.
 
 That's a tree like any other, so `causes` at its root says what grew inside `soft`.
 
+Ask for `causes` of a tree that isn't folded. It doesn't see the calls that folding cut out, so if
+`sort key sort` is what grew, a folded tree blames `sort` and never names `key`.
+
 ## Giving functions another name
 
 If a function's name changed between two runs, it looks new and gets the blame. `rename` gives it one

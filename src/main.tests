@@ -877,6 +877,19 @@ test "a call between functions that get one name is recursion, so its samples co
   })
 }
 
+test "causes don't see a call that folding cut out" with scenarios {
+  with_server(() => {
+    both = ["main sort<int> 5", "main io 5"]
+    upload("old", both)
+    upload("new", both + ["main sort<int> key sort<long> 10"])
+
+    (folds, cause) = each((false, "key (10, 0, 0.5) "), (true, "sort (15, 5, 0.25) "))
+    found = causes(open("\"run\":\"new\",\"baseline\":\"old\",\"fold\":{folds},{rename(sorts)}"))
+    expect found.size == 2 and found[0].starts_with(cause)
+    expect compared_functions(1).has("sort 15 (15, 5, 0.25)")
+  })
+}
+
 test "a bad rename opens no tree, and the longest names are allowed" with scenarios {
   with_server(() => {
     _ = upload_precisions()
