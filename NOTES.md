@@ -54,7 +54,7 @@
   keeps its handles. A large upload then gets `over_limit` even if its samples are malformed.
 - The server takes one connection for each 8 MB of its memory limit, so 128 at 1 GB, and at most three
   quarters of its limit on open files. The next is told `over_limit`, that the server is full, unless
-  it can take the place of one that hasn't sent a request. A viewer with an open tree keeps its place
+  it can take the place of one that has sent nothing yet. A viewer with an open tree keeps its place
   however long it's silent.
 - Deleting a run may free little memory if it was uploaded a sample at a time, in turns with other
   runs. When four such runs had filled 1 GB, deleting three left large uploads 15% of a fresh server's

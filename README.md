@@ -188,8 +188,9 @@ A rule that has another gap ends with it.
   function's nodes the handle is for.
 - **Handles.** The handle that's given for a node or a path leads back to that very node. A tree's
   id stands for the same unchanging tree until it's closed. The server's counter gives out no id
-  twice, and a connection has only the ids that it took from there. *Only tested:* that all
-  connections share one counter, and that each has its own trees.
+  twice, and a connection has only the ids that it took from there. That a new id is above the
+  connection's earlier ones is checked on every call. *Only tested:* that all connections share one
+  counter, and that each has its own trees.
 - **Order.** Children, functions, the busiest paths and the search are sorted by their samples or
   their exact growth, with ties by name. No path is listed twice. The search has only paths whose
   share grew, and leaves one out only when its limit is filled with others that come before it.
@@ -216,8 +217,8 @@ them all.
 ## What's only tested
 
 - The parts named above. A slow model checks whole trees of generated runs, with counts that nearly
-  fill a run. It also checks generated sessions of two viewers over the protocol, who page and reuse
-  handles between uploads and deletions.
+  fill a run. It also checks generated sessions of two viewers over the protocol, who repeat keys,
+  reconnect, page, and use their own and each other's handles between uploads and deletions.
 - That a slow request doesn't hold up browsing, concurrent viewers, streaming, canceling and shutdown,
   on a simulated network. So are the sizes of names, pages and `hide_prefixes`, and the 60 s limits,
   with and without a pause of the server. slow/pause.py stops the built server for 65 s, and is run by

@@ -1,13 +1,14 @@
 // Time limits on a viewer, which don't blame her for a pause of the server, as by Ctrl-Z.
 import net
 
-const longest_wait = 1s  // A wait that's cut this short shows whether the server was paused in it.
-const most_lateness = 100ms  // If a wait ends later than this, it was.
+// A pause shows as a wait that ends late. Waits are short, so that one can't hide a long pause.
+const longest_wait = 1s
+const most_lateness = 100ms
 
 // What she sent during a pause may be more than her socket holds, so it takes a moment to come in.
 const catch_up_time = 5s
 
-// `wait_end` is when the wait after the latest check should end.
+// `wait_end` is when the latest wait was due to end.
 pub type Deadline { limit: MonotonicTime, wait_end: MonotonicTime }
 
 pub fn Deadline.new(time: Duration) -> Deadline {

@@ -67,6 +67,9 @@ pub type OpenTrees {
     }
   }
 
+  claim every method except [add, close] { identical(@trees, old @trees) }
+  claim every method except [add] { @last_id == old @last_id }
+
 pub shared port Trees = OpenTrees { add, get, function_list, keep_function_list, close, is_empty }
 
 pub fn OpenTrees.new() -> OpenTrees {
