@@ -1,99 +1,72 @@
 # Notes
 
-## Open questions about the spec
-- **May a tree keep a wide node's children, as it does its functions?** Each page of `expand` goes
-  over all the paths through its node. In two runs of a million stacks that takes 0.03 s, so 50,000
-  children take 15 s at the default `limit`. They aren't kept, because a tree whose functions are
-  never asked for mustn't take more memory.
-
 ## Rules that must always hold
-1. A node's samples are exactly its own plus its children's.
-2. Recursion never counts a sample twice in a function's total.
-3. Hiding functions or folding recursion loses no samples.
-4. A handle that I hold means the same thing until I close its tree, whatever is uploaded or deleted.
+1. In every kind of tree, a node's samples are exactly its own plus its children's.
+2. Recursion never counts a sample twice in a function's total, or in a tree of its callers or callees.
+3. Renaming, hiding and folding lose no samples, in either run. They change no stored run, and no
+   other tree.
+4. A handle that I hold leads to the node it was given for until I close its tree, whatever is
+   uploaded or deleted. After that, or on another connection, it gets an error while the server runs.
 5. The search gives me the paths whose share grew most, greatest first, and none that didn't grow.
-6. An upload is counted whole and once, or not at all.
-7. Each of my requests gets exactly one final reply, and a slow one doesn't stop me from browsing.
-8. Once I've made a request, nothing that a line holds costs me a handle or a reply that I'm owed.
-9. A skipped line changes nothing, and I'm told once which line it was.
-10. The causes and the rest add up exactly to the node's total, in both runs. No sample is blamed twice.
-11. Each cause grew, and no function grew more among the samples then left.
-12. A tree of callees counts each of its function's samples once, and its nodes add up as in any tree.
-13. Renaming loses no samples, in either run.
-14. Renaming changes no stored run, and no other tree.
-15. However often I send an upload with a key, its run counts it at most once.
-16. While the server runs, a handle leads to the node it was given for, or gets an error.
+6. The causes and the rest add up exactly to the node's total, in both runs, and no sample is blamed
+   twice. Each cause grew, and no function grew more among the samples then left.
+7. An upload is counted whole and once, or not at all. If it has a key, that holds however often I
+   send it.
+8. Each of my requests gets exactly one final reply, and a slow one doesn't stop me from browsing.
+9. Once I've made a request, nothing that a line holds costs me a handle or a reply that I'm owed. A
+   skipped line changes nothing, and I'm told once which line it was.
 
 ## Other rules
-- Runs are kept in memory, so the viewer uploads them again after a restart. The server listens only
-  on the loopback address, with no sign-in.
-- A path in `paths` and `search` is a whole stack, ranked by the samples that ended there. So a branch
-  that grew by 40 points over 1,000 leaves comes after one leaf that grew by 1.
-- Folding cuts out the whole loop, so `a b a c` becomes `a c`. The tree doesn't show `b` for those
-  samples, but `b`'s total still counts them.
-- A tree renames, then hides, then folds. So a call between two functions that get one name is
-  recursion, and folding cuts it out.
-- Functions that get one name have a `total` that counts a sample once, so it may be less than the sum
-  of theirs. With both renamed to `sort`, 5 samples of `sort<int> sort<long>` give it 5. Their `own` is
-  always the sum.
-- `rename` looks up each uploaded name once, so two names can be swapped, and the order of the pairs
-  doesn't matter. A name may be renamed to itself. Only the size of a line limits the number of pairs.
-- A `from` that's given twice is a `bad_request`, even if both pairs agree or neither run has it.
-- A path is sent whole, though under long new names it may be far larger than its upload. If there's
-  no memory for it, its stream ends with `over_limit`. Queuing it holds up other requests for about
-  1 s per GB.
-- A line holds 4 MiB, apart from its LF or CR LF, so a viewer sends a large run as several uploads.
+
+### Uploads
+- An upload needs at least one stack, and each count is at least 1. An empty stack is the root's own.
+- A run's name has 1 to 256 bytes, and a function's 1 to 65,536. Names are compared byte for byte.
+- A `key` of null is a `bad_request`, and doesn't stand for no key.
 - The server holds 1,000 runs. A run holds 10^15 samples, 1,000,000 stacks and 10,000,000 frames,
   and a stack counts again each time it's uploaded.
-- A `key` of null is a `bad_request`, and doesn't stand for no key.
-- A run's name has 1 to 256 bytes, and a function's 1 to 65,536. Names are compared byte for byte.
-- An upload needs at least one stack, and each count is at least 1. An empty stack is the root's own.
+
+### Trees
 - A connection holds 64 open trees, a page or a list of causes 1,000 items, and `hide_prefixes` 256
-  prefixes.
-- When memory runs short, a request that needs more is refused with `over_limit`, and its viewer
-  keeps its handles. A large upload then gets `over_limit` even if its samples are malformed.
-- The server takes one connection for each 8 MB of its memory limit, so 128 at 1 GB, and at most three
-  quarters of its limit on open files. The next is told `over_limit`, that the server is full, unless
-  it can take the place of one that has sent nothing yet. A viewer with an open tree keeps its place
-  however long it's silent.
-- Deleting a run may free little memory if it was uploaded a sample at a time, in turns with other
-  runs. When four such runs had filled 1 GB, deleting three left large uploads 15% of a fresh server's
-  room. It all comes back when the last is deleted, and uploads of 100 samples don't have this effect.
-- A connection ends if there's no room even to read its line. The server needs a memory limit of at
-  least 1 GB, at which 16 viewers can send lines of nearly 4 MiB while it's full.
-- With 32 requests unanswered, a connection's next one waits, even if it's a `cancel`.
-- A request that reuses an unanswered request's id gets `duplicate_id`, whatever else is wrong with
-  it, and the first one goes on.
-- A `cancel` always succeeds. Its target sends no more items, and ends with `canceled` unless it had
-  already done its work.
+  prefixes. Only the size of a line limits the number of pairs in a `rename`.
 - Closing a tree doesn't stop the requests that are using it, or close a tree of callers or callees
   made from it.
 - `functions`, `callers` and `callees` cover all of a snapshot's samples, whatever kind of tree
-  they're given. Folding changes no function's total.
-- A tree keeps its list of functions, at about 40 bytes each, from the first `functions` until it's
-  closed. A page that's asked for before the list is ready, or when there's no memory to keep it,
-  takes as long as the first.
+  they're given.
 - A tree of callers follows each sample from its innermost call of the function. Its paths lead
   outward and leave out that function, and a node's `own` samples are those with no further caller.
 - A tree of callees follows each sample from its outermost call of the function. Its paths lead
   inward and leave out that call. Folding applies from that call on, so a function that folding cut
   out of the source tree still has its callees.
-- For `causes`, a sample has the functions on its path below the node, as the tree shows it. So the
-  node's own function can be a cause only where it's called again.
-- Of two causes that tie, the inner one comes first, and then they go by name. The inner one comes
-  furthest from the node on any path through the node, or in a tree of callers, nearest. That counts
-  every call of a recursive function, paths already taken, and paths that only the baseline has.
+- Shares are always of the whole run, even below a node or in a tree of callers or callees.
+- `paths` and `search` rank whole stacks, and not branches. So a branch that grew by 40 points over
+  1,000 leaves comes after one leaf that grew by 1.
+
+### Causes
+- A node's own function can be a cause only where it's called again below that node.
+- Of two causes that tie, the inner one is the one that comes furthest from the node on any path
+  through the node, or in a tree of callers, nearest. That counts every call of a recursive function,
+  paths already taken, and paths that only the baseline has.
 - A cause's handle is for its first node below the one asked about, on the path that `search` would
   rank first of those that it took. That node's figures are its own, and not the cause's.
-- Shares are always of the whole run, even below a node or in a tree of callers or callees.
+
+### Requests and lines
 - An unknown field is a `bad_request`. A refused request counts as a connection's first object with
   an id. An id that's given twice, or doesn't fit in 64 bits, makes a bad line.
+- A request that reuses an unanswered request's id gets `duplicate_id`, whatever else is wrong with
+  it, and the first one goes on.
+- A `cancel` always succeeds. Its target sends no more items, and ends with `canceled` unless it had
+  already done its work.
+- A line's 4 MiB don't include its LF or CR LF.
 - A blank line is empty, or has only spaces, tabs and carriage returns. Over 4 MiB, it's a bad line.
 - A skipped line's error is sent when the line has ended, and says so if the line isn't UTF-8.
   Skipping a line takes no more memory than reading the longest allowed one.
-- After the viewer closes its sending side, the earlier requests are answered and the connection ends.
-  A last line with no newline doesn't run. Unless it's blank, it gets an error with no `line`, which
-  is `over_limit` if it's too long.
+
+### Connections
+- The server takes one connection for each 8 MB of its memory limit, so 128 at 1 GB, and at most three
+  quarters of its limit on open files. The next is told `over_limit`, that the server is full, unless
+  it can take the place of one that has sent nothing yet.
+- A connection that has no open tree and no unanswered request is dropped after 60 s of silence. One
+  with an open tree keeps its place however long it's silent.
 - A connection is dropped, with whatever it's owed, if a line takes 60 s to arrive, even one that's
   being skipped. The 60 s start again at each write to the viewer.
 - It's also dropped if the viewer reads too little for more to be sent for 60 s. One that reads 2 KB
@@ -103,4 +76,23 @@
 - While a viewer leaves its replies unread, the server still takes in 4 MiB of its lines, and skips
   any that are too long unless they come after some 256 KiB of others. A viewer that sends more than
   that has to read as it writes.
-- A connection that has no open tree and no unanswered request is dropped after 60 s of silence.
+- After the viewer closes its sending side, the earlier requests are answered and the connection ends.
+  A last line with no newline doesn't run. Unless it's blank, it gets an error with no `line`, which
+  is `over_limit` if it's too long.
+
+### Limits of time and memory
+- `expand` keeps nothing between pages, so each page goes over all the paths through its node. In two
+  runs of a million stacks that takes 0.03 s, so 50,000 children take 15 s at the default `limit`.
+- A tree keeps its list of functions, at about 40 bytes each, from the first `functions` until it's
+  closed. A page that's asked for before the list is ready, or when there's no memory to keep it,
+  takes as long as the first.
+- A path is sent whole, though under long new names it may be far larger than its upload. If there's
+  no memory for it, its stream ends with `over_limit`. Queuing it holds up other requests for about
+  1 s per GB.
+- When memory runs short, a request that needs more is refused with `over_limit`, and its viewer
+  keeps its handles. A large upload then gets `over_limit` even if its samples are malformed. But a
+  connection ends if there's no room even to read its line.
+- Comparing two of the largest runs can get `over_limit` at `open` on a server of 1 GB.
+- Deleting a run may free little memory if it was uploaded a sample at a time, in turns with other
+  runs. When four such runs had filled 1 GB, deleting three left large uploads 15% of a fresh server's
+  room. It all comes back when the last is deleted, and uploads of 100 samples don't have this effect.

@@ -131,14 +131,18 @@ start in the order they're sent, but run at the same time, so replies can come i
   no earlier cause took. It takes them, in both runs, and the `rest` is what nothing took. Causes come
   in the order found, so a later one may have grown more. They end when nothing left grew. Ties go to
   the inner function, and then by name. `search` and `causes` need a baseline.
-- **Renaming** applies to both runs, and to the trees of callers and callees made from that tree.
-  `from` is a whole uploaded name, and is ignored if neither run has it. Each name is looked up once,
-  so with `a` to `b` and `b` to `c`, `a` shows as `b`. Functions that get one name are one function,
-  whose `total` counts a sample once even if several of them were in it. Replies, ties, hiding,
-  folding and a request's `function` all go by the new names. Each name has 1 to 65,536 bytes, and no
-  two pairs may have the same `from`.
+- **A tree renames, then hides, then folds,** in both runs. So do the trees of callers and callees
+  that are made from it.
+- **Renaming** looks up each whole uploaded name once. So with `a` to `b` and `b` to `c`, `a` shows as
+  `b`, whatever the order of the pairs. Two names can be swapped, a name may be renamed to itself, and
+  a `from` that neither run has is ignored. Each name has 1 to 65,536 bytes. Giving any `from` twice
+  is a `bad_request`, even if both pairs agree. Replies, ties, hiding, folding and a request's
+  `function` all go by the new names.
+- **Functions that get one name** are one function, so a call between them is recursion. Its `own` is
+  the sum of theirs, but its `total` counts a sample once even if several of them were in it.
 - **A hidden function's** own samples go to its nearest visible caller, or else to the root.
-- **Folding** cuts out each loop, so `a a b` becomes `a b`, and `a b a c` becomes `a c`.
+- **Folding** cuts out each loop, so `a a b` becomes `a b`, and `a b a c` becomes `a c`. It changes no
+  function's `total`, so `b`'s still counts those samples.
 - **An error** has a `message` and a `code`: `bad_request`, `unknown_run`, `unknown_tree`,
   `unknown_handle`, `unknown_function`, `no_baseline`, `over_limit`, `duplicate_id`, `duplicate_key`,
   `canceled`, or `failed` for a bug. If its `id` is null and it has no `line`, the server reads no more
@@ -151,7 +155,8 @@ start in the order they're sent, but run at the same time, so replies can come i
 - **Leave a place for a `cancel`.** With 32 requests unanswered, the next one waits, even a `cancel`.
   So a viewer that may want to cancel should leave at most 31 unanswered.
 
-`count` is 1 by default and `limit` is 100. NOTES.md has the quotas and the finer rules.
+`count` is 1 by default and `limit` is 100. A run that doesn't fit in one line is sent as several
+uploads. NOTES.md has the quotas and the finer rules.
 
 ## What's proved
 
