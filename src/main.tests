@@ -5,41 +5,13 @@ import tasks
 import server/scenarios { checkpoint, close, send_sigterm, wait, write_bytes, write_bytes_until }
 import ./garbling { DrawnLines }
 import ./model
+import ./scenes/wire {
+  ask, ask_at_once, exchange, id_of, joined, keyed, lines_of, no_id, not_utf8, reply_to, send,
+  send_part, skipped, summary_of, too_long, upload_of,
+}
 import ./sessions { Session, Step, Upload }
 
 fn with_server(scenario: fn()) { scenarios.run(main, settings: ["--port", "8090"], scenario) }
-
-// Sends bytes on the named connection, which stays open, and returns the lines that come back.
-fn send_bytes(connection: Str, bytes: [u8]) -> List<Text> {
-  write_bytes(connection, bytes, 1s).bytes().utf8_lossy().lines().map(line => copy line)
-}
-
-fn send(connection: Str, lines: [Text]) -> List<Text> {
-  send_bytes(connection, lines.map(line => "{line}\n").join(""))
-}
-
-// Sends one request with these fields, and returns its reply's `ok` or else its error's code.
-fn ask(connection: Str, fields: Str) -> Text {
-  [line] = send(connection, ["\{\"id\":7,{fields}}"]) else panic("expected one line")
-  reply = json.parse(line)
-  expect reply.at("id").int() == 7
-  if reply.at("ok").has_value() {
-    reply.at("ok").json()
-  } else {
-    reply.at("error").at("code").text()
-  }
-}
-
-// The fields of an upload. Each stack is written as in "main step 3", where 3 is its count.
-fn upload_of(run: Str, stacks: [Str]) -> Text {
-  samples = stacks.map(stack => {
-    var words: List<Text> = stack.words().map(word => copy word)
-    count = words.pop() else panic("a stack ends with its count")
-    "\{\"stack\":{json.encode(words)},\"count\":{count}}"
-  })
-
-  "\"op\":\"upload\",\"run\":\"{run}\",\"samples\":[{samples.join(",")}]"
-}
 
 fn upload(run: Str, stacks: [Str]) {
   expect ask("uploader", upload_of(run, stacks)).starts_with(`{"run":`)
@@ -188,13 +160,6 @@ test "viewers that upload at once are each counted once" with scenarios {
   })
 }
 
-fn keyed(key: Str, fields: Str) -> Text { "{fields},\"key\":{json.quote(key)}" }
-
-// A run's figures, as `upload` and `runs` give them.
-fn summary_of(run: Str, samples: Int, stacks: Int, frames: Int) -> Text {
-  "\{\"run\":\"{run}\",\"samples\":{samples},\"stacks\":{stacks},\"frames\":{frames}}"
-}
-
 test "a run counts one upload with each key, and every upload with none" with scenarios {
   with_server(() => {
     first = upload_of("r", ["main step 6", "main save 2"])
@@ -261,7 +226,7 @@ test "a viewer that left without reading can send all of its uploads again" with
     uploads = List.filled_by(5, i => keyed("{i}", upload_of("new", ["main 1"])))
     lines = uploads.map(fields => "\{\"id\":7,{fields}}\n").join("")
     simulate(only: [], () => {
-      _ = write_bytes_until("a", lines, 0s, _ => true)
+      _ = send_part("a", lines)
       close("a")
       expect ask_at_once("b", uploads).size == 5
     })
@@ -427,11 +392,10 @@ test "a tree of callees outlives the trees and the runs that it came from" with 
 
 // Writes a root's own and total samples, and then each path below it with its samples.
 fn outline(report: Str) -> List<Text> {
-  lines = ask_at_once("a", ["\"op\":\"paths\",\"handle\":\"{handle_of(report)}\""])
-  paths = lines[..lines.size - 1].map(line => {
-    reply = json.parse(line)
-    names = reply.at("item").at("path").items().map(name => name.text())
-    "{names.join(" ")}: {reply.at("item").at("samples").int()}"
+  reply = reply_to("a", "\"op\":\"paths\",\"handle\":\"{handle_of(report)}\"")
+  paths = reply.items.map(text => {
+    item = json.parse(text)
+    "{item.at("path").items().map(name => name.text()).join(" ")}: {item.at("samples").int()}"
   })
 
   root = json.parse(report)
@@ -541,13 +505,6 @@ test "a connection that has 64 trees has to close one" with scenarios {
   })
 }
 
-// Sends requests together, with ids from 0 up, and returns every line that comes back.
-fn ask_at_once(connection: Str, requests: [Text]) -> List<Text> {
-  send(connection, List.filled_by(requests.size, id => "\{\"id\":{id},{requests[id]}}"))
-}
-
-fn id_of(line: Str) -> Int { json.parse(line).at("id").int() }
-
 test "a tree has the uploads that were sent before it, and no others" with scenarios {
   with_server(() => {
     add = upload_of("new", ["main 1"])
@@ -625,17 +582,16 @@ fn portion(report: json.Node) -> Text {
 // Writes each cause below a node with its (samples, baseline, growth) and handle, and then the
 // rest.
 fn causes(handle: Str, options: Str = "") -> List<Text> {
-  var lines = ask_at_once("a", ["\"op\":\"causes\",\"handle\":\"{handle}\"{options}"])
-  final = json.parse(lines.pop() else panic("the request wasn't answered"))
-  expect final.at("ok").at("count").int() == lines.size
+  reply = reply_to("a", "\"op\":\"causes\",\"handle\":\"{handle}\"{options}")
+  final = json.parse(reply.ok)
+  expect final.at("count").int() == reply.items.size
 
-  items = lines.map(line => {
-    reply = json.parse(line)
-    item = reply.at("item")
-    "{item.at("function").text()} {portion(item)} at {item.at("handle").text()}"
+  items = reply.items.map(text => {
+    item = json.parse(text)
+    "{item.at("function").text()} {portion(item.root())} at {item.at("handle").text()}"
   })
 
-  items + ["rest {portion(final.at("ok").at("rest"))}"]
+  items + ["rest {portion(final.at("rest"))}"]
 }
 
 // Expands its way down a path that's written as in "main step", and returns the last handle.
@@ -927,7 +883,7 @@ fn stall_long_search(op: Str = "search", then: Str = "") -> List<u8> {
   _ = open(`"run":"new","baseline":"old"`)
 
   search = "\{\"id\":9,\"op\":\"{op}\",\"handle\":\"1.0.0\"}\n{then}"
-  beginning = write_bytes_until("a", search, 0s, _ => true).bytes()
+  beginning = send_part("a", search)
   wait(1s)
   beginning
 }
@@ -935,8 +891,8 @@ fn stall_long_search(op: Str = "search", then: Str = "") -> List<u8> {
 // Sends more requests while that search is under way, and returns all the lines.
 fn during_long_search(requests: [Text], op: Str = "search") -> List<Text> {
   beginning = stall_long_search(op)
-  rest = write_bytes("a", requests.map(line => "{line}\n").join(""), 1s).bytes()
-  (beginning + rest).utf8_lossy().lines().map(line => copy line)
+  rest = exchange("a", joined(requests))
+  lines_of(beginning + rest)
 }
 
 test "a viewer browses during a search, which outlives its tree" with scenarios {
@@ -1116,7 +1072,7 @@ fn is_slow_line_answered(seconds: Size) -> Bool {
     if write_bytes("a", " ", 1s).is_closed() { return false }
   }
 
-  write_bytes("a", "}\n", 1s).bytes().starts_with(`{"id":1,"ok":`)
+  exchange("a", "}\n").starts_with(`{"id":1,"ok":`)
 }
 
 test "a line has 60 s to arrive, even if its bytes keep coming" with scenarios {
@@ -1132,9 +1088,9 @@ test "a line has 60 s to arrive, even if its bytes keep coming" with scenarios {
 test "a line's 60 s start again when its viewer is sent a reply" with scenarios {
   with_server(() => {
     _ = stall_long_search()
-    _ = write_bytes_until("a", `{"id":1,"op":"runs"`, 0s, _ => true)
+    _ = send_part("a", `{"id":1,"op":"runs"`)
     wait(40s)
-    expect write_bytes("a", " ", 1s).bytes().ends_with(`{"id":9,"ok":{"count":100}}` + "\n")
+    expect exchange("a", " ").ends_with(`{"id":9,"ok":{"count":100}}` + "\n")
 
     wait(30s)
     expect not write_bytes("a", " ", 28s).is_closed()
@@ -1156,15 +1112,12 @@ test "a line that stops partway ends the connection after 60 s, though it has a 
 // Stops the server, as Ctrl-Z does, and returns at once.
 fn pause_server(time: Duration) { scenarios.main_host().pause(time) }
 
-// Sends these bytes for viewer "a" without waiting, and returns what had already come for her.
-fn send_part(bytes: [u8]) -> List<u8> { write_bytes_until("a", bytes, 0s, _ => true).bytes() }
-
 test "a line whose rest arrives while the server is paused is carried out" with scenarios {
   with_server(() => {
     upload("new", ["main 1"])
     root = open(`"run":"new"`)
     line = "\{\"id\":1,{upload_of("new", ["main 1"])}}\n"
-    _ = send_part(line[..20])
+    _ = send_part("a", line[..20])
     wait(300ms)
 
     pause_server(65s)
@@ -1189,7 +1142,7 @@ fn Situation.begin_line(self, head: Str) -> List<u8> {
     :behind_on_a_stream => return stall_long_search(then: head)
   }
 
-  send_part(head)
+  send_part("a", head)
 }
 
 // How long the server has waited when it's paused, and for how long. These end well before the 60
@@ -1222,11 +1175,11 @@ test "no pause costs a viewer a line that she sends during it" with scenarios {
     received.extend(
       write_bytes_until("a", line[cut..], 30s, so_far => so_far.bytes().contains(reply)).bytes()
     )
-    received.extend(write_bytes("a", "", 1s).bytes())
+    received.extend(exchange("a", ""))
 
     var expected: List<Text> = [reply]
     if situation is :behind_on_a_stream { expected.push(`{"id":9,"ok":{"count":100}}`) }
-    replies: List<Text> = received.utf8_lossy().lines().map(text => copy text)
+    replies = lines_of(received)
     expect replies.filter(text => not text.contains(`"item":`)).sorted() == expected
     expect ask("a", `"op":"runs"`).contains(summary_of("r", 1, 1, 1))
   })
@@ -1242,7 +1195,7 @@ test "no pause saves a viewer that leaves a line unfinished" with scenarios {
 
     // A simulated viewer reads whenever she writes, and reading a stream would give her 60 s again.
     sends_more = situation is not :behind_on_a_stream and each(false, true)
-    if sends_more { _ = send_part(`"op":`) }
+    if sends_more { _ = send_part("a", `"op":`) }
 
     // If more was waiting, the server takes up to 5 s to see whether that's all.
     wait(max(60s - before, if sends_more { pause + 5s } else { pause }) + 100ms)
@@ -1272,15 +1225,6 @@ test "a bad request is refused" with scenarios {
   })
 }
 
-const no_id = "expected a JSON object with an integer id"
-const not_utf8 = "the line isn't UTF-8"
-const too_long = "a line holds 4194304 bytes"
-
-// The error for a line that was skipped.
-fn skipped(line: Int, code: Str, message: Str) -> Text {
-  "\{\"id\":null,\"line\":{line},\"error\":\{\"code\":\"{code}\",\"message\":\"{message}\"}}"
-}
-
 test "a bad line costs a viewer only that line, and a long name costs her nothing" with scenarios {
   with_server(() => {
     summary = ask("a", upload_of("r", ["main step 6", "main save 2"]))
@@ -1293,7 +1237,7 @@ test "a bad line costs a viewer only that line, and a long name costs her nothin
     ]
 
     start = `{"id":4,"op":"upload","run":"r","samples":[{"stack":["main"]},{"stack":["caf`
-    expect send_bytes("a", concat([start, [0xE9], "\"]}]}\n"]))
+    expect lines_of(exchange("a", concat([start, [0xE9], "\"]}]}\n"])))
       == [skipped(6, "bad_request", not_utf8)]
     expect ask("a", `"op":"runs"`) == "\{\"runs\":[{summary}]}"
 
@@ -1331,7 +1275,7 @@ test "a bad line before the first request ends the connection" with scenarios {
     )
 
     reply = write_bytes("a", "\n{line}\n" + `{"id":1,"op":"delete","run":"r"}` + "\n", 1s)
-    expect reply.bytes().utf8_lossy().lines()
+    expect lines_of(reply.bytes())
       == ["\{\"id\":null,\"error\":\{\"code\":\"{code}\",\"message\":\"{message}\"}}"]
     expect reply.is_closed()
     expect ask("b", `"op":"runs"`).contains(`"run":"r"`)
@@ -1361,8 +1305,7 @@ test "whatever lines hold, each bad one is named once, and the rest go on" (
         :blank(_) => {}
         :upload(_) => {
           uploads += 1
-          summary = "\"run\":\"r\",\"samples\":{uploads},\"stacks\":{uploads},\"frames\":{uploads}"
-          expected.push("\{\"id\":1,\"ok\":\{{summary}}}")
+          expected.push("\{\"id\":1,\"ok\":{summary_of("r", uploads, uploads, uploads)}}")
         }
         :cut_short(_) | :followed_by(_) | :other(_) => {
           expected.push(skipped(at + 3, "bad_request", no_id))
@@ -1373,11 +1316,11 @@ test "whatever lines hold, each bad one is named once, and the rest go on" (
     }
 
     cut = Int(pause_at) % (sent.size + 1)
-    received.extend(write_bytes_until("a", sent[..cut], 0s, _ => true).bytes())
+    received.extend(send_part("a", sent[..cut]))
     wait(1s)
-    received.extend(write_bytes("a", sent[cut..], 1s).bytes())
+    received.extend(exchange("a", sent[cut..]))
 
-    replies: List<Text> = received.utf8_lossy().lines().map(line => copy line)
+    replies = lines_of(received)
     search = replies.filter(line => line.starts_with(`{"id":9,`))
     expect search.size == 101 and search.last() == `{"id":9,"ok":{"count":100}}`
     expect replies.filter(line => not line.starts_with(`{"id":9,`)) == expected
@@ -1392,11 +1335,11 @@ test "a long line's error says if any of it isn't UTF-8" with scenarios {
 
     // The server drops 4 MiB at a time, which is partway through one of these.
     line = "€".repeat(3 << 20) + "\n"
-    expect send_bytes("a", line) == [skipped(2, "over_limit", too_long)]
+    expect lines_of(exchange("a", line)) == [skipped(2, "over_limit", too_long)]
 
     var damaged = copy line.bytes
     damaged[each(0, 4 << 20, line.size - 2)] = 0xFF
-    expect send_bytes("a", damaged)
+    expect lines_of(exchange("a", damaged))
       == [skipped(3, "over_limit", "{too_long}, and this one isn't UTF-8")]
   })
 }
@@ -1404,10 +1347,10 @@ test "a long line's error says if any of it isn't UTF-8" with scenarios {
 test "a search goes on while a long line arrives, and gives it its 60 s again" with scenarios {
   with_server(() => {
     var received = stall_long_search()
-    received.extend(write_bytes_until("a", " ", 0s, _ => true).bytes())
+    received.extend(send_part("a", " "))
     wait(40s)
-    received.extend(write_bytes("a", " ".repeat((4 << 20) + 100), 1s).bytes())
-    expect received.utf8_lossy().lines().size == 101
+    received.extend(exchange("a", " ".repeat((4 << 20) + 100)))
+    expect lines_of(received).size == 101
 
     wait(57s)
     expect send("a", [""]) == [skipped(3, "over_limit", too_long)]
@@ -1419,9 +1362,9 @@ test "a viewer that finishes writing before it reads isn't held up by long lines
     var received = stall_long_search()
     long = " ".repeat(9 << 20)
     lines = "{long}\noops\n{long}\n" + `{"id":1,"op":"close","tree":1}` + "\n"
-    received.extend(write_bytes("a", lines, 1s).bytes())
+    received.extend(exchange("a", lines))
 
-    replies: List<Text> = received.utf8_lossy().lines().map(line => copy line)
+    replies = lines_of(received)
     expect replies.count(line => line.starts_with(`{"id":9,`)) == 101
     expect replies.filter(line => not line.starts_with(`{"id":9,`)) == [
       skipped(3, "over_limit", too_long),

@@ -1,6 +1,7 @@
 // Compares the whole of each tree with the slow model.
-import ./batches { Batch, FunctionName, Sample, SampleCount }
+import ./batches { Batch, FunctionName }
 import ./causes { find_causes }
+import ./helpers { batch_of }
 import ./model { Drawn, Function, Model, Names, Options, Uploaded }
 import ./profiles { Hidden, Profile }
 import ./rankings { Measure, top_paths }
@@ -80,12 +81,7 @@ fn Subject.check_functions(self) {
 }
 
 fn batches_of(run: [Uploaded]) -> List<Frozen<Batch>> {
-  samples = run.map(sample => Sample {
-    stack: sample.stack.map(name => FunctionName(name)),
-    count: SampleCount(sample.count),
-  })
-
-  samples.chunks(3).map(chunk => Frozen.of(Batch(chunk)))
+  run.chunks(3).map(chunk => batch_of(chunk))
 }
 
 type DrawnRun = List<Drawn> where it.size <= 12

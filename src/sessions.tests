@@ -2,8 +2,9 @@
 // the slow model. A viewer keeps every handle that it's given, and may use any of them later,
 // even on a new connection, or lend it to the other viewer.
 import json
-import server/scenarios { close, write_bytes }
+import server/scenarios { close }
 import ./model { Drawn, Function, Model, Names, Options, Uploaded }
+import ./scenes/wire { keyed, Reply, reply_to, summary_of, upload_fields }
 
 const max_samples = 1_000_000_000_000_000
 
@@ -32,6 +33,8 @@ pub type Step =
 
 data Held { viewer: Viewer, tree: Int, handle: Text, path: Names, model: Frozen<Model> }
 
+fn Viewer.send(self, op: Str, fields: Str) -> Reply { reply_to(@name, "\"op\":\"{op}\",{fields}") }
+
 pub type Session {
   runs: Map<RunName, List<Uploaded>> = Map(),
   used_keys: Set<(RunName, Key)> = Set(),
@@ -53,7 +56,7 @@ pub fn Session.play(edit self, step: Step) {
       }
     }
     :delete(viewer, run) => {
-      reply = ask(viewer, "delete", "\"run\":\"{run.name}\"")
+      reply = viewer.send("delete", "\"run\":\"{run.name}\"")
       expect reply.code == if @runs.swap_remove(run) is none { "unknown_run" } else { "ok" }
       @used_keys.retain(used => used.0 != run)
     }
@@ -66,12 +69,12 @@ pub fn Session.play(edit self, step: Step) {
     :causes(pick, limit) => @causes(@pick(pick), limit + 1)
     :close(pick) => {
       held = @pick(pick)
-      reply = ask(held.viewer, "close", "\"tree\":{held.tree}")
+      reply = held.viewer.send("close", "\"tree\":{held.tree}")
       if @is_open(held, reply) { @open_trees.swap_remove((held.viewer, held.tree)) }
     }
     :reconnect(viewer) => {
       close(viewer.name)
-      expect ask(viewer, "runs", "").code == "ok"
+      expect reply_to(viewer.name, `"op":"runs"`).code == "ok"
       @open_trees.retain(open => open.0 != viewer)
     }
     :lend(pick) => {
@@ -84,7 +87,7 @@ pub fn Session.play(edit self, step: Step) {
 // Lists the runs, and uses each handle once more.
 pub fn Session.check_everything(edit self) {
   summaries = RunName.all.filter(run => @runs.has(run)).map(run => @summary_of(run))
-  expect ask(:ann, "runs", "").ok == "\{\"runs\":[{summaries.join(",")}]}"
+  expect reply_to("ann", `"op":"runs"`).ok == "\{\"runs\":[{summaries.join(",")}]}"
   for held in copy @held { @expand(held, Page { offset: 0, limit: 3 }) }
 }
 
@@ -95,19 +98,14 @@ fn Session.samples_of(self, run: RunName?) -> List<Uploaded> {
 }
 
 fn Session.summary_of(self, run: RunName) -> Text {
-  json.object()
-    .put("run", run.name)
-    .put("samples", @runs[run].sum(sample => sample.count))
-    .put("stacks", @runs[run].size)
-    .put("frames", @runs[run].sum(sample => sample.stack.size))
-    .finish()
+  samples = @runs[run]
+  frames = samples.sum(sample => sample.stack.size)
+  summary_of(run.name, samples.sum(sample => sample.count), samples.size, frames)
 }
 
 fn Session.upload(edit self, viewer: Viewer, run: RunName, samples: List<Uploaded>, key: Key?) {
-  items = samples.map(sample => "\{\"stack\":{json.encode(sample.stack)},\"count\":{sample.count}}")
-  var fields = "\"run\":\"{run.name}\",\"samples\":[{items.join(",")}]"
-  if key is some(given) { fields.add(",\"key\":\"{given.name}\"") }
-  reply = ask(viewer, "upload", fields)
+  fields = upload_fields(run.name, samples)
+  reply = reply_to(viewer.name, if key is some(given) { keyed(given.name, fields) } else { fields })
 
   all = @samples_of(run) + samples
   if key is some(given) and @used_keys.has((run, given)) {
@@ -133,7 +131,7 @@ fn Session.open(edit self, viewer: Viewer, run: RunName, baseline: RunName?, opt
     fields.add(",\"rename\":[{pairs.join(",")}]")
   }
 
-  reply = ask(viewer, "open", fields)
+  reply = viewer.send("open", fields)
   if @runs.has(run) and @runs.has(baseline else run) {
     @hold_root(viewer, reply, Model(@samples_of(run), @samples_of(baseline), options), none)
   } else {
@@ -143,7 +141,7 @@ fn Session.open(edit self, viewer: Viewer, run: RunName, baseline: RunName?, opt
 
 fn Session.focus(edit self, source: Held, function: Function, is_outward: Bool) {
   op = if is_outward { "callers" } else { "callees" }
-  reply = ask(source.viewer, op, "\"tree\":{source.tree},\"function\":\"{function.name}\"")
+  reply = source.viewer.send(op, "\"tree\":{source.tree},\"function\":\"{function.name}\"")
   if not @is_open(source, reply) { return }
 
   expected = if is_outward {
@@ -194,7 +192,7 @@ fn Page.check(self, reply: json.Node, list: Str, all: Names) {
 }
 
 fn Session.expand(edit self, parent: Held, page: Page) {
-  reply = ask(parent.viewer, "expand", "\"handle\":\"{parent.handle}\",{page.fields()}")
+  reply = parent.viewer.send("expand", "\"handle\":\"{parent.handle}\",{page.fields()}")
   if not @is_open(parent, reply) { return }
 
   answer = json.parse(reply.ok)
@@ -207,7 +205,7 @@ fn Session.expand(edit self, parent: Held, page: Page) {
 }
 
 fn Session.functions(self, held: Held, page: Page) {
-  reply = ask(held.viewer, "functions", "\"tree\":{held.tree},{page.fields()}")
+  reply = held.viewer.send("functions", "\"tree\":{held.tree},{page.fields()}")
   if not @is_open(held, reply) { return }
 
   answer = json.parse(reply.ok)
@@ -217,7 +215,7 @@ fn Session.functions(self, held: Held, page: Page) {
 
 fn Session.rank(edit self, below: Held, by_growth: Bool, limit: Few) {
   op = if by_growth { "search" } else { "paths" }
-  reply = ask(below.viewer, op, "\"handle\":\"{below.handle}\",\"limit\":{limit}")
+  reply = below.viewer.send(op, "\"handle\":\"{below.handle}\",\"limit\":{limit}")
   if not @is_open(below, reply) { return }
   if by_growth and not below.model.has_baseline() {
     expect reply.code == "no_baseline"
@@ -234,7 +232,7 @@ fn Session.rank(edit self, below: Held, by_growth: Bool, limit: Few) {
 }
 
 fn Session.causes(edit self, below: Held, limit: Int) {
-  reply = ask(below.viewer, "causes", "\"handle\":\"{below.handle}\",\"limit\":{limit}")
+  reply = below.viewer.send("causes", "\"handle\":\"{below.handle}\",\"limit\":{limit}")
   if not @is_open(below, reply) { return }
   if not below.model.has_baseline() {
     expect reply.code == "no_baseline"
@@ -261,28 +259,4 @@ fn Session.hold(edit self, new: Held) {
   }
 
   @held.push(new)
-}
-
-// ## The protocol
-
-// `code` is "ok" or an error's code. `ok` and `items` are JSON.
-data Reply { code: Text, ok: Text, items: List<Text> }
-
-// Checks that the request gets exactly one final reply, which comes last.
-fn ask(viewer: Viewer, op: Str, fields: Str) -> Reply {
-  request = "\{\"id\":7,\"op\":\"{op}\"{if fields.is_empty() { "" } else { "," }}{fields}}\n"
-  var lines =
-    write_bytes(viewer.name, request, 1s).bytes().utf8_lossy().lines().map(line => copy line)
-  expect lines.all(line => line.starts_with(`{"id":7,`))
-
-  final = json.parse(lines.pop() else panic("the request wasn't answered"))
-  expect final.at("ok").has_value() != final.at("error").has_value()
-  expect lines.all(line => line.starts_with(`{"id":7,"item":`))
-  items = lines.map(line => json.parse(line).at("item").json())
-  if final.at("ok").has_value() {
-    return Reply { code: "ok", ok: final.at("ok").json(), items }
-  }
-
-  expect items.is_empty()
-  Reply { code: final.at("error").at("code").text(), ok: "", items }
 }
