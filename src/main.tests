@@ -5,6 +5,10 @@ import tasks
 import server/scenarios { checkpoint, close, send_sigterm, wait, write_bytes, write_bytes_until }
 import ./garbling { DrawnLines }
 import ./model
+import ./scenes/viewer {
+  brief, causes, compared, compared_children, compared_functions, descend, during_stream, expand,
+  focus, handle_of, open, outline, stall_stream, upload, upload_slowdown,
+}
 import ./scenes/wire {
   ask, ask_at_once, exchange, id_of, joined, keyed, lines_of, no_id, not_utf8, reply_to, send,
   send_part, skipped, summary_of, too_long, upload_of,
@@ -12,26 +16,6 @@ import ./scenes/wire {
 import ./sessions { Session, Step, Upload }
 
 fn with_server(scenario: fn()) { scenarios.run(main, settings: ["--port", "8090"], scenario) }
-
-fn upload(run: Str, stacks: [Str]) {
-  expect ask("uploader", upload_of(run, stacks)).starts_with(`{"run":`)
-}
-
-// Opens a tree for viewer "a", and returns its root's handle.
-fn open(fields: Str) -> Text {
-  json.parse(ask("a", "\"op\":\"open\",{fields}")).at("root").at("handle").text()
-}
-
-fn expand(handle: Str, options: Str = "") -> Text {
-  ask("a", "\"op\":\"expand\",\"handle\":\"{handle}\"{options}")
-}
-
-// Writes each item of a reply's list as its function, its own samples and its total.
-fn brief(reply: Str, list: Str = "children") -> List<Text> {
-  json.parse(reply).at(list).items().map(item => {
-    "{item.at("function").text()} {item.at("own").int()}/{item.at("total").int()}"
-  })
-}
 
 type Steps = List<Step> where it.size <= 30
 
@@ -318,41 +302,6 @@ test "a function's callers are a tree of the same samples, which outlives its so
   })
 }
 
-// Opens a tree of `callers` or `callees` for viewer "a", and returns its root.
-fn focus(op: Str, tree: Int, function: Str) -> Text {
-  reply = ask("a", "\"op\":\"{op}\",\"tree\":{tree},\"function\":\"{function}\"")
-  json.parse(reply).at("root").json()
-}
-
-fn handle_of(node: Str) -> Text { json.parse(node).at("handle").text() }
-
-// Writes a node as its function, its own samples, and its (total, baseline, growth).
-fn compared(report: Str) -> Text {
-  node = json.parse(report)
-  totals =
-    (node.at("total").int(), node.at("baseline").at("total").int(), node.at("growth").float())
-  "{node.at("function").text()} {node.at("own").int()} {totals}"
-}
-
-fn compared_children(parent: Str) -> List<Text> {
-  json.parse(expand(handle_of(parent))).at("children").items().map(child => compared(child.json()))
-}
-
-// The simulation got slower in `soft`, which is at several places, and in `write`.
-fn upload_slowdown() {
-  both = ["main walk kernel 20", "main walk walk kernel 20", "main build 50"]
-  upload("old", both + ["main save write 10"])
-  upload(
-    "new",
-    both + [
-      "main walk kernel soft pow 25",
-      "main walk walk kernel soft pow 15",
-      "main walk walk kernel soft exp 20",
-      "main save write 50",
-    ],
-  )
-}
-
 test "a function's callees are merged over its call sites, with its tree's options" with scenarios {
   with_server(() => {
     upload_slowdown()
@@ -362,9 +311,10 @@ test "a function's callees are merged over its call sites, with its tree's optio
 
     walk = focus("callees", 1, "walk")
     expect compared(walk) == "walk 0 (100, 40, 0.1)"
-    expect compared_children(walk) == ["walk 0 (55, 20, 0.075)", "kernel 20 (45, 20, 0.025)"]
-    expect compared_children(focus("callees", 2, "walk")) == ["kernel 40 (100, 40, 0.1)"]
-    expect compared_children(focus("callees", 3, "kernel"))
+    expect compared_children(handle_of(walk))
+      == ["walk 0 (55, 20, 0.075)", "kernel 20 (45, 20, 0.025)"]
+    expect compared_children(handle_of(focus("callees", 2, "walk"))) == ["kernel 40 (100, 40, 0.1)"]
+    expect compared_children(handle_of(focus("callees", 3, "kernel")))
       == ["pow 40 (40, 0, 0.2)", "exp 20 (20, 0, 0.1)"]
     expect ask("a", `"op":"callees","tree":3,"function":"soft"`) == "unknown_function"
     expect ask("a", `"op":"callees","tree":9,"function":"soft"`) == "unknown_tree"
@@ -380,26 +330,14 @@ test "a tree of callees outlives the trees and the runs that it came from" with 
 
     // It has the whole snapshot, and closing a tree that's made from it leaves it open.
     expect ask("a", `"op":"functions","tree":3`) == ask("a", `"op":"functions","tree":1`)
-    expect compared_children(focus("callees", 3, "save")) == ["write 50 (50, 10, 0.15)"]
+    expect compared_children(handle_of(focus("callees", 3, "save"))) == ["write 50 (50, 10, 0.15)"]
     for tree in [1, 2, 4] { expect ask("a", "\"op\":\"close\",\"tree\":{tree}") == `{}` }
     for run in ["old", "new"] {
       expect ask("a", "\"op\":\"delete\",\"run\":\"{run}\"") == `{}`
     }
 
-    expect compared_children(soft) == ["pow 40 (40, 0, 0.2)", "exp 20 (20, 0, 0.1)"]
+    expect compared_children(handle_of(soft)) == ["pow 40 (40, 0, 0.2)", "exp 20 (20, 0, 0.1)"]
   })
-}
-
-// Writes a root's own and total samples, and then each path below it with its samples.
-fn outline(report: Str) -> List<Text> {
-  reply = reply_to("a", "\"op\":\"paths\",\"handle\":\"{handle_of(report)}\"")
-  paths = reply.items.map(text => {
-    item = json.parse(text)
-    "{item.at("path").items().map(name => name.text()).join(" ")}: {item.at("samples").int()}"
-  })
-
-  root = json.parse(report)
-  ["{root.at("own").int()}/{root.at("total").int()}"] + paths
 }
 
 test "callees are folded from the outermost call on, so a function that was cut out has some"
@@ -575,38 +513,6 @@ test "a search streams the paths whose share grew, greatest first" with scenario
   })
 }
 
-fn portion(report: json.Node) -> Text {
-  "{(report.at("samples").int(), report.at("baseline").int(), report.at("growth").float())}"
-}
-
-// Writes each cause below a node with its (samples, baseline, growth) and handle, and then the
-// rest.
-fn causes(handle: Str, options: Str = "") -> List<Text> {
-  reply = reply_to("a", "\"op\":\"causes\",\"handle\":\"{handle}\"{options}")
-  final = json.parse(reply.ok)
-  expect final.at("count").int() == reply.items.size
-
-  items = reply.items.map(text => {
-    item = json.parse(text)
-    "{item.at("function").text()} {portion(item.root())} at {item.at("handle").text()}"
-  })
-
-  items + ["rest {portion(final.at("rest"))}"]
-}
-
-// Expands its way down a path that's written as in "main step", and returns the last handle.
-fn descend(root: Str, path: Str) -> Text {
-  var handle: Text = root
-  for name in path.words() {
-    reply = json.parse(expand(handle))
-    child = reply.at("children").items().first_where(node => node.at("function").text() == name)
-      else panic("the tree has no such path")
-    handle = child.at("handle").text()
-  }
-
-  handle
-}
-
 test "each reason for a slow run is one cause, however many places it's at" with scenarios {
   with_server(() => {
     upload_slowdown()
@@ -726,19 +632,6 @@ fn open_renamed(pairs: [Str], options: Str = "") -> Text {
   open("{precisions},{rename(pairs)}{options}")
 }
 
-fn compared_below(root: Str, path: Str) -> List<Text> {
-  json.parse(expand(descend(root, path)))
-    .at("children")
-    .items()
-    .map(child => compared(child.json()))
-}
-
-fn compared_functions(tree: Int) -> List<Text> {
-  reply = json.parse(ask("a", "\"op\":\"functions\",\"tree\":{tree}"))
-  expect reply.at("count").int() == reply.at("functions").items().count()
-  reply.at("functions").items().map(function => compared(function.json()))
-}
-
 test "a renamed function is compared with its old self, in that tree alone" with scenarios {
   with_server(() => {
     summaries = upload_precisions()
@@ -772,7 +665,7 @@ test "functions that get one name are one function, which is asked for by that n
 
     // Their old names hide nothing.
     root = open_renamed(sorts, each("", `,"hide":["sort<int>"],"hide_prefixes":["sort<"]`))
-    expect compared_below(root, "main")
+    expect compared_children(descend(root, "main"))
       == ["step 0 (100, 40, 0.1)", "sort 20 (40, 20, 0)", "save 60 (60, 40, -0.1)"]
     expect compared_functions(1).size == 8
     expect ask("a", `"op":"functions","tree":1`).contains(
@@ -787,7 +680,7 @@ test "functions that get one name are one function, which is asked for by that n
 
     callees = focus("callees", 1, "sort")
     expect compared(callees) == "sort 20 (40, 20, 0)"
-    expect compared_children(callees) == ["less 20 (20, 10, 0)"]
+    expect compared_children(handle_of(callees)) == ["less 20 (20, 10, 0)"]
     expect ask("a", `"op":"callees","tree":1,"function":"sort<int>"`) == "unknown_function"
   })
 }
@@ -796,8 +689,8 @@ test "a function is hidden by its new name" with scenarios {
   with_server(() => {
     _ = upload_precisions()
     root = open_renamed(sorts, each(`,"hide":["sort"]`, `,"hide_prefixes":["sor"]`))
-    expect compared_below(root, "") == ["main 20 (200, 100, 0)"]
-    expect compared_below(root, "main")
+    expect compared_children(root) == ["main 20 (200, 100, 0)"]
+    expect compared_children(descend(root, "main"))
       == ["step 0 (100, 40, 0.1)", "less 20 (20, 10, 0)", "save 60 (60, 40, -0.1)"]
   })
 }
@@ -867,37 +760,13 @@ test "a bad rename opens no tree, and the longest names are allowed" with scenar
 
     root = open_renamed(["soft {longest}", "{longest} x"])
     expect root == "1.0.0"
-    expect compared_below(root, "main step").has("{longest} 20 (20, 0, 0.1)")
+    expect compared_children(descend(root, "main step")).has("{longest} 20 (20, 0, 0.1)")
   })
-}
-
-// Starts a search of 100 long paths for viewer "a", which is far more than its socket holds, and
-// returns the little that the viewer read before it stopped. Each path has a cause as long.
-// `then` is sent right behind the request.
-fn stall_long_search(op: Str = "search", then: Str = "") -> List<u8> {
-  upload("old", ["main 1"])
-  upload(
-    "new",
-    List.filled_by(100, i => "main {"f".repeat(4000)}{i} {i + 1}").map(stack => stack[..]),
-  )
-  _ = open(`"run":"new","baseline":"old"`)
-
-  search = "\{\"id\":9,\"op\":\"{op}\",\"handle\":\"1.0.0\"}\n{then}"
-  beginning = send_part("a", search)
-  wait(1s)
-  beginning
-}
-
-// Sends more requests while that search is under way, and returns all the lines.
-fn during_long_search(requests: [Text], op: Str = "search") -> List<Text> {
-  beginning = stall_long_search(op)
-  rest = exchange("a", joined(requests))
-  lines_of(beginning + rest)
 }
 
 test "a viewer browses during a search, which outlives its tree" with scenarios {
   with_server(() => {
-    lines = during_long_search([
+    lines = during_stream([
       `{"id":1,"op":"expand","handle":"1.0.0"}`,
       `{"id":2,"op":"paths","handle":"1.0.0","limit":10}`,
       `{"id":3,"op":"close","tree":1}`,
@@ -913,7 +782,7 @@ test "a viewer browses during a search, which outlives its tree" with scenarios 
 
 test "a canceled search sends no more items, and its id is taken until it ends" with scenarios {
   with_server(() => {
-    lines = during_long_search([`{"id":9,"op":"runs"}`, `{"id":1,"op":"cancel","request":9}`])
+    lines = during_stream([`{"id":9,"op":"runs"}`, `{"id":1,"op":"cancel","request":9}`])
     expect lines.count(line => line.contains(`"code":"duplicate_id"`)) == 1
     expect lines.last_items(2) == [
       `{"id":1,"ok":{}}`,
@@ -932,7 +801,7 @@ test "a viewer browses while causes stream, which outlive their tree and their r
       `{"id":2,"op":"close","tree":1}`,
       `{"id":3,"op":"delete","run":"new"}`,
     ]
-    lines = during_long_search(requests, "causes")
+    lines = during_stream(requests, "causes")
     expect lines.last()
       == `{"id":9,"ok":{"count":100,"rest":{"samples":0,"baseline":1,"growth":-1}}}`
     expect [1, 2, 3, 9].map(id => lines.count(line => id_of(line) == id)) == [1, 1, 1, 101]
@@ -941,7 +810,7 @@ test "a viewer browses while causes stream, which outlive their tree and their r
 
 test "canceled causes send no more items" with scenarios {
   with_server(() => {
-    lines = during_long_search([`{"id":1,"op":"cancel","request":9}`], "causes")
+    lines = during_stream([`{"id":1,"op":"cancel","request":9}`], "causes")
     expect lines.size < 100
       and lines.last_items(2) == [
         `{"id":1,"ok":{}}`,
@@ -952,7 +821,7 @@ test "canceled causes send no more items" with scenarios {
 
 test "a bad request that reuses a search's id isn't taken for that search's reply" with scenarios {
   with_server(() => {
-    lines = during_long_search([`{"id":9,"op":"dance"}`])
+    lines = during_stream([`{"id":9,"op":"dance"}`])
     expect lines.filter(line => not line.starts_with(`{"id":9,"item"`)) == [
       `{"id":9,"error":{"code":"duplicate_id","message":"an unanswered request has this id"}}`,
       `{"id":9,"ok":{"count":100}}`,
@@ -1019,7 +888,7 @@ test "in a burst of requests, each gets one final reply, after all of its items"
 
 test "a viewer that stops reading holds up neither others nor a shutdown" with scenarios {
   with_server(() => {
-    _ = stall_long_search()
+    _ = stall_stream()
     expect ask("b", `"op":"open","run":"old"`).contains(`"total":1,`)
 
     since = checkpoint()
@@ -1087,7 +956,7 @@ test "a line has 60 s to arrive, even if its bytes keep coming" with scenarios {
 
 test "a line's 60 s start again when its viewer is sent a reply" with scenarios {
   with_server(() => {
-    _ = stall_long_search()
+    _ = stall_stream()
     _ = send_part("a", `{"id":1,"op":"runs"`)
     wait(40s)
     expect exchange("a", " ").ends_with(`{"id":9,"ok":{"count":100}}` + "\n")
@@ -1139,7 +1008,7 @@ fn Situation.begin_line(self, head: Str) -> List<u8> {
       upload("new", ["main 1"])
       _ = open(`"run":"new"`)
     }
-    :behind_on_a_stream => return stall_long_search(then: head)
+    :behind_on_a_stream => return stall_stream(then: head)
   }
 
   send_part("a", head)
@@ -1205,7 +1074,7 @@ test "no pause saves a viewer that leaves a line unfinished" with scenarios {
 
 test "a viewer is dropped once it has read nothing for 60 s" with scenarios {
   with_server(() => {
-    beginning = stall_long_search()
+    beginning = stall_stream()
     (pause, is_dropped) = each((57s, false), (61s, true))
     wait(pause)
 
@@ -1296,7 +1165,7 @@ test "whatever lines hold, each bad one is named once, and the rest go on" (
 ) with scenarios {
   with_server(() => {
     // The viewer has sent two lines, and has a tree and a search that's under way.
-    var received = stall_long_search()
+    var received = stall_stream()
     var sent = List<u8>(), expected = List<Text>(), uploads = 0
     for at, line in lines {
       sent.extend(line.bytes())
@@ -1346,7 +1215,7 @@ test "a long line's error says if any of it isn't UTF-8" with scenarios {
 
 test "a search goes on while a long line arrives, and gives it its 60 s again" with scenarios {
   with_server(() => {
-    var received = stall_long_search()
+    var received = stall_stream()
     received.extend(send_part("a", " "))
     wait(40s)
     received.extend(exchange("a", " ".repeat((4 << 20) + 100)))
@@ -1359,7 +1228,7 @@ test "a search goes on while a long line arrives, and gives it its 60 s again" w
 
 test "a viewer that finishes writing before it reads isn't held up by long lines" with scenarios {
   with_server(() => {
-    var received = stall_long_search()
+    var received = stall_stream()
     long = " ".repeat(9 << 20)
     lines = "{long}\noops\n{long}\n" + `{"id":1,"op":"close","tree":1}` + "\n"
     received.extend(exchange("a", lines))
