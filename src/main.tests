@@ -3,19 +3,19 @@
 import json
 import tasks
 import server/scenarios { checkpoint, close, send_sigterm, wait, write_bytes, write_bytes_until }
-import ./garbling { DrawnLines }
-import ./model
+import ./scenes/garbling { DrawnLines }
 import ./scenes/viewer {
   brief, causes, compared, compared_children, compared_functions, descend, during_stream, expand,
   focus, handle_of, open, outline, stall_stream, upload, upload_slowdown,
 }
 import ./scenes/wire {
-  ask, ask_at_once, exchange, id_of, joined, keyed, lines_of, no_id, not_utf8, reply_to, send,
-  send_part, skipped, summary_of, too_long, upload_of,
+  ask, ask_at_once, exchange, id_of, lines_of, no_id, not_utf8, send, send_part, skipped,
+  summary_of, too_long, upload_of,
 }
+import ./model
 import ./sessions { Session, Step, Upload }
 
-fn with_server(scenario: fn()) { scenarios.run(main, settings: ["--port", "8090"], scenario) }
+pub fn with_server(scenario: fn()) { scenarios.run(main, settings: ["--port", "8090"], scenario) }
 
 type Steps = List<Step> where it.size <= 30
 
@@ -49,173 +49,6 @@ test "README.md's sessions run as shown, each on a new connection" with scenario
         == shown.filter(line => line.starts_with("\{")).map(line => copy line)
       if not requests.is_empty() { close("a") }
     }
-  })
-}
-
-test "uploads add up in a run, which every viewer sees until it's deleted" with scenarios {
-  with_server(() => {
-    expect ask("a", upload_of("new", ["main step 3", "main 1"]))
-      == `{"run":"new","samples":4,"stacks":2,"frames":3}`
-    expect ask("b", `"op":"upload","run":"new","samples":[{"stack":[]}]`)
-      == `{"run":"new","samples":5,"stacks":3,"frames":3}`
-    expect ask("b", `"op":"runs"`) == `{"runs":[{"run":"new","samples":5,"stacks":3,"frames":3}]}`
-    expect ask("a", `"op":"delete","run":"new"`) == `{}`
-    expect ask("a", `"op":"delete","run":"new"`) == "unknown_run"
-    expect ask("b", `"op":"runs"`) == `{"runs":[]}`
-  })
-}
-
-test "an upload that's refused adds nothing" with scenarios {
-  with_server(() => {
-    expect ask("a", upload_of("new", ["main 3", "main 0"])) == "bad_request"
-    expect ask("a", upload_of("new", [])) == "bad_request"
-    expect ask("a", upload_of("new", ["main 1000000000000000", "main 1"])) == "over_limit"
-    expect ask("a", `"op":"runs"`) == `{"runs":[]}`
-
-    summary = ask("a", upload_of("new", ["main 999999999999999"]))
-    expect ask("a", upload_of("new", ["main 1", "main 1"])) == "over_limit"
-    expect ask("a", `"op":"runs"`) == "\{\"runs\":[{summary}]}"
-  })
-}
-
-test "a name's size is counted in bytes, up to its limit and no further" with scenarios {
-  with_server(() => {
-    longest_run = "é".repeat(128)
-    longest_function = "é".repeat(32_768)
-    for run in ["", "{longest_run}x"] {
-      expect ask("a", upload_of(run, ["main 1"])) == "bad_request"
-    }
-
-    expect ask("a", upload_of("new", ["main 1", "{longest_function}x 1"])) == "bad_request"
-    expect ask("a", `"op":"upload","run":"new","samples":[{"stack":[""]}]`) == "bad_request"
-    expect ask("a", `"op":"runs"`) == `{"runs":[]}`
-
-    upload("r", ["f 1"])
-    expect brief(expand(open(`"run":"r"`))) == ["f 1/1"]
-    upload(longest_run, ["{longest_function} 1"])
-    expect brief(expand(open("\"run\":\"{longest_run}\""))) == ["{longest_function} 1/1"]
-  })
-}
-
-test "names that differ only in their last byte are kept apart, and every reply has them whole" (
-  shorter_by: u16,
-) with scenarios {
-  with_server(() => {
-    start = "x".repeat(65_535 - Int(shorter_by))
-    (caller, callee) = ("{start}a", "{start}b")
-    upload("old", ["main 1"])
-    upload("new", ["{caller} {callee} 1"])
-
-    root = open(`"run":"new","baseline":"old"`)
-    expect brief(expand(root)) == ["{caller} 0/1", "main 0/0"]
-    expect brief(ask("a", `"op":"functions","tree":1`), "functions")
-      == ["{caller} 0/1", "{callee} 1/1", "main 0/0"]
-    for op in ["paths", "search"] {
-      lines = ask_at_once("a", ["\"op\":\"{op}\",\"handle\":\"{root}\""])
-      expect json.parse(lines[0]).at("item").at("path").items().map(name => name.text())
-        == [caller, callee]
-    }
-
-    expect causes(root)[0].starts_with("{callee} (1, 0, 1) ")
-
-    callers = json.parse(ask("a", "\"op\":\"callers\",\"tree\":1,\"function\":\"{callee}\""))
-    expect callers.at("root").at("function").text() == callee
-    expect brief(expand(handle_of(focus("callees", 1, caller)))) == ["{callee} 1/1"]
-    expect brief(expand(open("\"run\":\"new\",\"hide\":[\"{caller}\"]"))) == ["{callee} 1/1"]
-  })
-}
-
-test "names are compared byte for byte" with scenarios {
-  with_server(() => {
-    upload("new", ["step 1", "Step 1", "\u{e9} 1", "e\u{301} 1", "STEP 1"])
-    expect ask("a", `"op":"open","run":"New"`) == "unknown_run"
-    expect brief(expand(open(`"run":"new","hide":["STEP"],"hide_prefixes":["st "]`)))
-      == ["Step 1/1", "e\u{301} 1/1", "step 1/1", "\u{e9} 1/1"]
-  })
-}
-
-test "viewers that upload at once are each counted once" with scenarios {
-  with_server(() => {
-    totals = simulate(only: [], () => tasks.map_index(3, i => {
-      json.parse(ask("viewer-{i}", upload_of("new", ["main 2"]))).at("samples").int()
-    }))
-
-    expect totals.sorted() == [2, 4, 6]
-  })
-}
-
-test "a run counts one upload with each key, and every upload with none" with scenarios {
-  with_server(() => {
-    first = upload_of("r", ["main step 6", "main save 2"])
-    expect ask("a", keyed("k1", first)) == summary_of("r", 8, 2, 4)
-    for viewer in ["a", "b"] { expect ask(viewer, keyed("k1", first)) == "duplicate_key" }
-    expect ask("a", keyed("k1", upload_of("r", ["main other 1"]))) == "duplicate_key"
-    expect ask("a", `"op":"runs"`) == "\{\"runs\":[{summary_of("r", 8, 2, 4)}]}"
-
-    expect ask("a", keyed("K1", first)) == summary_of("r", 16, 4, 8)
-    expect ask("a", first) == summary_of("r", 24, 6, 12)
-    expect ask("a", first) == summary_of("r", 32, 8, 16)
-    expect ask("a", keyed("k1", upload_of("s", ["main step 6", "main save 2"])))
-      == summary_of("s", 8, 2, 4)
-  })
-}
-
-test "a key is text of 1 to 256 bytes, compared byte for byte" with scenarios {
-  with_server(() => {
-    one = upload_of("r", ["main 1"])
-    longest = "é".repeat(128)
-    for key in [`""`, "\"{longest}x\"", "7", "null", "true", `["k"]`] {
-      expect ask("a", "{one},\"key\":{key}") == "bad_request"
-    }
-
-    for at, key in [longest, "\u{e9}", "e\u{301}", "7", "7 "] {
-      expect ask("a", keyed(key, one)) == summary_of("r", at + 1, at + 1, at + 1)
-    }
-  })
-}
-
-test "a refused upload doesn't use up its key, and deleting a run forgets its keys" with scenarios {
-  with_server(() => {
-    malformed = keyed("k", upload_of("t", ["main 0"]))
-    filling = keyed("k", upload_of("t", ["main 1000000000000000"]))
-    too_many = keyed("k", upload_of("t", ["main 1000000000000000", "main 1"]))
-    expect ask("a", malformed) == "bad_request"
-    expect ask("a", too_many) == "over_limit"
-    expect ask("a", filling) == summary_of("t", 1_000_000_000_000_000, 1, 1)
-
-    expect ask("a", filling) == "duplicate_key"
-    expect ask("a", too_many) == "duplicate_key"
-    expect ask("a", malformed) == "bad_request"
-    for _ in 0..2 {
-      expect ask("a", keyed("m", upload_of("t", ["main 1"]))) == "over_limit"
-    }
-
-    expect ask("a", `"op":"delete","run":"t"`) == `{}`
-    expect ask("a", keyed("k", upload_of("t", ["main 1"]))) == summary_of("t", 1, 1, 1)
-  })
-}
-
-test "of viewers that send one key at once, just one is counted" with scenarios {
-  with_server(() => {
-    replies = simulate(only: [], () => tasks.map_index(3, i => {
-      ask("viewer-{i}", keyed("k", upload_of("new", ["main 2"])))
-    }))
-
-    expect replies.sorted() == ["duplicate_key", "duplicate_key", summary_of("new", 2, 1, 1)]
-  })
-}
-
-test "a viewer that left without reading can send all of its uploads again" with scenarios {
-  with_server(() => {
-    uploads = List.filled_by(5, i => keyed("{i}", upload_of("new", ["main 1"])))
-    lines = uploads.map(fields => "\{\"id\":7,{fields}}\n").join("")
-    simulate(only: [], () => {
-      _ = send_part("a", lines)
-      close("a")
-      expect ask_at_once("b", uploads).size == 5
-    })
-
-    expect ask("b", `"op":"runs"`) == "\{\"runs\":[{summary_of("new", 5, 5, 5)}]}"
   })
 }
 
