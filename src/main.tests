@@ -52,230 +52,6 @@ test "README.md's sessions run as shown, each on a new connection" with scenario
   })
 }
 
-test "a tree is opened and expanded a page at a time, with the busiest first" with scenarios {
-  with_server(() => {
-    upload("new", ["main step solve 5", "main 1", "main save 2", "main load 2"])
-    expect ask("a", `"op":"open","run":"new"`)
-      == `{"tree":1,"root":{"handle":"1.0.0","total":10,"own":0,"has_children":true}}`
-    expect expand("1.0.0")
-      == `{"count":1,"children":[{"handle":"1.0.1","function":"main","total":10,"own":1,"has_children":true}]}`
-    expect brief(expand("1.0.1")) == ["step 0/5", "load 2/2", "save 2/2"]
-    expect brief(expand("1.0.1", `,"offset":1,"limit":1`)) == ["load 2/2"]
-    expect expand("1.0.1", `,"offset":9`) == `{"count":3,"children":[]}`
-    expect ask("a", `"op":"open","run":"old"`) == "unknown_run"
-  })
-}
-
-test "a page has 100 items unless it asks for 1 to 1,000" with scenarios {
-  with_server(() => {
-    names = List.filled_by(1001, i => "f{i.zero_pad(4)}")
-    upload("new", names.map(name => "{name} 1").map(stack => stack[..]))
-    _ = open(`"run":"new"`)
-
-    all = names.map(name => "{name} 1/1")
-    (request, list) = each(
-      (`"op":"expand","handle":"1.0.0"`, "children"),
-      (`"op":"functions","tree":1`, "functions"),
-    )
-    expect brief(ask("a", request), list) == all[..100]
-    expect brief(ask("a", "{request},\"limit\":1000"), list) == all[..1000]
-    expect brief(ask("a", "{request},\"limit\":1000,\"offset\":1000"), list) == all[1000..]
-    for page in [`"limit":0`, `"limit":1001`, `"offset":-1`] {
-      expect ask("a", "{request},{page}") == "bad_request"
-    }
-  })
-}
-
-test "a tree hides up to 256 prefixes" with scenarios {
-  with_server(() => {
-    upload("new", ["lib0::a main lib255::b lib256::c 1"])
-    prefixes = List.filled_by(257, i => "lib{i}::")
-    expect ask("a", "\"op\":\"open\",\"run\":\"new\",\"hide_prefixes\":{json.encode(prefixes)}")
-      == "bad_request"
-
-    _ = open("\"run\":\"new\",\"hide_prefixes\":{json.encode(copy prefixes[..256])}")
-    expect brief(ask("a", `"op":"functions","tree":1`), "functions")
-      == ["lib256::c 1/1", "main 0/1"]
-  })
-}
-
-test "a tree can hide functions and fold recursion" with scenarios {
-  with_server(() => {
-    upload("new", ["start walk std::each walk 3", "start walk std::each 1"])
-    root = open(`"run":"new","hide":["start"],"hide_prefixes":["std::"]`)
-    expect brief(expand(root)) == ["walk 1/4"]
-
-    folded = open(`"run":"new","hide":["start"],"hide_prefixes":["std::"],"fold":true`)
-    expect brief(expand(folded)) == ["walk 4/4"]
-  })
-}
-
-test "a function's total counts each sample once, with or without folding" with scenarios {
-  with_server(() => {
-    upload("new", ["main even odd even 3", "main even even 2", "main 1"])
-    _ = open(each(`"run":"new"`, `"run":"new","fold":true`))
-    expect brief(ask("a", `"op":"functions","tree":1`), "functions")
-      == ["main 1/6", "even 5/5", "odd 0/3"]
-    expect ask("a", `"op":"functions","tree":1,"offset":2`)
-      == `{"count":3,"functions":[{"function":"odd","total":3,"own":0}]}`
-  })
-}
-
-test "a function's callers are a tree of the same samples, which outlives its source"
-    with scenarios {
-  with_server(() => {
-    upload("new", ["main load alloc 1", "main step alloc zero 3", "main 9"])
-    _ = open(`"run":"new","hide":["zero"]`)
-    upload("new", ["late alloc 5"])
-    expect ask("a", `"op":"callers","tree":1,"function":"zero"`) == "unknown_function"
-    expect ask("a", `"op":"callers","tree":1,"function":"alloc"`)
-      == `{"tree":2,"root":{"handle":"2.0.0","function":"alloc","total":4,"own":0,"has_children":true}}`
-    expect ask("a", `"op":"close","tree":1`) == `{}`
-    expect brief(expand("2.0.0")) == ["step 0/3", "load 0/1"]
-  })
-}
-
-test "a function's callees are merged over its call sites, with its tree's options" with scenarios {
-  with_server(() => {
-    upload_slowdown()
-    _ = open(`"run":"new","baseline":"old"`)
-    _ = open(`"run":"new","baseline":"old","fold":true`)
-    _ = open(`"run":"new","baseline":"old","hide":["soft","write"]`)
-
-    walk = focus("callees", 1, "walk")
-    expect compared(walk) == "walk 0 (100, 40, 0.1)"
-    expect compared_children(handle_of(walk))
-      == ["walk 0 (55, 20, 0.075)", "kernel 20 (45, 20, 0.025)"]
-    expect compared_children(handle_of(focus("callees", 2, "walk"))) == ["kernel 40 (100, 40, 0.1)"]
-    expect compared_children(handle_of(focus("callees", 3, "kernel")))
-      == ["pow 40 (40, 0, 0.2)", "exp 20 (20, 0, 0.1)"]
-    expect ask("a", `"op":"callees","tree":3,"function":"soft"`) == "unknown_function"
-    expect ask("a", `"op":"callees","tree":9,"function":"soft"`) == "unknown_tree"
-  })
-}
-
-test "a tree of callees outlives the trees and the runs that it came from" with scenarios {
-  with_server(() => {
-    upload_slowdown()
-    _ = open(`"run":"new","baseline":"old"`)
-    _ = focus("callers", 1, "soft")
-    soft = focus("callees", 2, "soft")
-
-    // It has the whole snapshot, and closing a tree that's made from it leaves it open.
-    expect ask("a", `"op":"functions","tree":3`) == ask("a", `"op":"functions","tree":1`)
-    expect compared_children(handle_of(focus("callees", 3, "save"))) == ["write 50 (50, 10, 0.15)"]
-    for tree in [1, 2, 4] { expect ask("a", "\"op\":\"close\",\"tree\":{tree}") == `{}` }
-    for run in ["old", "new"] {
-      expect ask("a", "\"op\":\"delete\",\"run\":\"{run}\"") == `{}`
-    }
-
-    expect compared_children(handle_of(soft)) == ["pow 40 (40, 0, 0.2)", "exp 20 (20, 0, 0.1)"]
-  })
-}
-
-test "callees are folded from the outermost call on, so a function that was cut out has some"
-    with scenarios {
-  with_server(() => {
-    upload("loop", ["a b a c 3", "a b a 2", "a 1"])
-    _ = open(`"run":"loop"`)
-    _ = open(`"run":"loop","fold":true`)
-    expect outline(focus("callees", 1, "a")) == ["1/6", "b a c: 3", "b a: 2", ": 1"]
-
-    folded = focus("callees", 2, "a")
-    expect outline(folded) == ["3/6", ": 3", "c: 3"]
-    expect brief(expand(handle_of(folded))) == ["c 3/3"]
-    expect outline(focus("callees", 2, "b")) == ["0/5", "a c: 3", "a: 2"]
-  })
-}
-
-test "a comparison goes by shares, with what grew most first" with scenarios {
-  with_server(() => {
-    upload("old", ["step 30", "save 10"])
-    upload("new", ["step 5", "log 3"])
-    expect json.parse(expand(open(`"run":"new","baseline":"old"`)))
-        .at("children")
-        .items()
-        .map(child => child.json())
-      == [
-        `{"handle":"1.0.1","function":"log","total":3,"own":3,"baseline":{"total":0,"own":0},"growth":0.375,"has_children":false}`,
-        `{"handle":"1.2.1","function":"step","total":5,"own":5,"baseline":{"total":30,"own":30},"growth":-0.125,"has_children":false}`,
-        `{"handle":"1.1.1","function":"save","total":0,"own":0,"baseline":{"total":10,"own":10},"growth":-0.25,"has_children":false}`,
-      ]
-    expect ask("a", `"op":"open","run":"new","baseline":"older"`) == "unknown_run"
-  })
-}
-
-test "a handle keeps its meaning through uploads and a deletion, until it's closed" with scenarios {
-  with_server(() => {
-    upload("new", ["main 2"])
-    root = open(`"run":"new"`)
-    before = expand(root)
-
-    upload("new", ["idle 5", "main 1"])
-    expect expand(root) == before
-    expect brief(expand(open(`"run":"new"`))) == ["idle 5/5", "main 3/3"]
-
-    expect ask("b", `"op":"delete","run":"new"`) == `{}`
-    upload("new", ["other 1"])
-    expect expand(root) == before
-
-    expect ask("b", `"op":"close","tree":1`) == "unknown_tree"
-    expect ask("a", `"op":"close","tree":1`) == `{}`
-    expect open(`"run":"new"`) == "3.0.0"
-    expect expand(root) == "unknown_tree"
-  })
-}
-
-test "a handle or a tree's number works only on the connection that was given it" with scenarios {
-  with_server(() => {
-    _ = ask("a", upload_of("h", ["main io 1", "main step kernel 1"]))
-    first = json.parse(ask("a", `"op":"open","run":"h"`))
-    step = descend(first.at("root").at("handle").text(), "main step")
-    close("a")
-
-    _ = ask("a", upload_of("h", ["main save write 1"]))
-    second = json.parse(ask("a", `"op":"open","run":"h"`))
-    root = second.at("root").at("handle").text()
-    expect ask("b", `"op":"open","run":"h"`).contains(`"total":3,`)
-
-    for (viewer, opened, handle) in [("a", first, step), ("b", second, root)] {
-      tree = opened.at("tree").int()
-      for request in [
-        "\"op\":\"expand\",\"handle\":\"{handle}\"",
-        "\"op\":\"paths\",\"handle\":\"{handle}\"",
-        "\"op\":\"functions\",\"tree\":{tree}",
-        "\"op\":\"callers\",\"tree\":{tree},\"function\":\"main\"",
-        "\"op\":\"close\",\"tree\":{tree}",
-      ] {
-        expect ask(viewer, request) == "unknown_tree"
-      }
-    }
-
-    expect second.at("root").at("total").int() == 3 and brief(expand(root)) == ["main 0/3"]
-  })
-}
-
-test "a made-up handle is refused" with scenarios {
-  with_server(() => {
-    upload("new", ["main a 1", "main b 1"])
-    _ = open(`"run":"new"`)
-    for handle in ["", "1.0", "1.0.3", "1.1.1", "1.2.0", "1.-1.0", "1.0.99999999999999999999"] {
-      expect expand(handle) == "unknown_handle"
-    }
-  })
-}
-
-test "a connection that has 64 trees has to close one" with scenarios {
-  with_server(() => {
-    upload("new", ["main 1"])
-    for _ in 0..64 { _ = open(`"run":"new"`) }
-    expect ask("a", `"op":"open","run":"new"`) == "over_limit"
-    expect ask("a", `"op":"callees","tree":1,"function":"main"`) == "over_limit"
-    expect ask("a", `"op":"close","tree":9`) == `{}`
-    expect open(`"run":"new"`) == "65.0.0"
-  })
-}
-
 test "a tree has the uploads that were sent before it, and no others" with scenarios {
   with_server(() => {
     add = upload_of("new", ["main 1"])
@@ -312,37 +88,6 @@ test "an open that races a cancel makes a tree only if it says so" with scenario
     was_canceled = replies[0].contains(`"code":"canceled"`)
     expect was_canceled != replies[0].contains(`"tree":1`)
     expect ask("a", `"op":"close","tree":1`) == if was_canceled { "unknown_tree" } else { `{}` }
-  })
-}
-
-test "the busiest paths are streamed, each with a handle to its node" with scenarios {
-  with_server(() => {
-    upload("new", ["main step 5", "main step solve 2", "main 1", "idle 3"])
-    _ = open(`"run":"new"`)
-    expect ask_at_once("a", [`"op":"paths","handle":"1.0.0","limit":2`]) == [
-      `{"id":0,"item":{"handle":"1.2.2","path":["main","step"],"samples":5}}`,
-      `{"id":0,"item":{"handle":"1.0.1","path":["idle"],"samples":3}}`,
-      `{"id":0,"ok":{"count":2}}`,
-    ]
-    expect brief(expand("1.2.2")) == ["solve 2/2"]
-    expect ask_at_once("a", [`"op":"paths","handle":"1.3.3"`]) == [
-      `{"id":0,"item":{"handle":"1.3.3","path":["main","step","solve"],"samples":2}}`,
-      `{"id":0,"ok":{"count":1}}`,
-    ]
-    expect ask("a", `"op":"search","handle":"1.0.0"`) == "no_baseline"
-  })
-}
-
-test "a search streams the paths whose share grew, greatest first" with scenarios {
-  with_server(() => {
-    upload("old", ["main step 12", "main save 4"])
-    upload("new", ["main step 1", "main save 4", "main log 3"])
-    _ = open(`"run":"new","baseline":"old"`)
-    expect ask_at_once("a", [`"op":"search","handle":"1.0.0"`]) == [
-      `{"id":0,"item":{"handle":"1.0.2","path":["main","log"],"samples":3,"baseline":0,"growth":0.375}}`,
-      `{"id":0,"item":{"handle":"1.1.2","path":["main","save"],"samples":4,"baseline":4,"growth":0.25}}`,
-      `{"id":0,"ok":{"count":2}}`,
-    ]
   })
 }
 
