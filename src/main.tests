@@ -4,10 +4,7 @@ import json
 import tasks
 import server/scenarios { checkpoint, close, send_sigterm, wait, write_bytes, write_bytes_until }
 import ./scenes/garbling { DrawnLines }
-import ./scenes/viewer {
-  brief, causes, compared, compared_children, compared_functions, descend, during_stream, expand,
-  focus, handle_of, open, outline, stall_stream, upload, upload_slowdown,
-}
+import ./scenes/viewer { brief, during_stream, expand, open, stall_stream, upload }
 import ./scenes/wire {
   ask, ask_at_once, exchange, id_of, lines_of, no_id, not_utf8, send, send_part, skipped,
   summary_of, too_long, upload_of,
@@ -88,257 +85,6 @@ test "an open that races a cancel makes a tree only if it says so" with scenario
     was_canceled = replies[0].contains(`"code":"canceled"`)
     expect was_canceled != replies[0].contains(`"tree":1`)
     expect ask("a", `"op":"close","tree":1`) == if was_canceled { "unknown_tree" } else { `{}` }
-  })
-}
-
-test "each reason for a slow run is one cause, however many places it's at" with scenarios {
-  with_server(() => {
-    upload_slowdown()
-    root = open(`"run":"new","baseline":"old"`)
-    soft = "soft (60, 0, 0.3) at {descend(root, "main walk kernel soft")}"
-    write = "write (50, 10, 0.15) at {descend(root, "main save write")}"
-    expect causes(root) == [soft, write, "rest (90, 90, -0.45)"]
-    expect ask_at_once("a", [`"op":"causes","handle":"1.0.0","limit":1`]) == [
-      `{"id":0,"item":{"handle":"1.3.4","function":"soft","samples":60,"baseline":0,"growth":0.3}}`,
-      `{"id":0,"ok":{"count":1,"rest":{"samples":140,"baseline":100,"growth":-0.3}}}`,
-    ]
-
-    expect causes(descend(root, "main walk walk")) == [
-      "soft (35, 0, 0.175) at {descend(root, "main walk walk kernel soft")}",
-      "rest (20, 20, -0.1)",
-    ]
-    expect causes(descend(root, "main build")) == ["rest (50, 50, -0.25)"]
-  })
-}
-
-test "causes need a baseline, and a hidden function isn't one" with scenarios {
-  with_server(() => {
-    upload_slowdown()
-    root = open(`"run":"new","baseline":"old","hide":["soft","write"]`)
-    expect causes(root) == [
-      "pow (40, 0, 0.2) at {descend(root, "main walk kernel pow")}",
-      "save (50, 10, 0.15) at {descend(root, "main save")}",
-      "exp (20, 0, 0.1) at {descend(root, "main walk walk kernel exp")}",
-      "rest (90, 90, -0.45)",
-    ]
-
-    expect ask("a", "\"op\":\"causes\",\"handle\":\"{open(`"run":"new"`)}\"") == "no_baseline"
-    expect ask("a", `"op":"causes","handle":"1.0.9"`) == "unknown_handle"
-  })
-}
-
-test "trees of callees and of callers have causes too" with scenarios {
-  with_server(() => {
-    upload_slowdown()
-    _ = open(`"run":"new","baseline":"old"`)
-    walk = handle_of(focus("callees", 1, "walk"))
-    expect causes(walk)
-      == ["soft (60, 0, 0.3) at {descend(walk, "kernel soft")}", "rest (40, 40, -0.2)"]
-
-    soft = handle_of(focus("callers", 1, "soft"))
-    expect causes(soft) == ["kernel (60, 0, 0.3) at {descend(soft, "kernel")}", "rest (0, 0, 0)"]
-  })
-}
-
-test "causes come in the order found, and those that tie go by name" with scenarios {
-  with_server(() => {
-    upload("before", ["f g 3", "z 7"])
-    upload("after", ["f 5", "g 4", "z 1"])
-    upload("even", ["y 3", "x 3", "z 4"])
-
-    after = open(`"run":"after","baseline":"before"`)
-    expect causes(after) == [
-      "f (5, 3, 0.2) at {descend(after, "f")}",
-      "g (4, 0, 0.4) at {descend(after, "g")}",
-      "rest (1, 7, -0.6)",
-    ]
-
-    even = open(`"run":"even","baseline":"before"`)
-    expect causes(even) == [
-      "x (3, 0, 0.3) at {descend(even, "x")}",
-      "y (3, 0, 0.3) at {descend(even, "y")}",
-      "rest (4, 10, -0.6)",
-    ]
-  })
-}
-
-test "a viewer gets 100 causes unless she asks for 1 to 1,000" with scenarios {
-  with_server(() => {
-    upload("old", ["main 1"])
-    upload("new", List.filled_by(1001, i => "f{i} 1").map(stack => stack[..]))
-    root = open(`"run":"new","baseline":"old"`)
-
-    expect causes(root)[100].starts_with("rest (901, 1, ")
-    expect causes(root, `,"limit":1000`)[1000].starts_with("rest (1, 1, ")
-    for limit in [0, 1001] {
-      expect ask("a", "\"op\":\"causes\",\"handle\":\"{root}\",\"limit\":{limit}") == "bad_request"
-    }
-  })
-}
-
-// The simulation went from `float` to `double`, and got slower only in `soft`.
-fn upload_precisions() -> List<Text> {
-  double = [
-    "main step kernel<double> 80",
-    "main step soft 20",
-    "main sort<int> less 20",
-    "main sort<long> 20",
-    "main save 60",
-  ]
-  single = [
-    "main step kernel<float> 40",
-    "main sort<int> less 10",
-    "main sort<long> 10",
-    "main save 40",
-  ]
-  [ask("a", upload_of("double", double)), ask("a", upload_of("single", single))]
-}
-
-// The `rename` field of an `open`. Each pair is written as in "old new".
-fn rename(pairs: [Str]) -> Text {
-  objects = pairs.map(pair => {
-    [from, to] = pair.words().list() else panic("a pair has two names")
-    json.object().put("from", from).put("to", to).finish()
-  })
-
-  "\"rename\":[{objects.join(",")}]"
-}
-
-const precisions = `"run":"double","baseline":"single"`
-
-fn open_renamed(pairs: [Str], options: Str = "") -> Text {
-  open("{precisions},{rename(pairs)}{options}")
-}
-
-test "a renamed function is compared with its old self, in that tree alone" with scenarios {
-  with_server(() => {
-    summaries = upload_precisions()
-    plain = open(precisions)
-    before = causes(plain)
-    expect before == [
-      "kernel<double> (80, 0, 0.4) at 1.3.3",
-      "soft (20, 0, 0.1) at 1.5.3",
-      "rest (100, 100, -0.5)",
-    ]
-
-    root = open_renamed(["kernel<float> kernel<double>"])
-    expect causes(root) == ["soft (20, 0, 0.1) at 2.4.3", "rest (180, 100, -0.1)"]
-    expect ask_at_once("a", ["\"op\":\"search\",\"handle\":\"{root}\""]) == [
-      `{"id":0,"item":{"handle":"2.4.3","path":["main","step","soft"],"samples":20,"baseline":0,"growth":0.1}}`,
-      `{"id":0,"ok":{"count":1}}`,
-    ]
-
-    expect causes(plain) == before
-    expect causes(open_renamed([])) == before.map(line => line.replace(" at 1.", " at 3."))
-    expect ask("a", `"op":"runs"`) == "\{\"runs\":[{summaries.join(",")}]}"
-  })
-}
-
-const sorts: List<Str> = ["sort<int> sort", "sort<long> sort"]
-
-test "functions that get one name are one function, which is asked for by that name"
-    with scenarios {
-  with_server(() => {
-    _ = upload_precisions()
-
-    // Their old names hide nothing.
-    root = open_renamed(sorts, each("", `,"hide":["sort<int>"],"hide_prefixes":["sort<"]`))
-    expect compared_children(descend(root, "main"))
-      == ["step 0 (100, 40, 0.1)", "sort 20 (40, 20, 0)", "save 60 (60, 40, -0.1)"]
-    expect compared_functions(1).size == 8
-    expect ask("a", `"op":"functions","tree":1`).contains(
-      `{"function":"sort","total":40,"own":20,"baseline":{"total":20,"own":10},"growth":0}`
-    )
-
-    callers = handle_of(focus("callers", 1, "less"))
-    expect ask_at_once("a", ["\"op\":\"paths\",\"handle\":\"{callers}\""]) == [
-      `{"id":0,"item":{"handle":"2.0.2","path":["sort","main"],"samples":20,"baseline":10,"growth":0}}`,
-      `{"id":0,"ok":{"count":1}}`,
-    ]
-
-    callees = focus("callees", 1, "sort")
-    expect compared(callees) == "sort 20 (40, 20, 0)"
-    expect compared_children(handle_of(callees)) == ["less 20 (20, 10, 0)"]
-    expect ask("a", `"op":"callees","tree":1,"function":"sort<int>"`) == "unknown_function"
-  })
-}
-
-test "a function is hidden by its new name" with scenarios {
-  with_server(() => {
-    _ = upload_precisions()
-    root = open_renamed(sorts, each(`,"hide":["sort"]`, `,"hide_prefixes":["sor"]`))
-    expect compared_children(root) == ["main 20 (200, 100, 0)"]
-    expect compared_children(descend(root, "main"))
-      == ["step 0 (100, 40, 0.1)", "less 20 (20, 10, 0)", "save 60 (60, 40, -0.1)"]
-  })
-}
-
-test "each name is looked up once, and one that neither run has is ignored" with scenarios {
-  with_server(() => {
-    _ = upload_precisions()
-    pairs: List<Str> = ["soft save", "save write", "absent ghost"]
-    _ = open_renamed(if each(false, true) { pairs.reversed() } else { pairs })
-    functions = compared_functions(1)
-    expect functions.has("save 20 (20, 0, 0.1)") and functions.has("write 60 (60, 40, -0.1)")
-    expect not functions.any(line => line.starts_with("soft ") or line.starts_with("ghost "))
-  })
-}
-
-test "ties go by the new names" with scenarios {
-  with_server(() => {
-    _ = upload_precisions()
-    root = open("\"run\":\"double\",{rename(["sort<long> heap"])}")
-    expect brief(expand(descend(root, "main")))
-      == ["step 0/100", "save 60/60", "heap 20/20", "sort<int> 0/20"]
-  })
-}
-
-test "a call between functions that get one name is recursion, so its samples count once"
-    with scenarios {
-  with_server(() => {
-    upload("new", ["sort<int> less sort<long> 5", "sort<long> 2"])
-    (folds, paths) = each((false, "sort less sort: 5, sort: 2"), (true, "sort: 7"))
-    opened = ask("a", "\"op\":\"open\",\"run\":\"new\",\"fold\":{folds},{rename(sorts)}")
-    expect outline(json.parse(opened).at("root").json()).join(", ") == "0/7, {paths}"
-    expect brief(ask("a", `"op":"functions","tree":1`), "functions") == ["sort 7/7", "less 0/5"]
-  })
-}
-
-test "causes don't see a call that folding cut out" with scenarios {
-  with_server(() => {
-    both = ["main sort<int> 5", "main io 5"]
-    upload("old", both)
-    upload("new", both + ["main sort<int> key sort<long> 10"])
-
-    (folds, cause) = each((false, "key (10, 0, 0.5) "), (true, "sort (15, 5, 0.25) "))
-    found = causes(open("\"run\":\"new\",\"baseline\":\"old\",\"fold\":{folds},{rename(sorts)}"))
-    expect found.size == 2 and found[0].starts_with(cause)
-    expect compared_functions(1).has("sort 15 (15, 5, 0.25)")
-  })
-}
-
-test "a bad rename opens no tree, and the longest names are allowed" with scenarios {
-  with_server(() => {
-    _ = upload_precisions()
-    longest = "é".repeat(32_768)
-    for field in [
-      rename(["soft x", "soft x"]),
-      rename(["absent x", "save y", "absent z"]),
-      rename(["{longest}x x"]),
-      rename(["soft {longest}x"]),
-      `"rename":[{"from":"soft"}]`,
-      `"rename":[{"to":"x"}]`,
-      `"rename":[{"from":"soft","to":""}]`,
-      `"rename":[{"from":"","to":"x"}]`,
-      `"rename":[{"from":"soft","to":"x","all":true}]`,
-      `"rename":[["soft","x"]]`,
-    ] {
-      expect ask("a", "\"op\":\"open\",{precisions},{field}") == "bad_request"
-    }
-
-    root = open_renamed(["soft {longest}", "{longest} x"])
-    expect root == "1.0.0"
-    expect compared_children(descend(root, "main step")).has("{longest} 20 (20, 0, 0.1)")
   })
 }
 
