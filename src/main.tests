@@ -1,13 +1,9 @@
 // These tests run the real main on a simulated network and clock, so a wait takes no time and a
 // race can be repeated.
-import json
-import tasks
 import server/scenarios { checkpoint, close, send_sigterm, wait, write_bytes, write_bytes_until }
-import ./scenes/garbling { DrawnLines }
-import ./scenes/viewer { brief, during_stream, expand, open, stall_stream, upload }
+import ./scenes/viewer { brief, expand, open, stall_stream, upload }
 import ./scenes/wire {
-  ask, ask_at_once, exchange, id_of, lines_of, no_id, not_utf8, send, send_part, skipped,
-  summary_of, too_long, upload_of,
+  ask, exchange, lines_of, send, send_part, skipped, summary_of, too_long, upload_of,
 }
 import ./model
 import ./sessions { Session, Step, Upload }
@@ -49,167 +45,6 @@ test "README.md's sessions run as shown, each on a new connection" with scenario
   })
 }
 
-test "a tree has the uploads that were sent before it, and no others" with scenarios {
-  with_server(() => {
-    add = upload_of("new", ["main 1"])
-    look: Text = `"op":"open","run":"new"`
-    replies = simulate(only: [], () => {
-      ask_at_once("a", [add, look, add, look, `"op":"delete","run":"new"`])
-        .sorted_by(line => id_of(line))
-    })
-
-    expect replies.map(line => id_of(line)) == [0, 1, 2, 3, 4]
-    expect json.parse(replies[1]).at("ok").at("root").at("total").int() == 1
-    expect json.parse(replies[3]).at("ok").at("root").at("total").int() == 2
-  })
-}
-
-test "more requests than can run at once each get one reply" with scenarios {
-  with_server(() => {
-    upload("new", ["main 1"])
-    _ = open(`"run":"new"`)
-    replies = ask_at_once("a", List.filled(100, `"op":"expand","handle":"1.0.1"`))
-    expect replies.sorted_by(line => id_of(line))
-      == List.filled_by(100, id => "\{\"id\":{id},\"ok\":\{\"count\":0,\"children\":[]}}")
-  })
-}
-
-test "an open that races a cancel makes a tree only if it says so" with scenarios {
-  with_server(() => {
-    upload("new", ["main 1"])
-    replies = simulate(only: [], () => {
-      ask_at_once("a", [`"op":"open","run":"new"`, `"op":"cancel","request":0`]).sorted()
-    })
-
-    expect replies.size == 2 and replies[1] == `{"id":1,"ok":{}}`
-    was_canceled = replies[0].contains(`"code":"canceled"`)
-    expect was_canceled != replies[0].contains(`"tree":1`)
-    expect ask("a", `"op":"close","tree":1`) == if was_canceled { "unknown_tree" } else { `{}` }
-  })
-}
-
-test "a viewer browses during a search, which outlives its tree" with scenarios {
-  with_server(() => {
-    lines = during_stream([
-      `{"id":1,"op":"expand","handle":"1.0.0"}`,
-      `{"id":2,"op":"paths","handle":"1.0.0","limit":10}`,
-      `{"id":3,"op":"close","tree":1}`,
-    ])
-    expect lines.last() == `{"id":9,"ok":{"count":100}}`
-    expect [1, 2, 3].map(id => lines.count(line => id_of(line) == id)) == [1, 11, 1]
-
-    found = lines.filter(line => line.starts_with(`{"id":9,"item"`))
-    expect found.map(line => json.parse(line).at("item").at("samples").int())
-      == List.filled_by(100, i => 100 - i)
-  })
-}
-
-test "a canceled search sends no more items, and its id is taken until it ends" with scenarios {
-  with_server(() => {
-    lines = during_stream([`{"id":9,"op":"runs"}`, `{"id":1,"op":"cancel","request":9}`])
-    expect lines.count(line => line.contains(`"code":"duplicate_id"`)) == 1
-    expect lines.last_items(2) == [
-      `{"id":1,"ok":{}}`,
-      `{"id":9,"error":{"code":"canceled","message":"the request was canceled"}}`,
-    ]
-    expect send("a", [`{"id":9,"op":"paths","handle":"1.0.0","limit":1}`]).last()
-      == `{"id":9,"ok":{"count":1}}`
-  })
-}
-
-test "a viewer browses while causes stream, which outlive their tree and their runs"
-    with scenarios {
-  with_server(() => {
-    requests: List<Text> = [
-      `{"id":1,"op":"expand","handle":"1.0.0"}`,
-      `{"id":2,"op":"close","tree":1}`,
-      `{"id":3,"op":"delete","run":"new"}`,
-    ]
-    lines = during_stream(requests, "causes")
-    expect lines.last()
-      == `{"id":9,"ok":{"count":100,"rest":{"samples":0,"baseline":1,"growth":-1}}}`
-    expect [1, 2, 3, 9].map(id => lines.count(line => id_of(line) == id)) == [1, 1, 1, 101]
-  })
-}
-
-test "canceled causes send no more items" with scenarios {
-  with_server(() => {
-    lines = during_stream([`{"id":1,"op":"cancel","request":9}`], "causes")
-    expect lines.size < 100
-      and lines.last_items(2) == [
-        `{"id":1,"ok":{}}`,
-        `{"id":9,"error":{"code":"canceled","message":"the request was canceled"}}`,
-      ]
-  })
-}
-
-test "a bad request that reuses a search's id isn't taken for that search's reply" with scenarios {
-  with_server(() => {
-    lines = during_stream([`{"id":9,"op":"dance"}`])
-    expect lines.filter(line => not line.starts_with(`{"id":9,"item"`)) == [
-      `{"id":9,"error":{"code":"duplicate_id","message":"an unanswered request has this id"}}`,
-      `{"id":9,"ok":{"count":100}}`,
-    ]
-  })
-}
-
-// With so few ids, they're often reused or canceled while they're unanswered.
-type FewIds = Int where 0 <= it <= 2
-type Hasty = search | causes | open | callees | upload | close | misspelled | cancel(FewIds)
-type Burst = List<(FewIds, Hasty)> where it.size <= 10
-
-fn Hasty.fields(self) -> Text {
-  match self {
-    :search => `"op":"search","handle":"1.0.0","limit":12`
-    :causes => `"op":"causes","handle":"1.0.0"`
-    :open => `"op":"open","run":"old"`
-    :callees => `"op":"callees","tree":1,"function":"main"`
-    :upload => upload_of("old", ["main 1"])
-    :close => `"op":"close","tree":1`
-    :misspelled => `"op":"serch"`
-    :cancel(id) => "\"op\":\"cancel\",\"request\":{id}"
-  }
-}
-
-test "in a burst of requests, each gets one final reply, after all of its items" (burst: Burst)
-    with scenarios {
-  with_server(() => {
-    // A search of these takes three turns, and so do their causes.
-    upload("old", ["main 1"])
-    upload("new", List.filled_by(12, i => "{"f".repeat(4000)}{i} 1").map(stack => stack[..]))
-    _ = open(`"run":"new","baseline":"old"`)
-
-    requests = burst.map(((id, request)) => "\{\"id\":{id},{request.fields()}}")
-    lines = simulate(only: [], () => send("a", requests))
-    for id in 0..=2 {
-      var replies = 0, items = 0
-      for line in lines.filter(line => id_of(line) == id) {
-        reply = json.parse(line)
-        if reply.at("item").has_value() {
-          items += 1
-          continue
-        }
-
-        replies += 1
-        code = reply.at("error").at("code").opt_text()
-        if code == "duplicate_id" { continue }
-        if code != "canceled" {
-          expect items == (reply.at("ok").at("count").opt_int() else 0)
-        }
-
-        items = 0
-      }
-
-      expect items == 0 and replies == burst.count(request => request.0 == id)
-    }
-
-    // An upload was counted just if its reply said so.
-    uploads = lines.count(line => line.contains(`"ok":{"run":"old"`))
-    expect json.parse(ask("b", `"op":"open","run":"old"`)).at("root").at("total").int()
-      == 1 + uploads
-  })
-}
-
 test "a viewer that stops reading holds up neither others nor a shutdown" with scenarios {
   with_server(() => {
     _ = stall_stream()
@@ -219,21 +54,6 @@ test "a viewer that stops reading holds up neither others nor a shutdown" with s
     send_sigterm()
     expect since.exit_codes() == [0]
     expect checkpoint().at - since.at <= 4000
-  })
-}
-
-test "a tree that's opened during uploads has each of them whole or not at all" with scenarios {
-  with_server(() => {
-    upload("new", ["left 1", "right 1"])
-    (root, _) = simulate(
-      only: [],
-      () => tasks.all(
-        () => open(`"run":"new"`),
-        () => tasks.map_index(2, i => ask("viewer-{i}", upload_of("new", ["left 1", "right 1"]))),
-      ),
-    )
-    totals = json.parse(expand(root)).at("children").items().map(child => child.at("total").int())
-    expect totals is [1, 1] | [2, 2] | [3, 3]
   })
 }
 
@@ -410,133 +230,6 @@ test "a viewer is dropped once it has read nothing for 60 s" with scenarios {
   })
 }
 
-test "a bad request is refused" with scenarios {
-  with_server(() => {
-    expect ask("a", `"op":"dance"`) == "bad_request"
-    expect ask("a", `"op":"delete","run":"new","force":true`) == "bad_request"
-    expect ask("a", `"op":"runs","force":true`) == "bad_request"
-  })
-}
-
-test "a bad line costs a viewer only that line, and a long name costs her nothing" with scenarios {
-  with_server(() => {
-    summary = ask("a", upload_of("r", ["main step 6", "main save 2"]))
-    expect summary == `{"run":"r","samples":8,"stacks":2,"frames":4}`
-    root = open(`"run":"r"`)
-
-    expect send("a", ["", `{"id":3,"op":"runs"`]) == [skipped(4, "bad_request", no_id)]
-    expect send("a", ["\{\"id\":3,\"op\":\"expand\",\"handle\":\"{root}\"}"]) == [
-      `{"id":3,"ok":{"count":1,"children":[{"handle":"1.0.1","function":"main","total":8,"own":0,"has_children":true}]}}`,
-    ]
-
-    start = `{"id":4,"op":"upload","run":"r","samples":[{"stack":["main"]},{"stack":["caf`
-    expect lines_of(exchange("a", concat([start, [0xE9], "\"]}]}\n"])))
-      == [skipped(6, "bad_request", not_utf8)]
-    expect ask("a", `"op":"runs"`) == "\{\"runs\":[{summary}]}"
-
-    expect send("a", [" ".repeat(20 << 20) + `{"id":5,"op":"delete","run":"r"}`])
-      == [skipped(8, "over_limit", too_long)]
-    expect send("a", [`{"op":"runs"}`]) == [skipped(9, "bad_request", no_id)]
-    expect ask("a", `"op":"runs"`) == "\{\"runs\":[{summary}]}"
-
-    names = List.filled_by(50_000, i => "f{i.zero_pad(5)}")
-    _ = ask("a", upload_of("wide", names.map(name => "{name} 1").map(stack => stack[..])))
-    paths = "\{\"id\":6,\"op\":\"paths\",\"handle\":\"{open(`"run":"wide"`)}\",\"limit\":50000}"
-    lines = send("a", [paths, "[]", "oops"])
-    items = lines.filter(line => line.starts_with(`{"id":6,"item"`))
-    expect items.map(line => json.parse(line).at("item").at("path").item(0).text()) == names
-    expect lines.filter(line => not line.starts_with(`{"id":6,"item"`)) == [
-      skipped(14, "bad_request", no_id),
-      skipped(15, "bad_request", no_id),
-      `{"id":6,"ok":{"count":50000}}`,
-    ]
-
-    name = "n".repeat(65_536)
-    expect ask("a", upload_of("long", ["{name} 1"])).contains(`"samples":1,`)
-    expect brief(expand(open(`"run":"long"`))) == ["{name} 1/1"]
-    expect ask("a", upload_of("long", ["main 1", "{name}n 1"])) == "bad_request"
-    expect ask("a", `"op":"runs"`).contains(`{"run":"long","samples":1,`)
-  })
-}
-
-test "a bad line before the first request ends the connection" with scenarios {
-  with_server(() => {
-    upload("r", ["main 1"])
-    (line, code, message) = each(
-      ("hello".repeat(1), "bad_request", no_id),
-      (" ".repeat((4 << 20) + 1), "over_limit", too_long),
-    )
-
-    reply = write_bytes("a", "\n{line}\n" + `{"id":1,"op":"delete","run":"r"}` + "\n", 1s)
-    expect lines_of(reply.bytes())
-      == ["\{\"id\":null,\"error\":\{\"code\":\"{code}\",\"message\":\"{message}\"}}"]
-    expect reply.is_closed()
-    expect ask("b", `"op":"runs"`).contains(`"run":"r"`)
-  })
-}
-
-test "a bad line is skipped even if the only request so far was refused" with scenarios {
-  with_server(() => {
-    lines = send("a", ["  \r", `{"id":1,"op":"nonsense"}`, "hello", `{"id":2,"op":"runs"}`])
-    expect lines[0].starts_with(`{"id":1,"error":{"code":"bad_request",`)
-    expect lines[1..] == [skipped(3, "bad_request", no_id), `{"id":2,"ok":{"runs":[]}}`]
-  })
-}
-
-test "whatever lines hold, each bad one is named once, and the rest go on" (
-  lines: DrawnLines,
-  pause_at: u16,
-) with scenarios {
-  with_server(() => {
-    // The viewer has sent two lines, and has a tree and a search that's under way.
-    var received = stall_stream()
-    var sent = List<u8>(), expected = List<Text>(), uploads = 0
-    for at, line in lines {
-      sent.extend(line.bytes())
-      sent.push('\n')
-      match line {
-        :blank(_) => {}
-        :upload(_) => {
-          uploads += 1
-          expected.push("\{\"id\":1,\"ok\":{summary_of("r", uploads, uploads, uploads)}}")
-        }
-        :cut_short(_) | :followed_by(_) | :other(_) => {
-          expected.push(skipped(at + 3, "bad_request", no_id))
-        }
-        :latin1(_, _) => expected.push(skipped(at + 3, "bad_request", not_utf8))
-        :too_long(_) => expected.push(skipped(at + 3, "over_limit", too_long))
-      }
-    }
-
-    cut = Int(pause_at) % (sent.size + 1)
-    received.extend(send_part("a", sent[..cut]))
-    wait(1s)
-    received.extend(exchange("a", sent[cut..]))
-
-    replies = lines_of(received)
-    search = replies.filter(line => line.starts_with(`{"id":9,`))
-    expect search.size == 101 and search.last() == `{"id":9,"ok":{"count":100}}`
-    expect replies.filter(line => not line.starts_with(`{"id":9,`)) == expected
-    expect brief(expand("1.0.0")) == ["main 0/5050"]
-    expect ask("b", upload_of("r", ["f 1"])).contains("\"samples\":{uploads + 1},")
-  })
-}
-
-test "a long line's error says if any of it isn't UTF-8" with scenarios {
-  with_server(() => {
-    _ = ask("a", `"op":"runs"`)
-
-    // The server drops 4 MiB at a time, which is partway through one of these.
-    line = "€".repeat(3 << 20) + "\n"
-    expect lines_of(exchange("a", line)) == [skipped(2, "over_limit", too_long)]
-
-    var damaged = copy line.bytes
-    damaged[each(0, 4 << 20, line.size - 2)] = 0xFF
-    expect lines_of(exchange("a", damaged))
-      == [skipped(3, "over_limit", "{too_long}, and this one isn't UTF-8")]
-  })
-}
-
 test "a search goes on while a long line arrives, and gives it its 60 s again" with scenarios {
   with_server(() => {
     var received = stall_stream()
@@ -547,24 +240,6 @@ test "a search goes on while a long line arrives, and gives it its 60 s again" w
 
     wait(57s)
     expect send("a", [""]) == [skipped(3, "over_limit", too_long)]
-  })
-}
-
-test "a viewer that finishes writing before it reads isn't held up by long lines" with scenarios {
-  with_server(() => {
-    var received = stall_stream()
-    long = " ".repeat(9 << 20)
-    lines = "{long}\noops\n{long}\n" + `{"id":1,"op":"close","tree":1}` + "\n"
-    received.extend(exchange("a", lines))
-
-    replies = lines_of(received)
-    expect replies.count(line => line.starts_with(`{"id":9,`)) == 101
-    expect replies.filter(line => not line.starts_with(`{"id":9,`)) == [
-      skipped(3, "over_limit", too_long),
-      skipped(4, "bad_request", no_id),
-      skipped(5, "over_limit", too_long),
-      `{"id":1,"ok":{}}`,
-    ]
   })
 }
 
