@@ -3,20 +3,21 @@
 // even on a new connection, or lend it to the other viewer.
 import json
 import server/scenarios { close }
-import ./model { Drawn, Function, Model, Names, Options, Uploaded }
-import ./scenes/wire { keyed, Reply, reply_to, summary_of, upload_fields }
+import ../main { with_server }
+import ../model { Drawn, Function, Model, Names, Options, Uploaded }
+import ./wire { keyed, Reply, reply_to, summary_of, upload_fields }
 
 const max_samples = 1_000_000_000_000_000
 
-pub type Viewer = ann | bo
-pub type RunName = friday | monday
-pub type Key = first | second
-pub type Upload = List<Drawn> where 1 <= it.size <= 5
-pub type Few = Int where 0 <= it <= 3
-pub data Page { offset: Few, limit: Few } where limit > 0
+type Viewer = ann | bo
+type RunName = friday | monday
+type Key = first | second
+type Upload = List<Drawn> where 1 <= it.size <= 5
+type Few = Int where 0 <= it <= 3
+data Page { offset: Few, limit: Few } where limit > 0
 
 // A `pick` chooses one of the handles that have been given out, counting back from the latest.
-pub type Step =
+type Step =
   | upload(Viewer, RunName, Upload, key: Key?)
   | fill(Viewer, RunName, overflows: Bool, key: Key?)
   | delete(Viewer, RunName)
@@ -31,20 +32,22 @@ pub type Step =
   | reconnect(Viewer)
   | lend(pick: u8)
 
+type Steps = List<Step> where it.size <= 30
+
 data Held { viewer: Viewer, tree: Int, handle: Text, path: Names, model: Frozen<Model> }
 
 fn Viewer.send(self, op: Str, fields: Str) -> Reply { reply_to(@name, "\"op\":\"{op}\",{fields}") }
 
-pub type Session {
+type Session {
   runs: Map<RunName, List<Uploaded>> = Map(),
   used_keys: Set<(RunName, Key)> = Set(),
   held: List<Held> = [],
   open_trees: Set<(Viewer, Int)> = Set(),
 }
 
-pub fn Session.new() -> Session { Session {} }
+fn Session.new() -> Session { Session {} }
 
-pub fn Session.play(edit self, step: Step) {
+fn Session.play(edit self, step: Step) {
   match step {
     :upload(viewer, run, drawn, key) => {
       @upload(viewer, run, drawn.map(sample => sample.uploaded()), key)
@@ -85,7 +88,7 @@ pub fn Session.play(edit self, step: Step) {
 }
 
 // Lists the runs, and uses each handle once more.
-pub fn Session.check_everything(edit self) {
+fn Session.check_everything(edit self) {
   summaries = RunName.all.filter(run => @runs.has(run)).map(run => @summary_of(run))
   expect reply_to("ann", `"op":"runs"`).ok == "\{\"runs\":[{summaries.join(",")}]}"
   for held in copy @held { @expand(held, Page { offset: 0, limit: 3 }) }
@@ -259,4 +262,25 @@ fn Session.hold(edit self, new: Held) {
   }
 
   @held.push(new)
+}
+
+// ## The test
+
+test "two viewers' sessions agree with the model" (
+  friday: Upload,
+  monday: Upload,
+  options: Options,
+  steps: Steps,
+) with scenarios {
+  with_server(() => {
+    // Each viewer starts with a tree, so that every step has something to work on.
+    var session = Session()
+    session.play(:upload(:ann, :friday, friday, :first))
+    session.play(:upload(:bo, :monday, monday, none))
+    session.play(:open(:bo, :monday, none, options))
+    session.play(:open(:ann, :friday, :monday, options))
+
+    for step in steps { session.play(step) }
+    session.check_everything()
+  })
 }
