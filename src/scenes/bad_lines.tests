@@ -19,7 +19,7 @@ test "a bad request is refused" {
   })
 }
 
-test "a bad line costs a viewer only that line, and a long name costs her nothing" {
+test "a bad line costs a viewer only that line" {
   with_server(() => {
     summary = ask("a", upload_of("r", ["main step 6", "main save 2"]))
     expect summary == `{"run":"r","samples":8,"stacks":2,"frames":4}`
@@ -39,7 +39,11 @@ test "a bad line costs a viewer only that line, and a long name costs her nothin
       == [skipped(8, "over_limit", too_long)]
     expect send("a", [`{"op":"runs"}`]) == [skipped(9, "bad_request", no_id)]
     expect ask("a", `"op":"runs"`) == "\{\"runs\":[{summary}]}"
+  })
+}
 
+test "bad lines that follow a long stream's request cost it no items" {
+  with_server(() => {
     names = List.filled_by(50_000, i => "f{i.zero_pad(5)}")
     _ = ask("a", upload_of("wide", names.map(name => "{name} 1").map(stack => stack[..])))
     paths = "\{\"id\":6,\"op\":\"paths\",\"handle\":\"{open(`"run":"wide"`)}\",\"limit\":50000}"
@@ -47,16 +51,10 @@ test "a bad line costs a viewer only that line, and a long name costs her nothin
     items = lines.filter(line => line.starts_with(`{"id":6,"item"`))
     expect items.map(line => json.parse(line).at("item").at("path").item(0).text()) == names
     expect lines.filter(line => not line.starts_with(`{"id":6,"item"`)) == [
-      skipped(14, "bad_request", no_id),
-      skipped(15, "bad_request", no_id),
+      skipped(4, "bad_request", no_id),
+      skipped(5, "bad_request", no_id),
       `{"id":6,"ok":{"count":50000}}`,
     ]
-
-    name = "n".repeat(65_536)
-    expect ask("a", upload_of("long", ["{name} 1"])).contains(`"samples":1,`)
-    expect brief(expand(open(`"run":"long"`))) == ["{name} 1/1"]
-    expect ask("a", upload_of("long", ["main 1", "{name}n 1"])) == "bad_request"
-    expect ask("a", `"op":"runs"`).contains(`{"run":"long","samples":1,`)
   })
 }
 

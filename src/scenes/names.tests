@@ -26,6 +26,16 @@ test "a name's size is counted in bytes, up to its limit and no further" {
   })
 }
 
+test "an upload with a name that's too long adds nothing to a run that has the longest" {
+  with_server(() => {
+    name = "n".repeat(65_536)
+    expect ask("a", upload_of("long", ["{name} 1"])).contains(`"samples":1,`)
+    expect brief(expand(open(`"run":"long"`))) == ["{name} 1/1"]
+    expect ask("a", upload_of("long", ["main 1", "{name}n 1"])) == "bad_request"
+    expect ask("a", `"op":"runs"`).contains(`{"run":"long","samples":1,`)
+  })
+}
+
 test "names that differ only in their last byte are kept apart, and every reply has them whole" (
   shorter_by: u16,
 ) {
