@@ -19,6 +19,22 @@ test "a bad request is refused" {
   })
 }
 
+test "an id is any integer of 64 bits, given once" {
+  with_server(() => {
+    upload("new", ["main 12"])
+    runs = "\{\"runs\":[{summary_of("new", 12, 1, 1)}]}"
+    for id in ["-9223372036854775808", "9223372036854775807"] {
+      expect send("a", ["\{\"id\":{id},\"op\":\"runs\"}"]) == ["\{\"id\":{id},\"ok\":{runs}}"]
+    }
+
+    expect send("a", [`{"id":9223372036854775808,"op":"delete","run":"new"}`])
+      == [skipped(3, "bad_request", no_id)]
+    expect send("a", [`{"id":3,"id":3,"op":"delete","run":"new"}`])
+      == [skipped(4, "bad_request", no_id)]
+    expect ask("a", `"op":"runs"`) == runs
+  })
+}
+
 test "a bad line costs a viewer only that line" {
   with_server(() => {
     summary = ask("a", upload_of("r", ["main step 6", "main save 2"]))

@@ -3,8 +3,8 @@ import json
 import server/scenarios
 import ../main { with_server }
 import ./viewer {
-  brief, compared, compared_children, expand, focus, handle_of, open, outline, upload,
-  upload_slowdown,
+  brief, causes, compared, compared_children, descend, expand, focus, handle_of, open, outline,
+  upload, upload_slowdown, upload_small_change,
 }
 import ./wire { ask, ask_at_once }
 
@@ -98,6 +98,28 @@ test "a comparison goes by shares, with what grew most first" {
   })
 }
 
+test "nothing has grown in a run that's compared with itself" {
+  with_server(() => {
+    upload_small_change()
+    root = open(`"run":"new","baseline":"new"`)
+    expect compared_children(descend(root, "main")) == ["log 3 (3, 3, 0)", "step 9 (9, 9, 0)"]
+    expect ask("a", "\"op\":\"search\",\"handle\":\"{root}\"") == `{"count":0}`
+    expect causes(root) == ["rest (12, 12, 0)"]
+  })
+}
+
+test "a baseline of null is no baseline, but no other option of a tree can be null" {
+  with_server(() => {
+    upload_small_change()
+    expect ask("a", `"op":"open","run":"new","baseline":null`)
+      == `{"tree":1,"root":{"handle":"1.0.0","total":12,"own":0,"has_children":true}}`
+    expect ask("a", `"op":"search","handle":"1.0.0"`) == "no_baseline"
+    for option in ["fold", "hide", "rename"] {
+      expect ask("a", "\"op\":\"open\",\"run\":\"new\",\"{option}\":null") == "bad_request"
+    }
+  })
+}
+
 // ## Paths
 
 test "the busiest paths are streamed, each with a handle to its node" {
@@ -131,6 +153,20 @@ test "a search streams the paths whose share grew, greatest first" {
   })
 }
 
+test "a tree that hides everything has one empty path, which is its root's" {
+  with_server(() => {
+    upload_small_change()
+    expect ask("a", `"op":"open","run":"new","hide_prefixes":[""]`)
+      == `{"tree":1,"root":{"handle":"1.0.0","total":12,"own":12,"has_children":false}}`
+    expect expand("1.0.0") == `{"count":0,"children":[]}`
+    expect ask("a", `"op":"functions","tree":1`) == `{"count":0,"functions":[]}`
+    expect ask_at_once("a", [`"op":"paths","handle":"1.0.0"`])
+      == [`{"id":0,"item":{"handle":"1.0.0","path":[],"samples":12}}`, `{"id":0,"ok":{"count":1}}`]
+    expect ask("a", `"op":"paths","handle":"1.0.0","limit":0`) == `{"count":0}`
+    expect ask("a", `"op":"paths","handle":"1.0.0","limit":-1`) == "bad_request"
+  })
+}
+
 // ## Callers and callees
 
 test "a function's callers are a tree of the same samples, which outlives its source" {
@@ -143,6 +179,24 @@ test "a function's callers are a tree of the same samples, which outlives its so
       == `{"tree":2,"root":{"handle":"2.0.0","function":"alloc","total":4,"own":0,"has_children":true}}`
     expect ask("a", `"op":"close","tree":1`) == `{}`
     expect brief(expand("2.0.0")) == ["step 0/3", "load 0/1"]
+  })
+}
+
+test "a function that only the baseline has still has callers" {
+  with_server(() => {
+    upload_small_change()
+    _ = open(`"run":"new","baseline":"old"`)
+    callers = focus("callers", 1, "read")
+    expect compared(callers) == "read 0 (0, 2, -0.25)"
+    expect json.parse(callers).at("has_children").bool()
+
+    root = handle_of(callers)
+    expect compared_children(root) == ["cache 0 (0, 2, -0.25)"]
+    for op in ["paths", "search"] {
+      expect ask("a", "\"op\":\"{op}\",\"handle\":\"{root}\"") == `{"count":0}`
+    }
+
+    expect causes(root) == ["rest (0, 2, -0.25)"]
   })
 }
 

@@ -82,6 +82,16 @@ test "an open that races a cancel makes a tree only if it says so" {
   })
 }
 
+test "a cancel doesn't reach a request that's sent after it" {
+  with_server(() => {
+    upload("new", ["main 1"])
+    expect ask("a", `"op":"cancel","request":2`) == `{}`
+    expect send("a", [`{"id":2,"op":"open","run":"new"}`]) == [
+      `{"id":2,"ok":{"tree":1,"root":{"handle":"1.0.0","total":1,"own":0,"has_children":true}}}`,
+    ]
+  })
+}
+
 test "in a burst of requests, each gets one final reply, after all of its items" (burst: Burst) {
   with_server(() => {
     // A search of these takes three turns, and so do their causes.

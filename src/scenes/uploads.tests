@@ -3,6 +3,7 @@ import json
 import tasks
 import server/scenarios { close }
 import ../main { with_server }
+import ./viewer { upload_small_change }
 import ./wire { ask, ask_at_once, keyed, send_part, summary_of, upload_of }
 
 with scenarios
@@ -24,6 +25,8 @@ test "an upload that's refused adds nothing" {
   with_server(() => {
     expect ask("a", upload_of("new", ["main 3", "main 0"])) == "bad_request"
     expect ask("a", upload_of("new", [])) == "bad_request"
+    expect ask("a", `"op":"upload","run":"new","samples":[{"stack":["main"],"count":null}]`)
+      == "bad_request"
     expect ask("a", upload_of("new", ["main 1000000000000000", "main 1"])) == "over_limit"
     expect ask("a", `"op":"runs"`) == `{"runs":[]}`
 
@@ -93,6 +96,23 @@ test "a refused upload doesn't use up its key, and deleting a run forgets its ke
 
     expect ask("a", `"op":"delete","run":"t"`) == `{}`
     expect ask("a", keyed("k", upload_of("t", ["main 1"]))) == summary_of("t", 1, 1, 1)
+  })
+}
+
+test "a key that was refused for the server's 1,000 runs is counted once there's room" {
+  with_server(() => {
+    upload_small_change()
+    _ = ask_at_once("a", List.filled_by(998, i => upload_of("r{i}", ["main 1"])))
+    one_more = keyed("k", upload_of("Z", ["main 1"]))
+    expect ask("a", one_more) == "over_limit"
+
+    expect ask("a", `"op":"delete","run":"r0"`) == `{}`
+    expect ask("a", one_more) == summary_of("Z", 1, 1, 1)
+    expect ask("a", one_more) == "duplicate_key"
+
+    listed = json.parse(ask("a", `"op":"runs"`))
+    names = listed.at("runs").items().map(run => run.at("run").text())
+    expect names.size == 1000 and names[..5] == ["Z", "new", "old", "r1", "r10"]
   })
 }
 

@@ -10,6 +10,12 @@ pub fn upload(run: Str, stacks: [Str]) {
   expect ask("uploader", upload_of(run, stacks)).starts_with(`{"run":`)
 }
 
+// The simulation stopped reading a cache, and began to log.
+pub fn upload_small_change() {
+  upload("old", ["main step 6", "main cache read 2"])
+  upload("new", ["main step 9", "main log 3"])
+}
+
 // The simulation got slower in `soft`, which is at several places, and in `write`.
 pub fn upload_slowdown() {
   both = ["main walk kernel 20", "main walk walk kernel 20", "main build 50"]

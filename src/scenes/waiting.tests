@@ -70,6 +70,15 @@ test "a viewer that has nothing open may be silent for just under 60 s" {
   })
 }
 
+test "a client that has yet to send a request may be silent for just under 60 s" {
+  with_server(() => {
+    sends_blank_lines = each(false, true)
+    if sends_blank_lines { expect not write_bytes("a", "\n", 50s).is_closed() }
+    expect not write_bytes("a", if sends_blank_lines { "\n" } else { "" }, 59s).is_closed()
+    expect write_bytes("a", "", 2s).is_closed()
+  })
+}
+
 // ## A slow line
 
 test "a line has 60 s to arrive, even if its bytes keep coming" {
