@@ -3,7 +3,6 @@
 
 It's too slow for the gate. Run it as `PROGRAM=tmp/main PORT=7070 slow/pause.py`.
 """
-import json
 import pathlib
 import signal
 import sys
@@ -45,8 +44,7 @@ with server() as process:
 
     for sender, (viewer, root, _), (_, stream_count) in zip(senders, finishers, cases):
         sender.join()
-        finals = (json.loads(line) for line in viewer.lines if b',"item":' not in line[:30])
-        assert all("ok" in next(finals) for _ in range(1 + stream_count))
+        assert all("ok" in reply for reply in viewer.finals(1 + stream_count))
         assert viewer.ask("expand", handle=root)["count"] == 1
     assert Viewer().ask("runs")["runs"][0] == {"run": "r", "samples": 4, "stacks": 4, "frames": 4}
 

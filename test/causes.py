@@ -27,10 +27,9 @@ with server():
     tree, root = opened["tree"], opened["root"]["handle"]
 
     start = time.monotonic()
-    blame = viewer.timed("causes", handle=root, limit=1000)
+    causes, blame = viewer.stream("causes", handle=root, limit=1000)
     assert time.monotonic() - start < 10
 
-    causes = blame["items"]
     assert blame["count"] == len({cause["function"] for cause in causes}) == 1000, blame["count"]
     assert all(cause["samples"] > cause["baseline"] for cause in causes)
     for side in ("samples", "baseline"):
@@ -45,5 +44,4 @@ with server():
     # A branch opens while causes are being found, and they can be canceled.
     slow = viewer.send("causes", handle=root, limit=1000)
     assert "count" in viewer.timed("expand", handle=causes[0]["handle"])
-    assert viewer.ask("cancel", request=slow) == {"items": []}
-    assert viewer.receive()["error"]["code"] == "canceled"
+    viewer.cancel(slow)

@@ -28,13 +28,13 @@ def longest_names():
         replies = viewer.ask_at_once(32, op, limit=1000, **fields)
         assert all(reply == "over_limit" or reply[key] == page for reply in replies)
 
-    paths = viewer.timed("paths", handle=opened["root"]["handle"], limit=1000)["items"]
+    paths, _ = viewer.stream("paths", handle=opened["root"]["handle"], limit=1000)
     assert [item["path"] for item in paths] == [[name] for name in names]
     viewer.ask("close", tree=opened["tree"])
 
     viewer.ask("upload", run="short", samples=[{"stack": ["main"]}])
     opened = viewer.ask("open", run="long", baseline="short")
-    causes = viewer.timed("causes", handle=opened["root"]["handle"], limit=1000)["items"]
+    causes, _ = viewer.stream("causes", handle=opened["root"]["handle"], limit=1000)
     assert [item["function"] for item in causes] == names
     viewer.ask("close", tree=opened["tree"])
 
@@ -57,9 +57,7 @@ def crowd_at_a_full_server():
     filler.ask("upload", run="wide", samples=[{"stack": ["f" * 4000, str(i)]} for i in range(1000)])
     viewers = [Viewer() for _ in range(16)]
     roots = [viewer.ask("open", run="wide")["root"]["handle"] for viewer in viewers]
-    samples = [{"stack": [f"{i:1000}"]} for i in range(4000)]
-    while filler.ask("upload", run="filler", samples=samples) != "over_limit":
-        pass
+    filler.fill_server([{"stack": [f"{i:1000}"]} for i in range(4000)])
 
     samples = [{"stack": [f"{i:200}", "work"]} for i in range(18_500)]
     request = {"id": 0, "op": "upload", "run": "new", "samples": samples}
@@ -91,8 +89,7 @@ def crowd_at_a_full_server():
         sender = threading.Thread(target=viewer.socket.sendall, args=[(upload + b"\n") * 4])
         sender.start()
         time.sleep(1.5)
-        finals = (json.loads(line) for line in viewer.lines if b',"item":' not in line[:30])
-        answered = sorted(reply["id"] for reply in itertools.islice(finals, 4 + stream_count))
+        answered = sorted(reply["id"] for reply in viewer.finals(4 + stream_count))
         assert answered == [0] * 4 + streams
         sender.join()
 

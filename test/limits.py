@@ -31,17 +31,17 @@ def largest_runs():
     assert totals["loop"] == totals["step"] == 1_200_000
     assert viewer.timed("callers", tree=tree, function="f0")["root"]["total"] == 120_000
     assert viewer.timed("callees", tree=tree, function="step")["root"]["total"] == 1_200_000
-    [cause] = viewer.timed("causes", handle=root["handle"], limit=1000)["items"]
+    [cause], _ = viewer.stream("causes", handle=root["handle"], limit=1000)
     assert (cause["function"], cause["samples"], cause["baseline"]) == ("a7", 300_000, 100_000)
-    assert viewer.timed("paths", handle=root["handle"])["items"][0]["samples"] == 3
-    grown = viewer.timed("search", handle=root["handle"], limit=1_000_000)["items"]
+    busiest, _ = viewer.stream("paths", handle=root["handle"])
+    assert busiest[0]["samples"] == 3
+    grown, _ = viewer.stream("search", handle=root["handle"], limit=1_000_000)
     assert len(grown) == 100_000 and all(item["path"][1] == "a7" for item in grown)
 
     # A branch opens while a slow request is still at work, and that one can be canceled.
     slow = viewer.send("open", run="new", baseline="old", fold=True)
     assert viewer.timed("expand", handle=branches[0]["handle"])["count"] == 10
-    assert viewer.ask("cancel", request=slow) == {"items": []}
-    assert viewer.receive()["error"]["code"] == "canceled"
+    viewer.cancel(slow)
 
 
 def largest_renames():
@@ -79,14 +79,14 @@ def deepest_stack():
     ]:
         assert viewer.ask("upload", run=run, samples=[{"stack": stack}])["samples"] == 1
         opened = viewer.timed("open", run=run, fold=True)
-        [busiest] = viewer.timed("paths", handle=opened["root"]["handle"])["items"]
+        [busiest], _ = viewer.stream("paths", handle=opened["root"]["handle"])
         assert busiest["path"] == stack[:folded_depth]
         assert viewer.timed("functions", tree=opened["tree"])["functions"][0]["total"] == 1
         assert viewer.timed("callers", tree=opened["tree"], function=stack[-1])["root"]["total"] == 1
         assert viewer.timed("callees", tree=opened["tree"], function=stack[0])["root"]["total"] == 1
 
     root = viewer.ask("open", run="distinct", baseline="recursive")["root"]["handle"]
-    [cause] = viewer.timed("causes", handle=root)["items"]
+    [cause], _ = viewer.stream("causes", handle=root)
     assert cause["function"] == "469999" and viewer.ask("expand", handle=cause["handle"])["count"] == 0
 
 
@@ -116,8 +116,7 @@ def most_unanswered_requests():
 
         # A stream takes about 80 turns, and the server reads at least one of these lines in each.
         viewer.socket.sendall("".join(json.dumps(request) + "\n" for request in requests).encode())
-        finals = (json.loads(line) for line in viewer.lines if b'"item"' not in line)
-        answered = [reply["id"] for reply in itertools.islice(finals, len(requests)) if "ok" in reply]
+        answered = [reply["id"] for reply in viewer.finals(len(requests)) if "ok" in reply]
         assert sorted(answered) == list(range(-1, streams))
         assert (answered[0] == -1) == (streams == 31), answered
 
@@ -146,8 +145,7 @@ def long_line_behind_a_stream():
     time.sleep(1)
 
     viewer.socket.sendall(b"x" * (10 * MAX_LINE) + b"\n")
-    others = (json.loads(line) for line in viewer.lines if b'"item"' not in line)
-    replies = {reply["id"]: reply for reply in itertools.islice(others, 2)}
+    replies = {reply["id"]: reply for reply in viewer.finals(2)}
     assert replies[None]["line"] == 3 and replies[2]["ok"] == {"count": 100_000}
 
 

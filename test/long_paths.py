@@ -14,7 +14,7 @@ def open_deep(viewer, depth):
 with server(STET_MEMORY="1G"):
     viewer = Viewer()
     for depth in (64, 65, 1000):
-        paths = viewer.timed("paths", handle=open_deep(viewer, depth))["items"]
+        paths, _ = viewer.stream("paths", handle=open_deep(viewer, depth))
         assert [item["path"] for item in paths] == [[LONGEST] * depth, ["z"]]
 
     # This path would take 64 GB. Its viewer browses while it's being written, and can cancel it.
@@ -22,8 +22,7 @@ with server(STET_MEMORY="1G"):
     slow = viewer.send("paths", handle=root)
     for _ in range(3):
         assert viewer.timed("expand", handle=root)["count"] == 2
-    assert viewer.ask("cancel", request=slow) == {"items": []}
-    assert viewer.receive()["error"]["code"] == "canceled"
+    viewer.cancel(slow)
 
     # If it's left to run, it costs her only that request.
     assert viewer.ask_at_once(4, "paths", handle=root) == ["over_limit"] * 4

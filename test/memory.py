@@ -5,6 +5,8 @@ import reprlib
 
 from harness import MAX_LINE, Viewer, server
 
+FILLER = [{"stack": [str(i), "work"]} for i in range(20_000)]
+
 
 def short_of_memory():
     """Trees and uploads are refused when memory runs low, and closing trees makes room."""
@@ -27,10 +29,8 @@ def short_of_memory():
         assert "item" in leaver.receive()
         leaver.leave()
 
-    uploads = 0
-    while isinstance(summary := viewer.ask("upload", run=str(uploads), samples=samples), dict):
-        uploads += 1
-    assert summary == "over_limit" and len(viewer.ask("runs")["runs"]) == uploads + 1
+    fillers = viewer.fill_server(samples)
+    assert len(viewer.ask("runs")["runs"]) == len(fillers) + 1
 
 
 def upload_one_at_a_time(viewer, run):
@@ -39,25 +39,18 @@ def upload_one_at_a_time(viewer, run):
         viewer.ask_at_once(1000, "upload", run=run, samples=[{"stack": ["0"]}])
 
 
-def fill_memory(viewer):
-    """Uploads runs until one is refused, and returns the names of those that weren't."""
-    runs, samples = [], [{"stack": [str(i), "work"]} for i in range(20_000)]
-    while (summary := viewer.ask("upload", run=f"filler {len(runs)}", samples=samples)) != "over_limit":
-        runs.append(summary["run"])
-    return runs
-
-
 def opening_a_live_run_short_of_memory():
     viewer = Viewer()
     upload_one_at_a_time(viewer, "live")
     root = viewer.ask("open", run="live")["root"]
     assert root["total"] == 200_000
 
-    fill_memory(viewer)
+    viewer.fill_server(FILLER)
     outcomes = viewer.ask_at_once(32, "open", run="live", baseline="live")
     assert "over_limit" in outcomes
     assert all(opened == "over_limit" or opened["root"]["total"] == 200_000 for opened in outcomes)
-    assert viewer.ask("paths", handle=root["handle"])["items"][0]["samples"] == 200_000
+    busiest, _ = viewer.stream("paths", handle=root["handle"])
+    assert busiest[0]["samples"] == 200_000
 
 
 def function_lists_short_of_memory():
@@ -74,7 +67,7 @@ def function_lists_short_of_memory():
     for tree in trees:
         assert viewer.ask("functions", tree=tree) == page
 
-    fill_memory(viewer)
+    viewer.fill_server(FILLER)
     for tree in trees:
         viewer.ask("close", tree=tree)
     for _ in range(3):
@@ -88,9 +81,7 @@ def longest_function_list_when_full():
         viewer.ask("upload", run="wide", samples=[{"stack": [str(start + i)]} for i in range(100_000)])
     tree = viewer.ask("open", run="wide")["tree"]
 
-    samples = [{"stack": [f"{i:1000}"]} for i in range(2000)]
-    while viewer.ask("upload", run="filler", samples=samples) != "over_limit":
-        pass
+    viewer.fill_server([{"stack": [f"{i:1000}"]} for i in range(2000)])
     assert viewer.ask("functions", tree=tree)["count"] == 1_000_000
 
 
@@ -164,12 +155,12 @@ def any_request_short_of_memory():
     with server(STET_MEMORY="256M"):
         viewer = Viewer()
         assert heavy_requests(viewer) == (roots, requests)
-        fillers = fill_memory(viewer)
+        fillers = viewer.fill_server(FILLER)
 
         # When it's full, a request fails early on. With some room, it gets further.
         for freed in [[], fillers[:15]]:
             for run in freed:
-                assert viewer.ask("delete", run=run) == {"items": []}
+                assert viewer.ask("delete", run=run) == {}
 
             for (count, op, fields), outcomes in zip(requests, usual):
                 print(count, op, reprlib.repr(fields), flush=True)
