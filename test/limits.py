@@ -1,5 +1,5 @@
 #!/usr/bin/env python3
-"""Runs the built server at its limits. Behavior and races are in src/main.tests."""
+"""Runs the built server at its limits. Behavior and races are in src/scenes/."""
 import itertools
 import json
 import socket
@@ -9,18 +9,27 @@ import time
 from harness import MAX_LINE, Viewer, server
 
 
-def largest_runs():
-    """Compares two runs that each have 1,000,000 distinct stacks and 10,000,000 frames."""
-    viewer = Viewer()
-    stacks = itertools.product(*([f"{level}{i}" for i in range(10)] for level in "abcdef"))
-    while upload := [["main", "loop", "step", "loop", *s] for s in itertools.islice(stacks, 40_000)]:
+def distinct_stacks():
+    """Yields 1,000,000 stacks of ten frames."""
+    for callees in itertools.product(*([f"{level}{i}" for i in range(10)] for level in "abcdef")):
+        yield ["main", "loop", "step", "loop", *callees]
+
+
+def upload_largest_runs():
+    """Fills two runs, and returns the fields of an `open` that compares them. `a7` got slower."""
+    viewer, stacks = Viewer(), distinct_stacks()
+    while upload := list(itertools.islice(stacks, 40_000)):
         viewer.ask("upload", run="old", samples=[{"stack": s} for s in upload])
         samples = [{"stack": s, "count": 3 if s[4] == "a7" else 1} for s in upload]
         summary = viewer.ask("upload", run="new", samples=samples)
     assert (summary["stacks"], summary["frames"]) == (1_000_000, 10_000_000)
     assert viewer.ask("upload", run="new", samples=[{"stack": []}]) == "over_limit"
+    return {"run": "new", "baseline": "old"}
 
-    opened = viewer.timed("open", run="new", baseline="old", hide=["main"], fold=True)
+
+def browse_largest_runs(comparison):
+    viewer = Viewer()
+    opened = viewer.timed("open", **comparison, hide=["main"], fold=True)
     tree, root = opened["tree"], opened["root"]
     assert (root["total"], root["baseline"]["total"]) == (1_200_000, 1_000_000)
     [loop] = viewer.timed("expand", handle=root["handle"])["children"]
@@ -39,21 +48,23 @@ def largest_runs():
     assert len(grown) == 100_000 and all(item["path"][1] == "a7" for item in grown)
 
     # A branch opens while a slow request is still at work, and that one can be canceled.
-    slow = viewer.send("open", run="new", baseline="old", fold=True)
+    slow = viewer.send("open", **comparison, fold=True)
     assert viewer.timed("expand", handle=branches[0]["handle"])["count"] == 10
     viewer.cancel(slow)
 
 
-def largest_renames():
-    """Renames in the largest runs, and with a line full of pairs, and in a run of many uploads."""
+def rename_in_largest_runs(comparison):
     viewer = Viewer()
     pairs = [{"from": f"{level}{i}", "to": "work"} for level in "bcdef" for i in range(10)]
-    opened = viewer.timed("open", run="new", baseline="old", rename=pairs)
+    opened = viewer.timed("open", **comparison, rename=pairs)
     assert (opened["root"]["total"], opened["root"]["baseline"]["total"]) == (1_200_000, 1_000_000)
     functions = {f["function"]: f for f in viewer.ask("functions", tree=opened["tree"])["functions"]}
     assert len(functions) == 14 and functions["work"]["total"] == functions["work"]["own"] == 1_200_000
 
-    # Each function gets the name of the next.
+
+def longest_rename():
+    """A line is full of pairs, which give each function the name of the next."""
+    viewer = Viewer()
     count = 135_000
     viewer.ask("upload", run="ring", samples=[{"stack": [str(i)], "count": i + 1} for i in range(100_000)])
     pairs = [{"from": str(i), "to": str((i + 1) % count)} for i in range(count)]
@@ -62,7 +73,10 @@ def largest_renames():
     assert page["count"] == 100_000 and all(f["function"] == str(f["total"]) for f in page["functions"])
     assert viewer.timed("open", run="ring", rename=pairs + pairs[:1]) == "bad_request"
 
-    # Copying the new name for each frame of each upload would take 65 GB.
+
+def rename_in_many_uploads():
+    """Copying the new name for each frame of each upload would take 65 GB."""
+    viewer = Viewer()
     for _ in range(100):
         viewer.ask_at_once(1000, "upload", run="live", samples=[{"stack": list("abcdefghij")}])
     start = time.monotonic()
@@ -138,8 +152,12 @@ def longest_lines():
 
 def long_line_behind_a_stream():
     """A viewer writes all of a long line before it reads a stream that has filled its socket."""
+    uploader, stacks = Viewer(), distinct_stacks()
+    for _ in range(4):
+        uploader.ask("upload", run="wide", samples=[{"stack": s} for s in itertools.islice(stacks, 25_000)])
+
     viewer = Viewer()
-    root = viewer.ask("open", run="new")["root"]["handle"]
+    root = viewer.ask("open", run="wide")["root"]["handle"]
     viewer.send("paths", handle=root, limit=100_000)
     assert "item" in viewer.receive()
     time.sleep(1)
@@ -154,7 +172,8 @@ def ends_of_connections():
     viewer.socket.sendall(b" " * (MAX_LINE + 2) + b"\n")
     assert viewer.receive()["error"]["code"] == "over_limit" and viewer.lines.read() == b""
 
-    # A viewer that has closed its sending side still gets what it asked for.
+    # A viewer that has closed its sending side still gets what it asked for, though that's slow.
+    Viewer().ask("upload", run="distinct", samples=[{"stack": [str(i) for i in range(470_000)]}])
     for last_line, codes in [
         (b'{"id":', ["bad_request"]),
         (b" \t\r", []),
@@ -172,11 +191,19 @@ def ends_of_connections():
 
 
 with server():
-    largest_runs()
-    largest_renames()
-    deepest_stack()
-    flood_of_requests()
-    most_unanswered_requests()
-    longest_lines()
-    long_line_behind_a_stream()
-    ends_of_connections()
+    largest = upload_largest_runs()
+    browse_largest_runs(largest)
+    rename_in_largest_runs(largest)
+
+for check in [
+    longest_rename,
+    rename_in_many_uploads,
+    deepest_stack,
+    flood_of_requests,
+    most_unanswered_requests,
+    longest_lines,
+    long_line_behind_a_stream,
+    ends_of_connections,
+]:
+    with server():
+        check()
