@@ -99,6 +99,20 @@ def crowd_at_a_full_server():
             list(pool.map(upload_without_reading, viewers, roots, itertools.repeat(stream_count)))
 
 
+def most_viewers():
+    """128 viewers fit, if the server may open 1,024 files. Each has a tree, so she keeps her place."""
+    viewers = [Viewer()]
+    viewers[0].ask("upload", run="r", samples=[{"stack": ["main"]}])
+    viewers += [Viewer() for _ in range(127)]
+    roots = [viewer.ask("open", run="r")["root"]["handle"] for viewer in viewers]
+
+    assert Viewer().lines.read() == b'{"id":null,"error":{"code":"over_limit","message":"the server is full"}}\n'
+    assert all(viewer.ask("expand", handle=root)["count"] == 1 for viewer, root in zip(viewers, roots))
+
+
+with server(STET_MEMORY="1G"):
+    most_viewers()
+
 with server(STET_MEMORY="1G"):
     longest_names()
     line_larger_than_memory()

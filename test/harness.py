@@ -10,13 +10,14 @@ import socket
 import subprocess
 import time
 
+PROGRAM = os.environ["PROGRAM"]
 PORT = int(os.environ["PORT"])
 MAX_LINE = 4 << 20
 
 
 @contextlib.contextmanager
 def server(**settings):
-    command = [os.environ["PROGRAM"], "--port", str(PORT)]
+    command = [PROGRAM, "--port", str(PORT)]
     process = subprocess.Popen(command, stdout=subprocess.PIPE, env={**os.environ, **settings})
     try:
         assert process.stdout.readline().startswith(b"listening")
