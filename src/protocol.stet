@@ -9,7 +9,7 @@ import ./runs { RunName, UploadKey }
 
 pub type Samples = List<Sample> where not it.is_empty(), "can't be empty"
 pub type Prefixes = List<Text> where it.size <= 256, "can have at most 256 items"
-pub type PageSize = Int where 1 <= it <= 1000
+pub type ItemLimit = Int where 1 <= it <= 1000  // for a page, or a list of causes
 
 pub data Upload { run: RunName, samples: Samples, key: UploadKey? = none }
 
@@ -27,11 +27,11 @@ pub data Open {
   fold: Bool = false,
 }
 
-pub data Expand { handle: Text, offset: Size = 0, limit: PageSize = 100 }
-pub data Functions { tree: Size, offset: Size = 0, limit: PageSize = 100 }
+pub data Expand { handle: Text, offset: Size = 0, limit: ItemLimit = 100 }
+pub data Functions { tree: Size, offset: Size = 0, limit: ItemLimit = 100 }
 pub data Calls { tree: Size, function: Text }
-pub data Paths { handle: Text, limit: Size = 100 }
-pub data Causes { handle: Text, limit: PageSize = 100 }
+pub data Ranking { handle: Text, limit: Size = 100 }
+pub data Causes { handle: Text, limit: ItemLimit = 100 }
 pub data Close { tree: Size }
 pub data Cancel { request: Int }
 
@@ -44,8 +44,8 @@ pub type Command =
   | functions(Functions)
   | callers(Calls)
   | callees(Calls)
-  | paths(Paths)
-  | search(Paths)
+  | paths(Ranking)
+  | search(Ranking)
   | causes(Causes)
   | close(Close)
   | cancel(Cancel)
