@@ -5,6 +5,8 @@ import ./refusal { Refusal }
 // The most samples in a run. A viewer that reads JSON numbers as floats still gets exact counts.
 pub const max_samples = 1_000_000_000_000_000
 
+pub fn too_many_samples() -> Refusal { Refusal(:over_limit, "a run holds {max_samples} samples") }
+
 pub type FunctionName = Text where 1 <= it.size <= 65_536
 pub type SampleCount = Int where 1 <= it <= max_samples
 
@@ -61,9 +63,7 @@ pub fn Batch.new(samples: [Sample]) -> Batch {
     }
 
     total += sample.count
-    if total > max_samples {
-      fail Refusal(:over_limit, "a run holds {max_samples} samples")
-    }
+    if total > max_samples { fail too_many_samples() }
 
     packed.push(PackedSample { frames: pack(sample.stack, edit positions), count: sample.count })
   }

@@ -8,7 +8,7 @@ import ./handles { Handle, Trees }
 import ./jobs { Work }
 import ./outbox { Replies }
 import ./profiles { Hidden }
-import ./protocol { Calls, Command, Done, ok_line, Open, Upload }
+import ./protocol { Calls, Command, Done, Expand, Functions, ok_line, Open, Upload }
 import ./refusal { Refusal }
 import ./reports { Page, Place }
 import ./runs { Runs, State, Summary }
@@ -34,16 +34,10 @@ pub fn start(id: Int, command: Command) -> Outcome {
       :reply(ok_line(id, Done {}))
     }
     :open(request) => :later(open(request))
-    :expand(request) => {
-      :later(:expand(resolve(request.handle), Page {
-        offset: request.offset,
-        limit: request.limit,
-      }))
-    }
-    :functions(request) => {
-      page = Page { offset: request.offset, limit: request.limit }
-      :later(:functions(request.tree, Trees.get(request.tree), page))
-    }
+    :expand(Expand { handle, offset, limit }) =>
+      :later(:expand(resolve(handle), Page(offset, limit)))
+    :functions(Functions { tree, offset, limit }) =>
+      :later(:functions(tree, Trees.get(tree), Page(offset, limit)))
     :callers(request) => :later(focus(request, :callers))
     :callees(request) => :later(focus(request, :callees))
     :paths(request) => :later(:rank(resolve(request.handle), :samples, request.limit))

@@ -44,6 +44,8 @@ fn rank(total: Counts, tree: Tree) -> i128 {
 // The part of a long list that a viewer asks for.
 pub data Page { offset: Size, limit: Size }
 
+pub fn Page.new(offset: Size, limit: Size) -> Page { Page { offset, limit } }
+
 fn Page.select<T>(self, items: [T]) -> [T] {
   claim result.size == max(min(items.size - @offset, @limit), 0)
   claim every at, item in result { identical(item, items[@offset + at]) }

@@ -2,7 +2,7 @@
 // never change, so a snapshot of it only has to copy pointers.
 import json { Json }
 import shared_state { Queue, SharedState, Table, Visitor }
-import ./batches { Batch, max_samples }
+import ./batches { Batch, max_samples, too_many_samples }
 import ./refusal { Refusal }
 
 const max_runs = 1000
@@ -56,10 +56,7 @@ fn Summary.after_adding(self, batch: Batch) -> Summary {
   samples = @samples + batch.total
   stacks = @stacks + batch.samples.size
   frames = @frames + batch.frame_count()
-  if samples > max_samples {
-    fail Refusal(:over_limit, "a run holds {max_samples} samples")
-  }
-
+  if samples > max_samples { fail too_many_samples() }
   if stacks > max_stacks { fail Refusal(:over_limit, "a run holds {max_stacks} stacks") }
   if frames > max_frames { fail Refusal(:over_limit, "a run holds {max_frames} frames") }
 
