@@ -60,6 +60,9 @@ pub fn Profile.new(
   claim result.total.run == run.sum(batch => batch.total)
   claim result.total.baseline == baseline.sum(batch => batch.total)
 
+  // So it knows whether it was given a baseline.
+  claim result.has_baseline() == baseline.any(batch => not batch.samples.is_empty())
+
   // Each sample keeps its stack under the new names, apart from the functions that are hidden.
   claim are_visible(result.names, run + baseline, hidden, renames)
   claim result.has_uploads(:run, run, renames) and result.has_uploads(:baseline, baseline, renames)
@@ -74,6 +77,8 @@ pub fn Profile.new(
   Profile { names, total: total_of(stacks), stacks: Frozen.of(stacks) }
 }
 
+// A baseline's total is never zero. A run begins with an upload, which has at least one sample, and
+// a profile keeps every sample, whatever it hides.
 pub fn Profile.has_baseline(self) -> Bool { @total.baseline > 0 }
 
 pub fn Profile.find_function(self, wanted: Str) -> FunctionId? {
