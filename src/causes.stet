@@ -2,7 +2,7 @@
 // its callers and callees aren't blamed for them again, and the next is chosen from what's left.
 part proofs/causes
 
-import ./stacks { Counts, FunctionId, samples_where, Side, Stack }
+import ./stacks { Counts, exact_growth, FunctionId, samples_where, Side, Stack }
 import ./trees { Node, Tree }
 
 // `counts` are the samples that it took. `best_path` is the path of those that a search would rank
@@ -36,7 +36,7 @@ spec fn left_with(
   )
 }
 
-// The growth of those samples' share, without its denominator.
+// The growth of those samples' share.
 spec fn growth_left(
   paths: [Stack],
   depth: Size,
@@ -44,8 +44,11 @@ spec fn growth_left(
   function: FunctionId,
   whole: Counts,
 ) -> Int {
-  left_with(paths, depth, causes, :run, function) * whole.baseline
-    - left_with(paths, depth, causes, :baseline, function) * whole.run
+  exact_growth(
+    left_with(paths, depth, causes, :run, function),
+    left_with(paths, depth, causes, :baseline, function),
+    whole,
+  )
 }
 
 // Whether a cause is right to come after these earlier ones.
@@ -132,19 +135,19 @@ pub fn find_causes(tree: Tree, node: Node, limit: Size) -> Blame {
 fn most_grown(samples_with: [Counts], innerness: [Int], whole: Counts) -> FunctionId? {
   claim if result is some(id) {
     id < samples_with.size
-      and growth_of(samples_with[id], whole) > 0
+      and samples_with[id].exact_growth(whole) > 0
       and every other in samples_with {
-        growth_of(other, whole) <= growth_of(samples_with[id], whole)
+        other.exact_growth(whole) <= samples_with[id].exact_growth(whole)
       }
   } else {
-    every counts in samples_with { growth_of(counts, whole) <= 0 }
+    every counts in samples_with { counts.exact_growth(whole) <= 0 }
   }
 
   var best: Size? = none, best_growth = i128(0)
   for function, counts in samples_with {
-    invariant every other in samples_with[..function] { growth_of(other, whole) <= best_growth }
+    invariant every other in samples_with[..function] { other.exact_growth(whole) <= best_growth }
     invariant if best is some(id) {
-      id < function and best_growth == growth_of(samples_with[id], whole) and best_growth > 0
+      id < function and best_growth == samples_with[id].exact_growth(whole) and best_growth > 0
     } else {
       best_growth == 0
     }

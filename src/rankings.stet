@@ -4,13 +4,8 @@ import ./stacks { Counts, Stack }
 
 pub type Measure = samples | growth
 
-// For growth, this is run / whole.run - baseline / whole.baseline, without its denominator.
 pub spec fn Measure.exact(self, counts: Counts, whole: Counts) -> Int {
-  if self is :samples {
-    counts.run
-  } else {
-    counts.run * whole.baseline - counts.baseline * whole.run
-  }
+  if self is :samples { counts.run } else { counts.exact_growth(whole) }
 }
 
 // `whole` is all the samples of the run and of its baseline.

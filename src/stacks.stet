@@ -26,8 +26,18 @@ pub fn Counts.growth(self, whole: Counts) -> F64 {
   F64(@scaled_growth(whole)) / (F64(whole.run) * F64(whole.baseline))
 }
 
+// run / whole.run - baseline / whole.baseline, without its denominator. This is what every claim
+// means by growth.
+pub spec fn exact_growth(run: Int, baseline: Int, whole: Counts) -> Int {
+  run * whole.baseline - baseline * whole.run
+}
+
+pub spec fn Counts.exact_growth(self, whole: Counts) -> Int { exact_growth(@run, @baseline, whole) }
+
 // The growth times the sizes of both runs. It's a whole number, so comparisons of it are exact.
 pub fn Counts.scaled_growth(self, whole: Counts) -> i128 {
+  claim result == @exact_growth(whole)
+
   i128(@run) * whole.baseline - i128(@baseline) * whole.run
 }
 
