@@ -2,8 +2,11 @@
 part proofs/profiles
 
 import ./batches { Batch, uploaded_where }
-import ./renames { pairs_apply, Rename, renamed, Renames }
-import ./stacks { Counts, FunctionId, is_ordered, samples_at, Side, Stack, Tally, total_of }
+import ./renames { pairs_apply, Rename, renamed, Renames, shows }
+import ./stacks {
+  Counts, FunctionId, is_ordered, samples_at, samples_where, Side, Stack, Tally, total_of,
+  weight_where, weights_agree,
+}
 
 // The functions to leave out, by their new names. Their own samples go to the nearest caller that's
 // left in.
@@ -74,6 +77,10 @@ pub fn Profile.new(
   add_run(edit tally, baseline, ids, :baseline)
 
   stacks = tally.sorted_stacks()
+  proof stacks_count_uploads(stacks, names, run, renames, :run, _ => true)
+  proof stacks_count_uploads(stacks, names, baseline, renames, :baseline, _ => true)
+  proof totals_count_samples(run)
+  proof totals_count_samples(baseline)
   Profile { names, total: total_of(stacks), stacks: Frozen.of(stacks) }
 }
 
@@ -204,11 +211,6 @@ fn Ids.new(names: [Text], renames: Renames) -> Ids {
 }
 
 fn add_run(edit tally: Tally, run: [Frozen<Batch>], ids: Ids, side: Side) {
-  claim tally.run_samples()
-    == (old tally).run_samples() + if side is :run { run.sum(batch => batch.total) } else { 0 }
-  claim tally.baseline_samples()
-    == (old tally).baseline_samples()
-      + if side is :baseline { run.sum(batch => batch.total) } else { 0 }
   claim every of: Side {
     every path: List<FunctionId> {
       tally.samples_at(of, path)
@@ -221,27 +223,11 @@ fn add_run(edit tally: Tally, run: [Frozen<Batch>], ids: Ids, side: Side) {
     }
   }
 
-  for at, batch in run {
-    // The tally has gained the samples of the batches so far, on their side alone.
-    invariant tally.run_samples()
-      == (old tally).run_samples()
-        + if side is :run { run[..at].sum(done => done.total) } else { 0 }
-
-    // The same holds for the baseline.
-    invariant tally.baseline_samples()
-      == (old tally).baseline_samples()
-        + if side is :baseline { run[..at].sum(done => done.total) } else { 0 }
-
-    add_batch(edit tally, batch.value, ids, side)
-  }
+  for batch in run { add_batch(edit tally, batch.value, ids, side) }
 }
 
 // Leaves out the frames whose functions aren't in `ids`. A stack that has none left still counts.
 fn add_batch(edit tally: Tally, batch: Batch, ids: Ids, side: Side) {
-  claim tally.run_samples()
-    == (old tally).run_samples() + if side is :run { batch.total } else { 0 }
-  claim tally.baseline_samples()
-    == (old tally).baseline_samples() + if side is :baseline { batch.total } else { 0 }
   claim every of: Side {
     every path: List<FunctionId> {
       tally.samples_at(of, path)
@@ -256,12 +242,6 @@ fn add_batch(edit tally: Tally, batch: Batch, ids: Ids, side: Side) {
 
   batch_ids: List<FunctionId?> = batch.names.map(name => ids.by_name.get(name))
   for at, sample in batch.samples {
-    invariant tally.run_samples()
-      == (old tally).run_samples()
-        + if side is :run { batch.samples[..at].sum(done => done.count) } else { 0 }
-    invariant tally.baseline_samples()
-      == (old tally).baseline_samples()
-        + if side is :baseline { batch.samples[..at].sum(done => done.count) } else { 0 }
     invariant every of: Side {
       every path: List<FunctionId> {
         tally.samples_at(of, path)

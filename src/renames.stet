@@ -21,6 +21,10 @@ pub spec fn renamed(name: Text, renames: [Rename]) -> Text {
   if renames.first_where(pair => pair.from == name) is some(pair) { pair.to } else { name }
 }
 
+pub spec fn shows(stack: [Text], renames: [Rename], name: Str) -> Bool {
+  stack.any(uploaded => renamed(uploaded, renames) == name)
+}
+
 // Each pair has its effect, whatever the others say, and no other name changes.
 pub proof fn pairs_apply(renames: Renames) {
   claim every pair in renames { renamed(pair.from, renames) == pair.to }

@@ -162,9 +162,6 @@ pub fn fold_recursion(frames: [FunctionId]) -> List<FunctionId> {
 // Collects stacks, and merges those that have the same frames.
 pub type Tally { counts: Map<List<FunctionId>, Counts> }
 
-pub spec fn Tally.run_samples(self) -> Int { @counts.values().sum(counts => counts.run) }
-pub spec fn Tally.baseline_samples(self) -> Int { @counts.values().sum(counts => counts.baseline) }
-
 pub spec fn Tally.samples_at(self, side: Side, path: [FunctionId]) -> Int {
   @counts.entry_list().sum(entry => if entry.key == path { entry.value.on(side) } else { 0 })
 }
@@ -174,14 +171,10 @@ pub fn Tally.new() -> Tally {
     every path: List<FunctionId> { result.samples_at(side, path) == 0 }
   }
 
-  claim result.run_samples() == 0 and result.baseline_samples() == 0
-
   Tally { counts: Map() }
 }
 
 pub fn Tally.add(edit self, frames: [FunctionId], counts: Counts) {
-  claim @run_samples() == (old self).run_samples() + counts.run
-  claim @baseline_samples() == (old self).baseline_samples() + counts.baseline
   claim every side: Side {
     every path: List<FunctionId> {
       @samples_at(side, path)
@@ -195,7 +188,6 @@ pub fn Tally.add(edit self, frames: [FunctionId], counts: Counts) {
 
 // Returns the stacks in dictionary order, which puts those that begin alike next to each other.
 pub fn Tally.sorted_stacks(self) -> List<Stack> {
-  claim run_samples(result) == @run_samples() and baseline_samples(result) == @baseline_samples()
   claim is_ordered(result)
   claim every side: Side {
     every path: List<FunctionId> { samples_at(result, side, path) == @samples_at(side, path) }

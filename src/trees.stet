@@ -5,7 +5,7 @@ part proofs/trees
 import ./profiles { Profile }
 import ./stacks {
   baseline_samples, run_samples, Counts, fold_recursion, FunctionId, is_ordered, samples_at,
-  samples_where, Side, without_loops, Stack, Tally, total_of,
+  samples_where, Side, without_loops, Stack, Tally, total_of, weights_agree,
 }
 
 pub type Direction = callers | callees
@@ -58,18 +58,23 @@ pub spec fn path_of(frames: [FunctionId], folds: Bool, focus: Focus?) -> [Functi
   }
 }
 
+pub spec fn passes(path: [FunctionId]?, prefix: [FunctionId]) -> Bool {
+  path is some(frames) and prefix.is_prefix_of(frames)
+}
+
 pub fn Tree.new(take profile: Profile, folds: Bool = false) -> Tree {
   // **Folding.** Folded or not, the paths have every sample of the profile, so the root does.
   claim profile.total.is_total_of(result.paths.value)
   claim identical(result.profile.value, profile) and result.folds == folds and result.focus is none
 
   paths = if folds { Frozen.of(folded_paths(profile.stacks.value)) } else { profile.stacks }
-  Tree { paths, profile: Frozen.of(profile), folds }
+  tree = Tree { paths, profile: Frozen.of(profile), folds }
+  proof paths_count_stacks(tree, :run, [])
+  proof paths_count_stacks(tree, :baseline, [])
+  tree
 }
 
 fn folded_paths(stacks: [Stack]) -> List<Stack> {
-  claim run_samples(result) == run_samples(stacks)
-  claim baseline_samples(result) == baseline_samples(stacks)
   claim is_ordered(result)
   claim every side: Side {
     every path: List<FunctionId> {
@@ -80,8 +85,6 @@ fn folded_paths(stacks: [Stack]) -> List<Stack> {
 
   var tally = Tally()
   for done, stack in stacks {
-    invariant tally.run_samples() == run_samples(stacks[..done])
-    invariant tally.baseline_samples() == baseline_samples(stacks[..done])
     invariant every side: Side {
       every path: List<FunctionId> {
         tally.samples_at(side, path)
@@ -108,9 +111,6 @@ pub fn Tree.focused_on(self, focus: Focus) -> Tree {
 
   var tally = Tally()
   for done, stack in @profile.stacks.value {
-    invariant tally.run_samples() == stacks.run_samples_with(@profile.stacks[..done], function)
-    invariant tally.baseline_samples()
-      == stacks.baseline_samples_with(@profile.stacks[..done], function)
     invariant every side: Side {
       every path: List<FunctionId> {
         tally.samples_at(side, path) == samples_where(
@@ -124,7 +124,10 @@ pub fn Tree.focused_on(self, focus: Focus) -> Tree {
     if focus.path_in(stack.frames, @folds) is some(path) { tally.add(path, stack.counts) }
   }
 
-  Tree { profile: @profile, paths: Frozen.of(tally.sorted_stacks()), folds: @folds, focus }
+  tree = Tree { profile: @profile, paths: Frozen.of(tally.sorted_stacks()), folds: @folds, focus }
+  proof paths_count_stacks(tree, :run, [])
+  proof paths_count_stacks(tree, :baseline, [])
+  tree
 }
 
 // Follows a stack once, outward from the function's innermost call or inward from its outermost.

@@ -3,10 +3,10 @@ part proofs/views
 
 import ./batches { Batch, uploaded_where }
 import ./functions { count_functions, FunctionCounts }
-import ./profiles { are_visible, Hidden, id_of, ids_of, Profile }
-import ./renames { Rename, renamed, Renames }
+import ./profiles { are_visible, Hidden, id_stands_for_name, ids_of, Profile, stacks_count_uploads }
+import ./renames { Renames, shows }
 import ./stacks { FunctionId, samples_at, samples_where, Side, Stack }
-import ./trees { Node, path_of, Tree }
+import ./trees { Node, passes, path_of, paths_count_stacks, Tree }
 
 // `baseline` is empty if the run isn't compared with another.
 pub data View {
@@ -54,27 +54,21 @@ pub proof fn nodes_count_uploads(view: View, tree: Tree, node: Node, side: Side)
   node_counts_its_paths(tree, node, side)
   paths_count_stacks(tree, side, path)
   stacks_count_uploads(
-    tree.profile.value,
+    tree.profile.stacks.value,
+    names,
     view.uploads(side),
     view.renames,
     side,
     frames => passes(path_of(frames, view.folds, tree.focus), path),
   )
   stacks_count_uploads(
-    tree.profile.value,
+    tree.profile.stacks.value,
+    names,
     view.uploads(side),
     view.renames,
     side,
     frames => path_of(frames, view.folds, tree.focus) == path,
   )
-}
-
-pub spec fn passes(path: [FunctionId]?, prefix: [FunctionId]) -> Bool {
-  path is some(frames) and prefix.is_prefix_of(frames)
-}
-
-pub spec fn shows(stack: [Text], renames: [Rename], name: Str) -> Bool {
-  stack.any(uploaded => renamed(uploaded, renames) == name)
 }
 
 // A function's total counts once each uploaded sample whose stack has its name, however many
@@ -101,9 +95,17 @@ pub proof fn functions_count_uploads(
   )
 
   function_counts_its_stacks(counts, profile.stacks.value, side)
-  stacks_count_uploads(profile, view.uploads(side), view.renames, side, frames => frames.has(id))
   stacks_count_uploads(
-    profile,
+    profile.stacks.value,
+    profile.names,
+    view.uploads(side),
+    view.renames,
+    side,
+    frames => frames.has(id),
+  )
+  stacks_count_uploads(
+    profile.stacks.value,
+    profile.names,
     view.uploads(side),
     view.renames,
     side,

@@ -1,5 +1,30 @@
-// Why the paths through a node are one range of a list that's in dictionary order.
+// Why the paths through a node are one range of a list that's in dictionary order, and why the
+// samples of each path settle every other count.
 part of trees
+
+// If each of a tree's paths has the right stacks, so do the paths that begin in any one way.
+pub proof fn paths_count_stacks(tree: Tree, side: Side, prefix: [FunctionId]) {
+  claim samples_where(tree.paths.value, side, frames => prefix.is_prefix_of(frames))
+    == samples_where(
+      tree.profile.stacks.value,
+      side,
+      frames => passes(path_of(frames, tree.folds, tree.focus), prefix),
+    )
+
+  weights_agree(
+    tree.paths.value,
+    path => path.frames,
+    path => path.counts.on(side),
+    tree.profile.stacks.value,
+    stack => path_of(stack.frames, tree.folds, tree.focus) else [],
+    stack => if path_of(stack.frames, tree.folds, tree.focus) is none {
+      0
+    } else {
+      stack.counts.on(side)
+    },
+    frames => prefix.is_prefix_of(frames),
+  )
+}
 
 // The function that a path has at this depth, or -1 if it has ended.
 spec fn branch(path: Stack, depth: Int) -> Int {
