@@ -54,8 +54,9 @@ spec fn growth_left(
 // Whether a cause is right to come after these earlier ones.
 spec fn Cause.is_next(self, paths: [Stack], depth: Size, earlier: [Cause], whole: Counts) -> Bool {
   growth = growth_left(paths, depth, earlier, @function, whole)
-  @counts.run == left_with(paths, depth, earlier, :run, @function)
-    and @counts.baseline == left_with(paths, depth, earlier, :baseline, @function)
+  (every side: Side {
+    @counts.on(side) == left_with(paths, depth, earlier, side, @function)
+  })
     and growth > 0
     and (every other: FunctionId { growth_left(paths, depth, earlier, other, whole) <= growth })
 }
@@ -67,9 +68,9 @@ pub fn find_causes(tree: Tree, node: Node, limit: Size) -> Blame {
   spec through = tree.paths[node.start..node.end]
 
   // **Causes.** They and the rest add up to the node's total, in both runs.
-  claim node.total.run == result.rest.run + result.causes.sum(cause => cause.counts.run)
-  claim node.total.baseline
-    == result.rest.baseline + result.causes.sum(cause => cause.counts.baseline)
+  claim every side: Side {
+    node.total.on(side) == result.rest.on(side) + result.causes.sum(cause => cause.counts.on(side))
+  }
 
   // Each has just the samples with its function that no earlier one has. They grew, and those of no
   // other function grew more.
@@ -79,11 +80,7 @@ pub fn find_causes(tree: Tree, node: Node, limit: Size) -> Blame {
 
   // The rest are those with none of the causes, and nothing in them grew unless the limit is
   // filled.
-  claim every side: Side {
-    result.rest.on(side)
-      == samples_where(through, side, frames => is_left(frames, node.depth, result.causes))
-  }
-
+  claim result.rest.is_total_where(through, frames => is_left(frames, node.depth, result.causes))
   claim result.causes.size <= limit
   claim result.causes.size == limit or every function: FunctionId {
     growth_left(through, node.depth, result.causes, function, tree.profile.total) <= 0
@@ -105,12 +102,12 @@ pub fn find_causes(tree: Tree, node: Node, limit: Size) -> Blame {
       left.is_taken[at] != is_left(path.frames, node.depth, causes)
     }
 
-    invariant node.total.run == rest.run + causes.sum(cause => cause.counts.run)
-    invariant node.total.baseline == rest.baseline + causes.sum(cause => cause.counts.baseline)
-    invariant every at, cause in causes { cause.is_next(paths, node.depth, causes[..at], whole) }
     invariant every side: Side {
-      rest.on(side) == samples_where(paths, side, frames => is_left(frames, node.depth, causes))
+      node.total.on(side) == rest.on(side) + causes.sum(cause => cause.counts.on(side))
     }
+
+    invariant every at, cause in causes { cause.is_next(paths, node.depth, causes[..at], whole) }
+    invariant rest.is_total_where(paths, frames => is_left(frames, node.depth, causes))
 
     proof counts_are_what_is_left(left, paths, node.depth, causes)
     function = most_grown(left.samples_with, innerness, whole) else break

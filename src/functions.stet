@@ -10,12 +10,13 @@ pub fn count_functions(profile: Profile) -> List<FunctionCounts> {
   // **Recursion.** A function's total has each sample that it was in, once.
   claim result.size == profile.names.size
   claim every at, counts in result {
-    counts.function == at and counts.total.is_total_with(profile.stacks.value, counts.function)
+    counts.function == at
+      and counts.total.is_total_where(profile.stacks.value, frames => frames.has(counts.function))
   }
 
   // Its own samples are those that ended in it.
   claim every counts in result {
-    counts.own.is_total_ending_in(profile.stacks.value, counts.function)
+    counts.own.is_total_where(profile.stacks.value, frames => frames.last() == counts.function)
   }
 
   var functions =
@@ -23,11 +24,15 @@ pub fn count_functions(profile: Profile) -> List<FunctionCounts> {
   for done, stack in profile.stacks.value {
     // Both counts are right for the stacks so far.
     invariant every at, counts in functions {
-      counts.function == at and counts.total.is_total_with(profile.stacks[..done], counts.function)
+      counts.function == at
+        and counts.total.is_total_where(
+          profile.stacks[..done],
+          frames => frames.has(counts.function),
+        )
     }
 
     invariant every counts in functions {
-      counts.own.is_total_ending_in(profile.stacks[..done], counts.function)
+      counts.own.is_total_where(profile.stacks[..done], frames => frames.last() == counts.function)
     }
 
     add_stack(edit functions, stack)

@@ -211,54 +211,24 @@ fn Ids.new(names: [Text], renames: Renames) -> Ids {
 }
 
 fn add_run(edit tally: Tally, run: [Frozen<Batch>], ids: Ids, side: Side) {
-  claim every of: Side {
-    every path: List<FunctionId> {
-      tally.samples_at(of, path)
-        == (old tally).samples_at(of, path)
-          + if of == side {
-            uploaded_where(run, stack => ids_of(stack, ids.renames, ids.names) == path)
-          } else {
-            0
-          }
-    }
-  }
+  claim tally.has_gained(old tally, side, path => {
+    uploaded_where(run, stack => ids_of(stack, ids.renames, ids.names) == path)
+  })
 
   for batch in run { add_batch(edit tally, batch.value, ids, side) }
 }
 
 // Leaves out the frames whose functions aren't in `ids`. A stack that has none left still counts.
 fn add_batch(edit tally: Tally, batch: Batch, ids: Ids, side: Side) {
-  claim every of: Side {
-    every path: List<FunctionId> {
-      tally.samples_at(of, path)
-        == (old tally).samples_at(of, path)
-          + if of == side {
-            batch.samples_where(stack => ids_of(stack, ids.renames, ids.names) == path)
-          } else {
-            0
-          }
-    }
-  }
+  claim tally.has_gained(old tally, side, path => {
+    batch.samples_where(stack => ids_of(stack, ids.renames, ids.names) == path)
+  })
 
   batch_ids: List<FunctionId?> = batch.names.map(name => ids.by_name.get(name))
   for at, sample in batch.samples {
-    invariant every of: Side {
-      every path: List<FunctionId> {
-        tally.samples_at(of, path)
-          == (old tally).samples_at(of, path)
-            + if of == side {
-              batch.samples[..at].sum(
-                done => if ids_of(batch.stack_of(done), ids.renames, ids.names) == path {
-                  done.count
-                } else {
-                  0
-                }
-              )
-            } else {
-              0
-            }
-      }
-    }
+    invariant tally.has_gained(old tally, side, path => batch.samples[..at].sum(done => {
+      if ids_of(batch.stack_of(done), ids.renames, ids.names) == path { done.count } else { 0 }
+    }))
 
     counts = match side {
       :run => Counts { run: sample.count }

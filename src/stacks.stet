@@ -54,7 +54,7 @@ pub spec fn Stack.begins_with(self, path: [FunctionId]) -> Bool {
   path.size <= @frames.size and @frames[..path.size] == path
 }
 
-// The samples of one run whose stacks pass a test.
+// The samples of one run whose stacks pass a test. Every claim about stacks counts them this way.
 pub spec fn samples_where(stacks: [Stack], side: Side, test: fn([FunctionId]) -> Bool) -> Int {
   stacks.sum(stack => if test(stack.frames) { stack.counts.on(side) } else { 0 })
 }
@@ -63,35 +63,12 @@ pub spec fn samples_at(stacks: [Stack], side: Side, path: [FunctionId]) -> Int {
   samples_where(stacks, side, frames => frames == path)
 }
 
-pub spec fn run_samples(stacks: [Stack]) -> Int { stacks.sum(stack => stack.counts.run) }
-pub spec fn baseline_samples(stacks: [Stack]) -> Int { stacks.sum(stack => stack.counts.baseline) }
-
-pub spec fn Counts.is_total_of(self, stacks: [Stack]) -> Bool {
-  @run == run_samples(stacks) and @baseline == baseline_samples(stacks)
+// Whether these are the samples whose stacks pass a test, in both runs.
+pub spec fn Counts.is_total_where(self, stacks: [Stack], test: fn([FunctionId]) -> Bool) -> Bool {
+  every side: Side { @on(side) == samples_where(stacks, side, test) }
 }
 
-// These count a stack's samples once if it has the function, however many times it has it.
-pub spec fn run_samples_with(stacks: [Stack], function: FunctionId) -> Int {
-  stacks.sum(stack => if stack.frames.has(function) { stack.counts.run } else { 0 })
-}
-
-pub spec fn baseline_samples_with(stacks: [Stack], function: FunctionId) -> Int {
-  stacks.sum(stack => if stack.frames.has(function) { stack.counts.baseline } else { 0 })
-}
-
-pub spec fn Counts.is_total_with(self, stacks: [Stack], function: FunctionId) -> Bool {
-  @run == run_samples_with(stacks, function)
-    and @baseline == baseline_samples_with(stacks, function)
-}
-
-pub spec fn Counts.is_total_ending_in(self, stacks: [Stack], function: FunctionId) -> Bool {
-  @run == stacks.sum(stack => if stack.frames.last() == function { stack.counts.run } else { 0 })
-    and @baseline == stacks.sum(stack => if stack.frames.last() == function {
-      stack.counts.baseline
-    } else {
-      0
-    })
-}
+pub spec fn Counts.is_total_of(self, stacks: [Stack]) -> Bool { @is_total_where(stacks, _ => true) }
 
 pub fn total_of(stacks: [Stack]) -> Counts {
   claim result.is_total_of(stacks)
@@ -164,6 +141,21 @@ pub type Tally { counts: Map<List<FunctionId>, Counts> }
 
 pub spec fn Tally.samples_at(self, side: Side, path: [FunctionId]) -> Int {
   @counts.entry_list().sum(entry => if entry.key == path { entry.value.on(side) } else { 0 })
+}
+
+// Whether each path has gained `added(path)` samples on one side, and none on the other.
+pub spec fn Tally.has_gained(
+  self,
+  before: Tally,
+  side: Side,
+  added: fn([FunctionId]) -> Int,
+) -> Bool {
+  every of: Side {
+    every path: List<FunctionId> {
+      @samples_at(of, path)
+        == before.samples_at(of, path) + if of == side { added(path) } else { 0 }
+    }
+  }
 }
 
 pub fn Tally.new() -> Tally {

@@ -4,8 +4,8 @@ part proofs/trees
 
 import ./profiles { Profile }
 import ./stacks {
-  baseline_samples, run_samples, Counts, fold_recursion, FunctionId, is_ordered, samples_at,
-  samples_where, Side, without_loops, Stack, Tally, total_of, weights_agree,
+  Counts, fold_recursion, FunctionId, is_ordered, samples_at, samples_where, Side, without_loops,
+  Stack, Tally, total_of, weights_agree,
 }
 
 pub type Direction = callers | callees
@@ -101,12 +101,12 @@ fn folded_paths(stacks: [Stack]) -> List<Stack> {
 // Returns a tree of the same profile that leads from a function to its callers and then theirs, or
 // to its callees and then theirs.
 pub fn Tree.focused_on(self, focus: Focus) -> Tree {
-  spec function = focus.function
-
   // The root's total is the function's total, so recursion counts nothing twice here either.
-  claim run_samples(result.paths.value) == stacks.run_samples_with(@profile.stacks.value, function)
-  claim baseline_samples(result.paths.value)
-    == stacks.baseline_samples_with(@profile.stacks.value, function)
+  claim every side: Side {
+    samples_where(result.paths.value, side, _ => true)
+      == samples_where(@profile.stacks.value, side, frames => frames.has(focus.function))
+  }
+
   claim identical(result.profile, @profile) and result.folds == @folds and result.focus == focus
 
   var tally = Tally()
@@ -164,20 +164,11 @@ pub spec fn Tree.has_range_of(self, node: Node) -> Bool {
 pub spec fn Tree.has_node(self, node: Node) -> Bool {
   @has_range_of(node)
     and node.total.is_total_of(@paths[node.start..node.end])
-    and node.own.run == own_run(@paths[node.start..node.end], node.depth)
-    and node.own.baseline == own_baseline(@paths[node.start..node.end], node.depth)
+    and node.own.is_total_where(@paths[node.start..node.end], frames => frames.size <= node.depth)
 }
 
 pub spec fn Tree.is_child(self, child: Node, parent: Node) -> Bool {
   child.depth == parent.depth + 1 and @path_to(parent).is_prefix_of(@path_to(child))
-}
-
-spec fn own_run(paths: [Stack], depth: Int) -> Int {
-  paths.sum(path => if path.frames.size <= depth { path.counts.run } else { 0 })
-}
-
-spec fn own_baseline(paths: [Stack], depth: Int) -> Int {
-  paths.sum(path => if path.frames.size <= depth { path.counts.baseline } else { 0 })
 }
 
 pub fn Tree.root(self) -> Node {
@@ -233,8 +224,10 @@ pub fn Tree.children(self, parent: Node) -> List<Node> {
   proved require @has_node(parent)
 
   // **Sums.** A node's samples are its own plus its children's, in both runs.
-  claim parent.total.run == parent.own.run + result.sum(child => child.total.run)
-  claim parent.total.baseline == parent.own.baseline + result.sum(child => child.total.baseline)
+  claim every side: Side {
+    parent.total.on(side) == parent.own.on(side) + result.sum(child => child.total.on(side))
+  }
+
   claim every child in result { @has_node(child) }
 
   // Each child is one call below its parent, and no two are for the same function.
@@ -272,11 +265,11 @@ pub fn Tree.children(self, parent: Node) -> List<Node> {
       paths[at].frames.size == parent.depth or children.any(child => child.start <= at < child.end)
     }
 
-    invariant run_samples(paths[parent.start..start])
-      == own_run(paths[parent.start..start], parent.depth) + children.sum(child => child.total.run)
-    invariant baseline_samples(paths[parent.start..start])
-      == own_baseline(paths[parent.start..start], parent.depth)
-        + children.sum(child => child.total.baseline)
+    invariant every side: Side {
+      samples_where(paths[parent.start..start], side, _ => true)
+        == samples_where(paths[parent.start..start], side, frames => frames.size <= parent.depth)
+          + children.sum(child => child.total.on(side))
+    }
 
     var end = start + 1
     if paths[start].frames.get(parent.depth) is some(function) {
@@ -313,8 +306,7 @@ fn node_of(paths: [Stack], start: Size, end: Size, depth: Size) -> Node {
   claim start <= end <= paths.size
   claim result.start == start and result.end == end and result.depth == depth
   claim result.total.is_total_of(paths[start..end])
-  claim result.own.run == own_run(paths[start..end], depth)
-  claim result.own.baseline == own_baseline(paths[start..end], depth)
+  claim result.own.is_total_where(paths[start..end], frames => frames.size <= depth)
 
   var own = Counts {}
   for path in paths[start..end] {

@@ -94,7 +94,6 @@ pub proof fn functions_count_uploads(
     stack => ids_of(stack, view.renames, profile.names).last() == id,
   )
 
-  function_counts_its_stacks(counts, profile.stacks.value, side)
   stacks_count_uploads(
     profile.stacks.value,
     profile.names,

@@ -58,10 +58,14 @@ proof fn group_is_child(tree: Tree, parent: Node, child: Node) {
 proof fn sums_after_group(paths: [Stack], first: Size, start: Size, end: Size, depth: Size) {
   require first <= start <= end <= paths.size
   require every at in start..end { paths[at].frames.size > depth }
-  claim run_samples(paths[first..end])
-    == run_samples(paths[first..start]) + run_samples(paths[start..end])
-  claim baseline_samples(paths[first..end])
-    == baseline_samples(paths[first..start]) + baseline_samples(paths[start..end])
-  claim own_run(paths[first..end], depth) == own_run(paths[first..start], depth)
-  claim own_baseline(paths[first..end], depth) == own_baseline(paths[first..start], depth)
+  claim every side: Side {
+    samples_where(paths[first..end], side, _ => true)
+      == samples_where(paths[first..start], side, _ => true)
+        + samples_where(paths[start..end], side, _ => true)
+  }
+
+  claim every side: Side {
+    samples_where(paths[first..end], side, frames => frames.size <= depth)
+      == samples_where(paths[first..start], side, frames => frames.size <= depth)
+  }
 }

@@ -1,4 +1,4 @@
-// Why a node's or a function's counts are those of the stacks that pass one test.
+// Why a node's counts are those of the stacks that pass one test.
 part of views
 
 proof fn node_counts_its_paths(tree: Tree, node: Node, side: Side) {
@@ -37,13 +37,4 @@ proof fn only_range_counts(
   require start <= end <= stacks.size
   require every at, stack in stacks { start <= at < end or not test(stack.frames) }
   claim samples_where(stacks, side, test) == samples_where(stacks[start..end], side, test)
-}
-
-proof fn function_counts_its_stacks(counts: FunctionCounts, stacks: [Stack], side: Side) {
-  spec id = counts.function
-
-  require counts.total.is_total_with(stacks, id), counts.own.is_total_ending_in(stacks, id)
-
-  claim counts.total.on(side) == samples_where(stacks, side, frames => frames.has(id))
-  claim counts.own.on(side) == samples_where(stacks, side, frames => frames.last() == id)
 }
