@@ -2,6 +2,7 @@
 // its callers and callees aren't blamed for them again, and the next is chosen from what's left.
 part proofs/causes
 
+import ./functions { add_once, counted }
 import ./stacks { Counts, exact_growth, FunctionId, samples_where, Side, Stack }
 import ./trees { Node, Tree }
 
@@ -256,29 +257,5 @@ fn Left.take_paths(edit self, paths: [Stack], depth: Size, positions: [u32]) {
     proof taking_subtracts(paths, @is_taken, depth, position)
     @is_taken[position] = true
     add_once(edit @samples_with, path.frames[depth..], Counts {}.minus(path.counts))
-  }
-}
-
-// A recursive function is in several frames, but gets the counts only once.
-fn add_once(edit samples_with: [Counts], frames: [FunctionId], counts: Counts) {
-  claim every function: FunctionId {
-    every side: Side {
-      counted(samples_with, side, function)
-        == counted(old samples_with, side, function)
-          + if frames.has(function) { counts.on(side) } else { 0 }
-    }
-  }
-
-  distinct = Set.of(frames)
-  for id in distinct {
-    invariant every function: FunctionId {
-      every side: Side {
-        counted(samples_with, side, function)
-          == counted(old samples_with, side, function)
-            + if distinct.has(function) and not _rest.has(function) { counts.on(side) } else { 0 }
-      }
-    }
-
-    samples_with[id] = samples_with[id].plus(counts)
   }
 }

@@ -1,9 +1,9 @@
 // The samples of each function, wherever it was called from.
 import ./profiles { Profile }
-import ./stacks { Counts, FunctionId, Stack }
+import ./stacks { Counts, FunctionId, samples_where, Side }
 
 // `own` counts the samples that ended in the function, and `total` those that had it on the stack.
-pub data FunctionCounts { function: FunctionId, own: Counts = Counts {}, total: Counts = Counts {} }
+pub data FunctionCounts { function: FunctionId, own: Counts, total: Counts }
 
 // Returns an item for each of the profile's names, in the same order.
 pub fn count_functions(profile: Profile) -> List<FunctionCounts> {
@@ -19,71 +19,61 @@ pub fn count_functions(profile: Profile) -> List<FunctionCounts> {
     counts.own.is_total_where(profile.stacks.value, frames => frames.last() == counts.function)
   }
 
-  var functions =
-    List.filled_by(profile.names.size, id => FunctionCounts { function: FunctionId(id) })
+  var total = List.filled(profile.names.size, Counts {})
+  var own = List.filled(profile.names.size, Counts {})
   for done, stack in profile.stacks.value {
     // Both counts are right for the stacks so far.
-    invariant every at, counts in functions {
-      counts.function == at
-        and counts.total.is_total_where(
-          profile.stacks[..done],
-          frames => frames.has(counts.function),
-        )
+    invariant every function: FunctionId {
+      every side: Side {
+        counted(total, side, function)
+          == samples_where(profile.stacks[..done], side, frames => frames.has(function))
+      }
     }
 
-    invariant every counts in functions {
-      counts.own.is_total_where(profile.stacks[..done], frames => frames.last() == counts.function)
+    invariant every function: FunctionId {
+      every side: Side {
+        counted(own, side, function)
+          == samples_where(profile.stacks[..done], side, frames => frames.last() == function)
+      }
     }
 
-    add_stack(edit functions, stack)
+    add_once(edit total, stack.frames, stack.counts)
+    if stack.frames.last() is some(id) { own[id] = own[id].plus(stack.counts) }
   }
 
-  functions
+  List.filled_by(total.size, id => FunctionCounts {
+    function: FunctionId(id),
+    own: own[id],
+    total: total[id],
+  })
 }
 
-fn add_stack(edit functions: [FunctionCounts], stack: Stack) {
-  claim every at in 0..functions.size {
-    functions[at].function == (old functions)[at].function
-      and is_sum(
-        functions[at].total,
-        (old functions)[at].total,
-        stack.counts,
-        stack.frames.any(id => id == at),
-      )
+// A function's samples, in a list that has those of each function.
+pub spec fn counted(samples_with: [Counts], side: Side, function: FunctionId) -> Int {
+  if function < samples_with.size { samples_with[function].on(side) } else { 0 }
+}
+
+// Adds a stack's counts to each of its functions. A recursive one is in several frames, but gets
+// them only once.
+pub fn add_once(edit samples_with: [Counts], frames: [FunctionId], counts: Counts) {
+  claim every function: FunctionId {
+    every side: Side {
+      counted(samples_with, side, function)
+        == counted(old samples_with, side, function)
+          + if frames.has(function) { counts.on(side) } else { 0 }
+    }
   }
 
-  claim every at in 0..functions.size {
-    is_sum(
-      functions[at].own,
-      (old functions)[at].own,
-      stack.counts,
-      stack.frames.last() is some(id) and id == at,
-    )
-  }
-
-  // A recursive function is in several frames, but in the set only once.
-  distinct = Set.of(stack.frames)
+  distinct = Set.of(frames)
   for id in distinct {
-    invariant every at in 0..functions.size {
-      functions[at].function == (old functions)[at].function
-        and is_sum(
-          functions[at].total,
-          (old functions)[at].total,
-          stack.counts,
-          FunctionId.of(at) is some(f) and distinct.has(f) and not _rest.has(f),
-        )
+    invariant every function: FunctionId {
+      every side: Side {
+        counted(samples_with, side, function)
+          == counted(old samples_with, side, function)
+            + if distinct.has(function) and not _rest.has(function) { counts.on(side) } else { 0 }
+      }
     }
 
-    functions[id].total = functions[id].total.plus(stack.counts)
-  }
-
-  if stack.frames.last() is some(id) { functions[id].own = functions[id].own.plus(stack.counts) }
-}
-
-spec fn is_sum(after: Counts, before: Counts, added: Counts, was_added: Bool) -> Bool {
-  if was_added {
-    after.run == before.run + added.run and after.baseline == before.baseline + added.baseline
-  } else {
-    after == before
+    samples_with[id] = samples_with[id].plus(counts)
   }
 }

@@ -1,10 +1,6 @@
 // Why the running count of each function's samples is always what's left after the causes so far.
 part of causes
 
-spec fn counted(samples_with: [Counts], side: Side, function: FunctionId) -> Int {
-  if function < samples_with.size { samples_with[function].on(side) } else { 0 }
-}
-
 spec fn untaken_with(
   paths: [Stack],
   is_taken: [Bool],
