@@ -4,8 +4,9 @@ import json { Json }
 import shared_state
 import ./batches { Batch }
 import ./effort { check_memory, compute, contained }
-import ./handles { Handle, Trees }
+import ./handles { Handle }
 import ./jobs { Work }
+import ./open_trees { Trees }
 import ./outbox { Replies }
 import ./profiles { Hidden }
 import ./protocol { Calls, Command, Done, Expand, Functions, ok_line, Open, Upload }

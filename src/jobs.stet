@@ -4,12 +4,13 @@ import tasks
 import server/config
 import ./causes { find_causes }
 import ./effort { check_memory, compute, contained }
-import ./handles { FunctionList, Trees }
+import ./open_trees { FunctionList, Trees }
 import ./outbox { Replies }
 import ./protocol { error_line, item_line, ok_line }
 import ./rankings { Measure, top_paths }
 import ./refusal { canceled, Refusal }
 import ./reports { Page, Place, ranked_functions }
+import ./tree_ids { TreeId }
 import ./trees { Focus, Tree }
 import ./views { View }
 
@@ -21,7 +22,7 @@ pub type Work =
   | open(Frozen<View>)
   | focus(source: Frozen<Tree>, focus: Focus)
   | expand(parent: Place, page: Page)
-  | functions(tree_id: Size, tree: Frozen<Tree>, page: Page)
+  | functions(tree_id: TreeId, tree: Frozen<Tree>, page: Page)
   | rank(below: Place, measure: Measure, limit: Size)
   | blame(below: Place, limit: Size)
 
@@ -67,7 +68,7 @@ fn open_tree(id: Int, build: pure fn() -> Tree) -> Text {
   ok_line(id, reports.opened(Trees.add(tree), tree.value))
 }
 
-fn functions_page(id: Int, tree_id: Size, tree: Frozen<Tree>, page: Page) -> Text {
+fn functions_page(id: Int, tree_id: TreeId, tree: Frozen<Tree>, page: Page) -> Text {
   if function_list(tree_id, tree) is some(list) {
     return compute(() => ok_line(id, reports.functions(tree.value, list.value, page)))
   }
@@ -77,7 +78,7 @@ fn functions_page(id: Int, tree_id: Size, tree: Frozen<Tree>, page: Page) -> Tex
 
 // Making the list takes a pass over all the stacks, so it's kept for the tree's other pages.
 // Returns none if there's no room for that. A full server can refuse a Frozen even for a moment.
-fn function_list(tree_id: Size, tree: Frozen<Tree>) -> FunctionList? {
+fn function_list(tree_id: TreeId, tree: Frozen<Tree>) -> FunctionList? {
   if Trees.function_list(tree_id) is some(kept) { return kept }
   if not config.has_memory_for_growth(tree.profile.names.size * listed_function_size) {
     return none

@@ -6,11 +6,11 @@ import cli
 import net
 import tasks
 import server/listener
-import ./handles { IdCounter, TreeIds }
 import ./jobs
 import ./outbox
 import ./runs { Runs }
 import ./talk
+import ./tree_ids { IdCounter, TreeIds }
 
 // Only these two answer a request, and each claims that it does so once.
 claim never uses outbox.Replies.finish except [talk.respond_to, jobs.run]

@@ -6,6 +6,7 @@ import ./batches { Sample }
 import ./refusal { Refusal }
 import ./renames { Renames }
 import ./runs { RunName, UploadKey }
+import ./tree_ids { TreeId }
 
 pub type Samples = List<Sample> where not it.is_empty(), "can't be empty"
 pub type Prefixes = List<Text> where it.size <= 256, "can have at most 256 items"
@@ -28,11 +29,11 @@ pub data Open {
 }
 
 pub data Expand { handle: Text, offset: Size = 0, limit: ItemLimit = 100 }
-pub data Functions { tree: Size, offset: Size = 0, limit: ItemLimit = 100 }
-pub data Calls { tree: Size, function: Text }
+pub data Functions { tree: TreeId, offset: Size = 0, limit: ItemLimit = 100 }
+pub data Calls { tree: TreeId, function: Text }
 pub data Ranking { handle: Text, limit: Size = 100 }
 pub data Causes { handle: Text, limit: ItemLimit = 100 }
-pub data Close { tree: Size }
+pub data Close { tree: TreeId }
 pub data Cancel { request: Int }
 
 pub type Command =

@@ -6,6 +6,7 @@ import ./functions { count_functions, FunctionCounts }
 import ./handles { Handle }
 import ./rankings { Measure }
 import ./stacks { Counts }
+import ./tree_ids { TreeId }
 import ./trees { Node, Tree }
 
 data BaselineFigures { total: Int, own: Int }
@@ -55,7 +56,7 @@ fn Page.select<T>(self, items: [T]) -> [T] {
 
 // What a handle stands for.
 pub type Place {
-  pub readonly tree_id: Size,
+  pub readonly tree_id: TreeId,
   pub readonly tree: Frozen<Tree>,
   pub readonly node: Node,
 }
@@ -70,7 +71,7 @@ pub fn Place.find(tree: Frozen<Tree>, handle: Handle) -> Place? {
 
 data NodeReport { handle: Text, function: Text?, figures: format.Flat<Figures>, has_children: Bool }
 
-fn node_report(tree_id: Size, tree: Tree, node: Node) -> NodeReport {
+fn node_report(tree_id: TreeId, tree: Tree, node: Node) -> NodeReport {
   proved require tree.has_node(node)
 
   // **Handles.** The handle that a viewer is given leads back to the node that she was told about.
@@ -87,9 +88,9 @@ fn node_report(tree_id: Size, tree: Tree, node: Node) -> NodeReport {
   }
 }
 
-pub data Opened is Json { tree: Size, root: NodeReport }
+pub data Opened is Json { tree: TreeId, root: NodeReport }
 
-pub fn opened(tree_id: Size, tree: Tree) -> Opened {
+pub fn opened(tree_id: TreeId, tree: Tree) -> Opened {
   Opened { tree: tree_id, root: node_report(tree_id, tree, tree.root()) }
 }
 

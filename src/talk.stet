@@ -6,9 +6,9 @@ import tasks
 import server/listener
 import ./commands
 import ./deadlines { Deadline, has_input }
-import ./handles { OpenTrees, Trees }
 import ./jobs { answer, Job }
 import ./lines { line_timeout, max_line_size, Reader }
+import ./open_trees { OpenTrees, Trees }
 import ./outbox { Outbox, Replies }
 import ./protocol { Command, error_line }
 import ./refusal { Refusal }
