@@ -1,9 +1,35 @@
 // The samples of each function, wherever it was called from.
 import ./profiles { Profile }
+import ./rankings { precedes, rank }
 import ./stacks { Counts, FunctionId, samples_where, Side }
 
 // `own` counts the samples that ended in the function, and `total` those that had it on the stack.
 pub data FunctionCounts { function: FunctionId, own: Counts, total: Counts }
+
+// All of a profile's functions, in the order that its pages list them.
+pub type FunctionList {
+  pub readonly profile: Frozen<Profile>,
+  pub readonly ranked: List<FunctionCounts>,
+}
+
+pub fn FunctionList.new(profile: Frozen<Profile>) -> FunctionList {
+  claim identical(result.profile, profile)
+  claim is_permutation(result.ranked, count_functions(profile.value))
+  claim every j in 0..result.ranked.size {
+    every i in 0..j {
+      precedes(
+        result.ranked[i].total,
+        result.ranked[i].function,
+        result.ranked[j].total,
+        result.ranked[j].function,
+        profile.total,
+      )
+    }
+  }
+
+  ranked = count_functions(profile.value).sorted_by(counts => rank(counts.total, profile.value))
+  FunctionList { profile, ranked }
+}
 
 // Returns an item for each of the profile's names, in the same order.
 pub fn count_functions(profile: Profile) -> List<FunctionCounts> {

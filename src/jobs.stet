@@ -4,12 +4,13 @@ import tasks
 import server/config
 import ./causes { find_causes }
 import ./effort { check_memory, compute, contained }
-import ./open_trees { FunctionList, Trees }
+import ./functions { FunctionList }
+import ./open_trees { Trees }
 import ./outbox { Replies }
 import ./protocol { error_line, item_line, ok_line }
 import ./rankings { Measure, top_paths }
 import ./refusal { canceled, Refusal }
-import ./reports { Page, Place, ranked_functions }
+import ./reports { Page, Place }
 import ./tree_ids { TreeId }
 import ./trees { Focus, Tree }
 import ./views { View }
@@ -69,22 +70,22 @@ fn open_tree(id: Int, build: pure fn() -> Tree) -> Text {
 }
 
 fn functions_page(id: Int, tree_id: TreeId, tree: Frozen<Tree>, page: Page) -> Text {
-  if function_list(tree_id, tree) is some(list) {
-    return compute(() => ok_line(id, reports.functions(tree.value, list.value, page)))
-  }
-
-  compute(() => ok_line(id, reports.functions(tree.value, ranked_functions(tree.value), page)))
+  kept = function_list(tree_id, tree)
+  compute(() => {
+    list = if kept is some(frozen) { frozen.value } else { FunctionList(tree.profile) }
+    ok_line(id, reports.functions(list, page))
+  })
 }
 
 // Making the list takes a pass over all the stacks, so it's kept for the tree's other pages.
 // Returns none if there's no room for that. A full server can refuse a Frozen even for a moment.
-fn function_list(tree_id: TreeId, tree: Frozen<Tree>) -> FunctionList? {
+fn function_list(tree_id: TreeId, tree: Frozen<Tree>) -> Frozen<FunctionList>? {
   if Trees.function_list(tree_id) is some(kept) { return kept }
   if not config.has_memory_for_growth(tree.profile.names.size * listed_function_size) {
     return none
   }
 
-  list = compute(() => Frozen.of(ranked_functions(tree.value)))
+  list = compute(() => Frozen.of(FunctionList(tree.profile)))
 
   // Other requests may have taken the room since.
   if config.has_memory_for_growth() { Trees.keep_function_list(tree_id, list) }

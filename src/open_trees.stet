@@ -1,19 +1,17 @@
 // The trees that a connection has open.
 must only panic explicitly
 
-import ./functions { FunctionCounts }
+import ./functions { FunctionList }
 import ./refusal { Refusal }
 import ./tree_ids { TreeId, TreeIds }
 import ./trees { Tree }
 
 const max_open_trees = 64
 
-// All of a tree's functions, in the order that its pages list them.
-pub type FunctionList = Frozen<List<FunctionCounts>>
-
 pub type OpenTrees {
   trees: Map<TreeId, Frozen<Tree>>,
-  function_lists: Map<TreeId, FunctionList>,  // of the trees that have been asked for theirs
+  // of the trees that have been asked for theirs
+  function_lists: Map<TreeId, Frozen<FunctionList>>,
   last_id: TreeId,
 }
   claim every id, _ in @trees { id <= @last_id }
@@ -64,10 +62,12 @@ pub fn OpenTrees.get(self, id: TreeId) -> Frozen<Tree> fails Refusal {
   @trees.get(id) else fail unknown_tree(id)
 }
 
-pub fn OpenTrees.function_list(self, id: TreeId) -> FunctionList? { @function_lists.get(id) }
+pub fn OpenTrees.function_list(self, id: TreeId) -> Frozen<FunctionList>? {
+  @function_lists.get(id)
+}
 
 // Does nothing if the tree was closed while its list was being made.
-pub fn OpenTrees.keep_function_list(edit self, id: TreeId, list: FunctionList) {
+pub fn OpenTrees.keep_function_list(edit self, id: TreeId, list: Frozen<FunctionList>) {
   if @trees.has(id) { @function_lists[id] = list }
 }
 

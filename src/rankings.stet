@@ -1,5 +1,5 @@
-// Finds the busiest paths, or those that grew most. A path is ranked by the samples that ended
-// there, so a slow function's ancestors don't crowd the list.
+// The order of answers, which is by their samples or by their growth.
+import ./profiles { Profile }
 import ./stacks { Counts, Stack }
 
 pub type Measure = samples | growth
@@ -18,6 +18,28 @@ fn Measure.score(self, counts: Counts, whole: Counts) -> i128 {
   }
 }
 
+// ## Children and functions
+
+// The samples in the run, or in a comparison, the growth of their share.
+spec fn importance(total: Counts, whole: Counts) -> Int {
+  (if whole.baseline > 0 { Measure.growth } else { Measure.samples }).exact(total, whole)
+}
+
+// Whether one item belongs before another in a list. Ties go by name.
+pub spec fn precedes(a: Counts, a_id: Int, b: Counts, b_id: Int, whole: Counts) -> Bool {
+  importance(a, whole) > importance(b, whole)
+    or (importance(a, whole) == importance(b, whole) and a_id < b_id)
+}
+
+// Orders a list with the busiest first, or in a comparison, with what grew most first.
+pub fn rank(total: Counts, profile: Profile) -> i128 {
+  claim result == -importance(total, profile.total)
+
+  if profile.has_baseline() { -total.scaled_growth(profile.total) } else { -total.run }
+}
+
+// ## Paths
+
 // `at` is a position in the paths that were ranked.
 pub data Ranked { at: Size, score: i128 }
 
@@ -26,6 +48,8 @@ pub spec fn Ranked.beats(self, at: Int, score: Int) -> Bool {
 }
 
 // Returns the best `limit` of the paths that score above zero, best first. Ties keep their order.
+// A path is ranked by the samples that ended there, so a slow function's ancestors don't crowd the
+// list.
 pub fn top_paths(paths: [Stack], measure: Measure, whole: Counts, limit: Size) -> List<Ranked> {
   // **Ranking.** Each result has its true score, above zero, and they're in order.
   claim result.size <= limit

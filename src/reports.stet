@@ -2,9 +2,10 @@
 import format
 import json { Json }
 import ./causes { Blame, Cause }
-import ./functions { count_functions, FunctionCounts }
+import ./functions { FunctionList }
 import ./handles { Handle }
-import ./rankings { Measure }
+import ./profiles { Profile }
+import ./rankings { precedes, rank }
 import ./stacks { Counts }
 import ./tree_ids { TreeId }
 import ./trees { Node, Tree }
@@ -14,32 +15,14 @@ data BaselineFigures { total: Int, own: Int }
 // `baseline` and `growth` are only for a comparison.
 data Figures { total: Int, own: Int, baseline: BaselineFigures? = none, growth: F64? = none }
 
-fn figures(total: Counts, own: Counts, tree: Tree) -> format.Flat<Figures> {
+fn figures(total: Counts, own: Counts, profile: Profile) -> format.Flat<Figures> {
   var figures = Figures { total: total.run, own: own.run }
-  if tree.profile.has_baseline() {
+  if profile.has_baseline() {
     figures.baseline = BaselineFigures { total: total.baseline, own: own.baseline }
-    figures.growth = total.growth(tree.profile.total)
+    figures.growth = total.growth(profile.total)
   }
 
   format.Flat(figures)
-}
-
-// The samples in the run, or in a comparison, the growth of their share.
-spec fn importance(total: Counts, whole: Counts) -> Int {
-  (if whole.baseline > 0 { Measure.growth } else { Measure.samples }).exact(total, whole)
-}
-
-// Whether one item belongs before another in a list. Ties go by name.
-spec fn precedes(a: Counts, a_id: Int, b: Counts, b_id: Int, whole: Counts) -> Bool {
-  importance(a, whole) > importance(b, whole)
-    or (importance(a, whole) == importance(b, whole) and a_id < b_id)
-}
-
-// Orders a list with the busiest first, or in a comparison, with what grew most first.
-fn rank(total: Counts, tree: Tree) -> i128 {
-  claim result == -importance(total, tree.profile.total)
-
-  if tree.profile.has_baseline() { -total.scaled_growth(tree.profile.total) } else { -total.run }
 }
 
 // The part of a long list that a viewer asks for.
@@ -83,7 +66,7 @@ fn node_report(tree_id: TreeId, tree: Tree, node: Node) -> NodeReport {
   NodeReport {
     handle: Handle { tree: tree_id, start: node.start, depth: node.depth }.to_text(),
     function: tree.function_name(node),
-    figures: figures(node.total, node.own, tree),
+    figures: figures(node.total, node.own, tree.profile.value),
     has_children: node.has_children(),
   }
 }
@@ -112,7 +95,7 @@ fn ranked_children(tree: Tree, parent: Node) -> List<Node> {
     }
   }
 
-  tree.children(parent).sorted_by(node => rank(node.total, tree))
+  tree.children(parent).sorted_by(node => rank(node.total, tree.profile.value))
 }
 
 pub fn children(parent: Place, page: Page) -> Children {
@@ -135,30 +118,12 @@ data FunctionReport { function: Text, figures: format.Flat<Figures> }
 
 pub data Functions is Json { count: Size, functions: List<FunctionReport> }
 
-pub fn ranked_functions(tree: Tree) -> List<FunctionCounts> {
-  claim is_permutation(result, count_functions(tree.profile.value))
-  claim every j in 0..result.size {
-    every i in 0..j {
-      precedes(
-        result[i].total,
-        result[i].function,
-        result[j].total,
-        result[j].function,
-        tree.profile.total,
-      )
-    }
-  }
-
-  count_functions(tree.profile.value).sorted_by(counts => rank(counts.total, tree))
-}
-
-// `all` is the tree's `ranked_functions`.
-pub fn functions(tree: Tree, all: [FunctionCounts], page: Page) -> Functions {
+pub fn functions(list: FunctionList, page: Page) -> Functions {
   Functions {
-    count: all.size,
-    functions: page.select(all).map(counts => FunctionReport {
-      function: tree.profile.names[counts.function],
-      figures: figures(counts.total, counts.own, tree),
+    count: list.ranked.size,
+    functions: page.select(list.ranked).map(counts => FunctionReport {
+      function: list.profile.names[counts.function],
+      figures: figures(counts.total, counts.own, list.profile.value),
     }),
   }
 }

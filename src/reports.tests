@@ -3,7 +3,7 @@ import ./batches { Batch, FunctionName }
 import ./causes { find_causes }
 import ./helpers { batch_of }
 import ./model { Drawn, Function, Model, Names, Options, Uploaded }
-import ./profiles { Hidden, Profile }
+import ./profiles { Hidden }
 import ./rankings { Measure, top_paths }
 import ./renames { Rename, Renames }
 import ./trees { Direction, Focus }
@@ -74,7 +74,7 @@ fn Subject.check_causes(self, place: Place, prefix: Names) {
 }
 
 fn Subject.check_functions(self) {
-  reply = json.parse(json.encode(functions(@tree.value, ranked_functions(@tree.value), everything)))
+  reply = json.parse(json.encode(functions(FunctionList(@tree.profile), everything)))
   expect reply.at("functions").items().map(report => report.at("function").text())
     == @model.functions()
   for report in reply.at("functions").items() { @model.check_function(report) }
