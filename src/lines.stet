@@ -3,14 +3,12 @@ import runtime
 import tasks
 import server/config
 import server/listener
-import ./deadlines { Deadline, has_input }
 import ./effort { compute, contained, short_of_memory }
-import ./outbox { Replies }
 import ./protocol { Line }
 import ./refusal { Refusal }
+import ./waits
 
 pub const max_line_size = 4 << 20
-pub const line_timeout = 60s
 const max_quick_line_size = 64 << 10  // A longer line is parsed on a helper thread.
 
 // Much more, on top of a full buffer, could cost a viewer her connection when the server is full.
@@ -55,7 +53,7 @@ pub fn Reader.next(edit self, edit connection: listener.Connection) -> Line? {
       take queued.line
     }
     none => {
-      end = try @wait_for_line(edit connection)
+      end = try waits.for_line(edit connection, @has_sent_request, open => @find_line(edit open))
       @take_line(edit connection, end)
     }
   }
@@ -63,34 +61,6 @@ pub fn Reader.next(edit self, edit connection: listener.Connection) -> Line? {
   @count += 1
   if line is :request(_, _) | :refused(_, _) { @has_sent_request = true }
   line
-}
-
-// Returns where the line ends in the connection's buffer, or none if there are replies to send.
-fn Reader.wait_for_line(edit self, edit connection: listener.Connection) -> Size? {
-  socket = connection.socket
-
-  // In this wait, a full listener can evict a client that has sent nothing.
-  if not @has_sent_request {
-    _ = connection.peek(1) catch :idle {
-      if not has_input(socket) { fail listener.EndReason.idle }
-    }
-  }
-
-  line_added = Replies.signals().line_added
-  var waited =
-    connection.wait_for_input_or(line_added, connection.idle_timeout, () => Replies.has_text())
-  if waited is :timed_out and not has_input(socket) { fail listener.EndReason.idle }
-
-  // The listener's limits would start again with each piece that's dropped, and not with a write.
-  connection.read_timeout = forever
-  var deadline = Deadline(line_timeout)
-  loop {
-    if waited is :condition_met { return none }
-    if waited is :input and @find_line(edit connection) is some(end) { return end }
-
-    time = deadline.next_wait(socket, has_read: waited is :input) else fail listener.EndReason.idle
-    waited = connection.wait_for_more_input_or(line_added, time, () => Replies.has_text())
-  }
 }
 
 // Returns where the buffer's first line ends, if it has all arrived. Of a line that's too long, it

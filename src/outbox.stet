@@ -35,6 +35,7 @@ pub shared port Replies = Outbox {
   is_canceled,
   pending_count,
   has_text,
+  owes_nothing,
   take_text,
 }
 
@@ -118,6 +119,8 @@ pub fn Outbox.is_canceled(self, id: Int) -> Bool { @canceled.has(id) }
 pub fn Outbox.pending_count(self) -> Size { @pending.size }
 
 pub fn Outbox.has_text(self) -> Bool { not @text.is_empty() }
+
+pub fn Outbox.owes_nothing(self) -> Bool { @pending.is_empty() and @text.is_empty() }
 
 pub fn Outbox.take_text(edit self) -> Text {
   claim result == old @text and @text.is_empty()

@@ -5,19 +5,19 @@ import queue
 import tasks
 import server/listener
 import ./commands
-import ./deadlines { Deadline, has_input }
 import ./jobs { answer, Job }
-import ./lines { line_timeout, max_line_size, Reader }
+import ./lines { max_line_size, Reader }
 import ./open_trees { OpenTrees, Trees }
 import ./outbox { Outbox, Replies }
 import ./protocol { Command, error_line }
 import ./refusal { Refusal }
+import ./waits { silence_timeout, Write }
 
 const max_pending = 32  // With this many unanswered requests, a connection's next one has to wait.
 
 pub const options: listener.Options = listener.Options {
   shutdown_timeout: 4s,
-  read_timeout: line_timeout,
+  idle_timeout: silence_timeout,
   files_per_connection: 0,
   memory_per_connection: max_line_size,
 }
@@ -55,16 +55,7 @@ fn read_requests(
     send_until_fewer_pending(edit connection, edit reader, max_pending)
 
     // A shutdown doesn't wait for a connection that is owed nothing.
-    is_idle =
-      Replies.pending_count() == 0 and not Replies.has_text() and not reader.has_read_ahead()
-    if is_idle { connection.mark_idle() }
-
-    // Someone can stare at a profile for a long time, and shouldn't lose her handles.
-    connection.idle_timeout = if is_idle and Trees.is_empty() {
-      options.idle_timeout
-    } else {
-      forever
-    }
+    if Replies.owes_nothing() and not reader.has_read_ahead() { connection.mark_idle() }
 
     next = reader.next(edit connection) catch :closed {
       if reader.last_line_refusal(connection.buffered()) is some(why) {
@@ -160,22 +151,9 @@ fn send_until_fewer_pending(edit connection: listener.Connection, edit reader: R
 // The viewer may be in the middle of an upload, and not read until it has written all of it. The
 // listener's `send_while_reading` would stop reading partway through a line that's too long.
 fn send(edit connection: listener.Connection, edit reader: Reader, bytes: [u8]) {
-  socket = connection.socket
-  var sent = 0, deadline = Deadline(options.write_timeout), can_read = true, has_read = false
-  loop {
-    :sent(count) = Net.write_some(socket, bytes[sent..]) else fail listener.EndReason.aborted
-    sent += count
-    if sent == bytes.size { return }
-
-    if count > 0 { deadline = Deadline(options.write_timeout) }
-    time = deadline.next_wait(socket, has_read) else fail listener.EndReason.aborted
-    if tasks.is_canceled() { fail listener.EndReason.aborted }
-
-    // A slow reader makes too little room to end the wait, so try again after it.
-    to_read: List<net.ConnId> = if can_read { [socket] } else { [] }
-    _ = tasks.limit_waits(time, () => Net.wait_for_any(to_read, [socket]))
-    has_read = can_read and has_input(socket)
-    if has_read { can_read = reader.read_ahead(edit connection) }
+  var write = Write(connection.socket, bytes), can_read = true
+  while not write.try_to_finish() {
+    if write.wait(wants_input: can_read) { can_read = reader.read_ahead(edit connection) }
   }
 }
 
