@@ -14,6 +14,13 @@ const max_quick_line_size = 64 << 10  // A longer line is parsed on a helper thr
 // Much more, on top of a full buffer, could cost a viewer her connection when the server is full.
 const max_ahead_size = 256 << 10
 
+// About what a queued line takes besides its own bytes. It bounds how many are queued, even if
+// they're empty or were dropped.
+const queued_line_overhead = 256
+
+// The listener's buffer can take three times what it holds while it grows.
+const max_buffer_memory = 3 * max_line_size
+
 // What has been dropped so far of a line that's too long.
 type Dropped = nothing | utf8 | not_utf8
 
@@ -95,11 +102,12 @@ fn Reader.take_line(edit self, edit connection: listener.Connection, end: Size) 
 // Takes in input that has arrived, to be returned by `next`. A line that's too long takes no room.
 // Returns false if it can take no more for now.
 pub fn Reader.read_ahead(edit self, edit connection: listener.Connection) -> Bool {
-  if runtime.reserve(3 * max_line_size, is_lasting: false) is none { return false }
+  // A read that ran out of memory would end the connection, and this one can wait for the write.
+  if runtime.reserve(max_buffer_memory, is_lasting: false) is none { return false }
 
   while connection.buffered_size() > max_line_size {
     end = @find_line(edit connection) else break
-    size = 256 + if @dropped is :nothing { end } else { 0 }
+    size = queued_line_overhead + if @dropped is :nothing { end } else { 0 }
     if @ahead_size + size > max_ahead_size { return false }
     @ahead_size += size
     @ahead.push_back(Queued { line: @take_line(edit connection, end), size })
