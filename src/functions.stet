@@ -3,46 +3,53 @@ import ./profiles { Profile }
 import ./rankings { precedes, rank }
 import ./stacks { Counts, FunctionId, samples_where, Side }
 
-// `own` counts the samples that ended in the function, and `total` those that had it on the stack.
-pub data FunctionCounts { function: FunctionId, own: Counts, total: Counts }
+// Each list has an item for each of a profile's names, in the same order. `own` counts the samples
+// that ended in the function, and `total` those that had it on the stack.
+pub data FunctionCounts { own: List<Counts>, total: List<Counts> }
 
-// All of a profile's functions, in the order that its pages list them.
+// All of a profile's functions. `ranked` is the order that its pages list them in.
 pub type FunctionList {
   pub readonly profile: Frozen<Profile>,
-  pub readonly ranked: List<FunctionCounts>,
+  pub readonly counts: FunctionCounts,
+  pub readonly ranked: List<FunctionId>,
 }
 
 pub fn FunctionList.new(profile: Frozen<Profile>) -> FunctionList {
-  claim identical(result.profile, profile)
-  claim is_permutation(result.ranked, count_functions(profile.value))
-  claim every j in 0..result.ranked.size {
-    every i in 0..j {
+  claim identical(result.profile, profile) and result.counts == count_functions(profile.value)
+  claim is_permutation(result.ranked, List.filled_by(profile.names.size, id => FunctionId(id)))
+  claim every j, later in result.ranked {
+    every earlier in result.ranked[..j] {
       precedes(
-        result.ranked[i].total,
-        result.ranked[i].function,
-        result.ranked[j].total,
-        result.ranked[j].function,
+        result.counts.total[earlier],
+        earlier,
+        result.counts.total[later],
+        later,
         profile.total,
       )
     }
   }
 
-  ranked = count_functions(profile.value).sorted_by(counts => rank(counts.total, profile.value))
-  FunctionList { profile, ranked }
+  counts = count_functions(profile.value)
+  var ranked = List.filled_by(profile.names.size, id => FunctionId(id))
+  ranked.sort_by(id => rank(counts.total[id], profile.value))
+  FunctionList { profile, counts, ranked }
 }
 
-// Returns an item for each of the profile's names, in the same order.
-pub fn count_functions(profile: Profile) -> List<FunctionCounts> {
+pub fn count_functions(profile: Profile) -> FunctionCounts {
+  claim result.total.size == profile.names.size and result.own.size == profile.names.size
+
   // **Recursion.** A function's total has each sample that it was in, once.
-  claim result.size == profile.names.size
-  claim every at, counts in result {
-    counts.function == at
-      and counts.total.is_total_where(profile.stacks.value, frames => frames.has(counts.function))
+  claim every function: FunctionId {
+    if function < profile.names.size {
+      result.total[function].is_total_where(profile.stacks.value, frames => frames.has(function))
+    }
   }
 
   // Its own samples are those that ended in it.
-  claim every counts in result {
-    counts.own.is_total_where(profile.stacks.value, frames => frames.last() == counts.function)
+  claim every function: FunctionId {
+    if function < profile.names.size {
+      result.own[function].is_total_where(profile.stacks.value, frames => frames.last() == function)
+    }
   }
 
   var total = List.filled(profile.names.size, Counts {})
@@ -67,11 +74,7 @@ pub fn count_functions(profile: Profile) -> List<FunctionCounts> {
     if stack.frames.last() is some(id) { own[id] = own[id].plus(stack.counts) }
   }
 
-  List.filled_by(total.size, id => FunctionCounts {
-    function: FunctionId(id),
-    own: own[id],
-    total: total[id],
-  })
+  FunctionCounts { own, total }
 }
 
 // A function's samples, in a list that has those of each function.

@@ -17,7 +17,7 @@ import ./views { View }
 
 const chunk_size = 16 << 10          // About how much a stream sends in one turn.
 const max_quick_path_size = 4 << 20  // A path whose names take more is written on a helper thread.
-const listed_function_size = 40      // The bytes that a function takes in a FunctionList.
+const listed_function_size = 40      // About the bytes that a function takes in a FunctionList.
 
 pub type Work =
   | open(Frozen<View>)

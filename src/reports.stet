@@ -121,9 +121,9 @@ pub data Functions is Json { count: Size, functions: List<FunctionReport> }
 pub fn functions(list: FunctionList, page: Page) -> Functions {
   Functions {
     count: list.ranked.size,
-    functions: page.select(list.ranked).map(counts => FunctionReport {
-      function: list.profile.names[counts.function],
-      figures: figures(counts.total, counts.own, list.profile.value),
+    functions: page.select(list.ranked).map(function => FunctionReport {
+      function: list.profile.names[function],
+      figures: figures(list.counts.total[function], list.counts.own[function], list.profile.value),
     }),
   }
 }

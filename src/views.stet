@@ -2,7 +2,7 @@
 part proofs/views
 
 import ./batches { Batch, uploaded_where }
-import ./functions { count_functions, FunctionCounts }
+import ./functions { count_functions }
 import ./profiles { are_visible, Hidden, id_stands_for_name, ids_of, Profile, stacks_count_uploads }
 import ./renames { Renames, shows }
 import ./stacks { FunctionId, samples_at, samples_where, Side, Stack }
@@ -77,19 +77,19 @@ pub proof fn nodes_count_uploads(view: View, tree: Tree, node: Node, side: Side)
 pub proof fn functions_count_uploads(
   view: View,
   tree: Tree,
-  counts: FunctionCounts,
+  id: FunctionId,
   name: Str,
   side: Side,
 ) {
   spec profile = tree.profile.value
 
-  require view.is_source_of(tree), profile.names.get(counts.function) == name
-  require count_functions(profile) returns _, count_functions(profile).has(counts)
+  require view.is_source_of(tree), profile.names.get(id) == name
+  require count_functions(profile) returns _
 
-  spec id = counts.function
-  claim counts.total.on(side)
+  spec counts = count_functions(profile)
+  claim counts.total[id].on(side)
     == uploaded_where(view.uploads(side), stack => shows(stack, view.renames, name))
-  claim counts.own.on(side) == uploaded_where(
+  claim counts.own[id].on(side) == uploaded_where(
     view.uploads(side),
     stack => ids_of(stack, view.renames, profile.names).last() == id,
   )
