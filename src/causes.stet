@@ -98,11 +98,14 @@ pub fn find_causes(tree: Tree, node: Node, limit: Size) -> Blame {
   var causes = List<Cause>(), rest = node.total
   while causes.size < limit {
     invariant causes.size <= limit
+
+    // `left` has just the paths that no cause has taken.
     invariant left.samples_with.size == function_count and left.is_right_for(paths, node.depth)
     invariant every at, path in paths {
       left.is_taken[at] != is_left(path.frames, node.depth, causes)
     }
 
+    // The causes so far, and the rest, are already right.
     invariant every side: Side {
       node.total.on(side) == rest.on(side) + causes.sum(cause => cause.counts.on(side))
     }
@@ -143,6 +146,7 @@ fn most_grown(samples_with: [Counts], innerness: [Int], whole: Counts) -> Functi
 
   var best: Size? = none, best_growth = i128(0)
   for function, counts in samples_with {
+    // `best` grew most of the functions so far.
     invariant every other in samples_with[..function] { other.exact_growth(whole) <= best_growth }
     invariant if best is some(id) {
       id < function and best_growth == samples_with[id].exact_growth(whole) and best_growth > 0

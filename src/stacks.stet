@@ -189,6 +189,8 @@ pub fn Tally.sorted_stacks(self) -> List<Stack> {
   spec unsorted = stacks
   prove unsorted.all_distinct(stack => stack.frames)
   stacks.sort_with((a, b) => a.frames < b.frames)
+
+  // Sorting keeps them distinct, so their order is strict.
   proof permutation_distinct(stacks, unsorted, stack => stack.frames)
   prove is_strict_weak_order(unsorted, (a, b) => a.frames < b.frames)
   stacks

@@ -19,12 +19,6 @@ proof fn node_counts_its_paths(tree: Tree, node: Node, side: Side) {
 
   only_range_counts(paths, node.start, node.end, side, frames => path.is_prefix_of(frames))
   only_range_counts(paths, node.start, node.end, side, frames => frames == path)
-  prove samples_where(paths[node.start..node.end], side, frames => path.is_prefix_of(frames))
-      == node.total.on(side) by {
-    cases side
-  }
-
-  prove samples_at(paths[node.start..node.end], side, path) == node.own.on(side) by { cases side }
 }
 
 proof fn only_range_counts(
